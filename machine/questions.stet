@@ -1,0 +1,65 @@
+// What can be asked, and which answers fit. The machine itself only sees numbers: every answer is
+// encoded as an Int, so that every test of an answer is a test of a range.
+
+// Stands for a question, and only means something with the rulebook that it came from. Its number
+// is its position there, counting from 0.
+pub type Question = distinct Int
+
+// Both ends are included.
+pub data Range { low: Int, high: Int }
+
+pub type Kind = yes_no | choice(List<Text>) | number(Range)
+
+// What a volunteer needs in order to ask a question.
+pub data Card { prompt: Text, kind: Kind }
+
+// `unsure` fits any question. It leaves the answer missing, but the question isn't asked again.
+pub type Answer = yes | no | choice(Text) | number(Int) | unsure
+
+pub type Refusal = unknown_question | wrong_kind | unknown_option(Text) | out_of_range(Range)
+
+pub Refusal is Shown {
+  fn text(self) -> Text {
+    match self {
+      :unknown_question => "that question isn't in this rulebook"
+      :wrong_kind => "that question takes another kind of answer"
+      :unknown_option(option) => "\"{option}\" isn't one of that question's options"
+      :out_of_range(range) => "the answer has to be from {range.low} to {range.high}"
+    }
+  }
+}
+
+pub const no_code = 0
+pub const yes_code = 1
+
+pub fn Range.has(self, number: Int) -> Bool { @low <= number <= @high }
+
+// Returns the range of the codes that answers to this kind of question can have.
+internal fn Kind.codes(self) -> Range {
+  match self {
+    :yes_no => Range { low: no_code, high: yes_code }
+    :choice(options) => Range { low: 0, high: options.size - 1 }
+    :number(range) => range
+  }
+}
+
+// Returns an answer's code, or none if the caller is unsure.
+internal fn Kind.encode(self, answer: Answer) -> Int? fails Refusal {
+  match answer {
+    :unsure => none
+    :yes | :no => {
+      if self is not :yes_no { fail :wrong_kind }
+      if answer is :yes { yes_code } else { no_code }
+    }
+    :choice(option) => {
+      :choice(options) = self else fail :wrong_kind
+      position = options.find(option) else fail :unknown_option(option)
+      position
+    }
+    :number(number) => {
+      :number(range) = self else fail :wrong_kind
+      if not range.has(number) { fail :out_of_range(range) }
+      number
+    }
+  }
+}
