@@ -1,6 +1,8 @@
 // What can be asked, and which answers fit. The machine itself only sees numbers: every answer is
 // encoded as an Int, so that every test of an answer is a test of a range.
 
+import ./refusal { Refusal }
+
 // Stands for a question, and only means something with the rulebook that it came from. Its number
 // is its position there, counting from 0.
 pub type Question = distinct Int
@@ -16,21 +18,8 @@ pub data Card { prompt: Text, kind: Kind }
 // `unsure` fits any question. It leaves the answer missing, but the question isn't asked again.
 pub type Answer = yes | no | choice(Text) | number(Int) | unsure
 
-pub type Refusal = unknown_question | wrong_kind | unknown_option(Text) | out_of_range(Range)
-
-pub Refusal is Shown {
-  fn text(self) -> Text {
-    match self {
-      :unknown_question => "that question isn't in this rulebook"
-      :wrong_kind => "that question takes another kind of answer"
-      :unknown_option(option) => "\"{option}\" isn't one of that question's options"
-      :out_of_range(range) => "the answer has to be from {range.low} to {range.high}"
-    }
-  }
-}
-
-pub const no_code = 0
-pub const yes_code = 1
+const no_code = 0
+internal const yes_code = 1
 
 pub fn Range.has(self, number: Int) -> Bool { @low <= number <= @high }
 
@@ -58,7 +47,7 @@ internal fn Kind.encode(self, answer: Answer) -> Int? fails Refusal {
     }
     :number(number) => {
       :number(range) = self else fail :wrong_kind
-      if not range.has(number) { fail :out_of_range(range) }
+      if not range.has(number) { fail :out_of_range(range.low, range.high) }
       number
     }
   }

@@ -16,7 +16,7 @@ test "an answer that doesn't fit is refused" {
   expect colors().encode(each(Answer.yes, :number(0))) fails :wrong_kind
   expect days().encode(each(Answer.no, :choice("1"))) fails :wrong_kind
   expect colors().encode(:choice("Green")) fails :unknown_option("Green")
-  expect days().encode(:number(each(0, 8))) fails :out_of_range(Range { low: 1, high: 7 })
+  expect days().encode(:number(each(0, 8))) fails :out_of_range(1, 7)
 }
 
 test "every code is among its kind's codes" (kind: Kind, answer: Answer) {

@@ -1,0 +1,26 @@
+// Why a call was refused. A refused call changes nothing.
+
+pub type Refusal =
+  | unknown_question
+  | unknown_condition
+  | wrong_kind
+  | unknown_option(Text)
+  // Holds the lowest and the highest answer that the question takes.
+  | out_of_range(Int, Int)
+  | no_possible_answer
+  // Holds a prompt, an option or a conclusion that was given twice.
+  | duplicate(Text)
+
+pub Refusal is Shown {
+  fn text(self) -> Text {
+    match self {
+      :unknown_question => "that question isn't in this rulebook"
+      :unknown_condition => "that condition isn't in this rulebook"
+      :wrong_kind => "that question takes another kind of answer"
+      :unknown_option(option) => "\"{option}\" isn't one of that question's options"
+      :out_of_range(low, high) => "the answer has to be from {low} to {high}"
+      :no_possible_answer => "no answer could fit that"
+      :duplicate(text) => "\"{text}\" was given twice"
+    }
+  }
+}
