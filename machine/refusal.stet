@@ -10,6 +10,7 @@ pub type Refusal =
   | no_possible_answer
   // Holds a prompt, an option or a conclusion that was given twice.
   | duplicate(Text)
+  | too_large
 
 pub Refusal is Shown {
   fn text(self) -> Text {
@@ -21,6 +22,7 @@ pub Refusal is Shown {
       :out_of_range(low, high) => "the answer has to be from {low} to {high}"
       :no_possible_answer => "no answer could fit that"
       :duplicate(text) => "\"{text}\" was given twice"
+      :too_large => "the rulebook doesn't fit in bytecode with 32-bit addresses"
     }
   }
 }
