@@ -55,7 +55,7 @@ fn Program.step(self, at: Int, answers: [Int?], truths: [Truth], start: Int) -> 
   }
 }
 
-fn compare(answer: Int?, range: Range, wants_inside: Bool) -> Truth {
+internal fn compare(answer: Int?, range: Range, wants_inside: Bool) -> Truth {
   code = answer else return :unknown
   if range.has(code) == wants_inside { :holds } else { :ruled_out }
 }

@@ -3,6 +3,8 @@
 pub type Refusal =
   | unknown_question
   | unknown_condition
+  | unknown_rule
+  | already_replied
   | wrong_kind
   | unknown_option(Text)
   // Holds the lowest and the highest answer that the question takes.
@@ -17,6 +19,8 @@ pub Refusal is Shown {
     match self {
       :unknown_question => "that question isn't in this rulebook"
       :unknown_condition => "that condition isn't in this rulebook"
+      :unknown_rule => "that rule isn't in this rulebook"
+      :already_replied => "that question already has a reply"
       :wrong_kind => "that question takes another kind of answer"
       :unknown_option(option) => "\"{option}\" isn't one of that question's options"
       :out_of_range(low, high) => "the answer has to be from {low} to {high}"

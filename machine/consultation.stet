@@ -1,0 +1,88 @@
+// A compiled rulebook, and one caller's way through it.
+
+import ./bytecode { Truth }
+import ./compiler { compile }
+import ./parking { Linked, State }
+import ./questions { Answer, Card, Question }
+import ./refusal { Refusal }
+import ./rulebook { Rule, Rulebook }
+
+// A compiled rulebook. It never changes, and any number of consultations can share it.
+pub type Machine { compiled: Frozen<Compiled> }
+
+type Compiled { cards: List<Card>, conclusions: List<Text>, linked: Linked, unanswered: State }
+
+// One call to the helpline.
+pub type Consultation { compiled: Frozen<Compiled>, replies: List<Answer?>, state: State }
+
+pub data Report {
+  // The rules that hold, in the order in which they were stated.
+  conclusions: List<Rule>,
+}
+
+// Compiles the rulebook as it is now. Later changes to it don't affect the machine.
+pub fn Machine.new(book: Rulebook) -> Machine fails Refusal {
+  linked = Linked.new(compile(book), book.cards.size)
+  unanswered = State.new(linked)
+  compiled = Compiled { cards: book.cards, conclusions: book.rules.keys(), linked, unanswered }
+  Machine { compiled: Frozen.of(compiled) }
+}
+
+// Returns a question's prompt, and the kind of answer that it takes.
+pub fn Machine.card(self, question: Question) -> read Card fails Refusal {
+  @compiled.cards.get(Int(question)) else fail :unknown_question
+}
+
+pub fn Machine.conclusion(self, rule: Rule) -> Str fails Refusal {
+  @compiled.conclusions[@compiled.rule_index(rule)]
+}
+
+// Begins a consultation in which nothing has been answered.
+pub fn Machine.start(self) -> Consultation {
+  Consultation {
+    compiled: @compiled,
+    replies: List.filled(@compiled.cards.size, none),
+    state: @compiled.unanswered,
+  }
+}
+
+// Records a reply to any question that has none yet, whether or not it was the one suggested.
+pub fn Consultation.reply(edit self, question: Question, answer: Answer) -> ignorable Report
+    fails Refusal {
+  index = @compiled.question_index(question)
+  if @replies[index] is not none { fail :already_replied }
+  encoded = @compiled.cards[index].kind.encode(answer)
+
+  @replies[index] = answer
+  if encoded is some(code) { @state.answer(@compiled.linked, index, code) }
+  @report()
+}
+
+pub fn Consultation.report(self) -> Report {
+  var conclusions = List<Rule>()
+  for rule in @state.concluded_rules().iter() { conclusions.push(Rule(rule)) }
+  Report { conclusions }
+}
+
+// Returns the reply that a question has had, if any.
+pub fn Consultation.reply_to(self, question: Question) -> Answer? fails Refusal {
+  @replies[@compiled.question_index(question)]
+}
+
+pub fn Consultation.truth(self, rule: Rule) -> Truth fails Refusal {
+  @state.truth(@compiled.linked.program, @compiled.rule_index(rule))
+}
+
+// Returns the questions whose missing answers block a rule, in the order in which they were
+// declared. It's empty exactly when the rule is settled.
+pub fn Consultation.blockers(self, rule: Rule) -> List<Question> fails Refusal {
+  @state.blockers(@compiled.linked.program, @compiled.rule_index(rule))
+}
+
+fn Compiled.question_index(self, question: Question) -> Int fails Refusal {
+  if 0 <= Int(question) < @cards.size { Int(question) } else { fail :unknown_question }
+}
+
+fn Compiled.rule_index(self, rule: Rule) -> Int fails Refusal {
+  if 0 <= Int(rule) < @conclusions.size { Int(rule) } else { fail :unknown_rule }
+}

@@ -1,0 +1,68 @@
+import helpline { Answer, Machine, Question, Rule, Rulebook }
+
+const sticky = Question(0)
+const color = Question(1)
+const waterings = Question(2)
+const soggy = Question(3)
+
+const aphids = Rule(0)
+const rot = Rule(1)
+const thirst = Rule(2)
+
+fn garden() -> Machine {
+  var book = Rulebook.new()
+  is_sticky = book.is_yes(book.yes_no("Sticky?"))
+  is_yellow = book.is_one_of(book.choice("Color?", ["green", "yellow", "brown"]), ["yellow"])
+  is_often = book.is_between(book.number("Waterings?", 0, 14), 4, 14)
+  is_soggy = book.is_yes(book.yes_no("Soggy?"))
+  book.rule("Aphids", book.all([is_sticky, is_yellow]))
+  book.rule("Rot", book.any([book.all([is_yellow, is_often]), is_soggy]))
+  book.rule("Thirst", book.any([is_often, is_soggy]).negated())
+  Machine.new(book)
+}
+
+test "a rule is concluded as soon as it holds" {
+  machine = garden()
+  var call = machine.start()
+  expect call.reply(color, :choice("yellow")).conclusions.is_empty()
+  expect call.reply(waterings, :number(4)).conclusions == [rot]
+  expect call.truth(aphids) == :unknown and call.truth(thirst) == :ruled_out
+  expect call.reply(sticky, :yes).conclusions == [aphids, rot]
+  expect machine.conclusion(rot) == "Rot" and machine.card(soggy).prompt == "Soggy?"
+}
+
+test "a question in a settled part of an open rule doesn't block it" {
+  var call = garden().start()
+  expect call.blockers(rot) == [color, waterings, soggy]
+  call.reply(color, :choice("green"))
+  expect call.blockers(rot) == [soggy] and call.blockers(aphids).is_empty()
+}
+
+test "an answer that the caller is unsure of still blocks its rules" {
+  var call = garden().start()
+  call.reply(color, :choice("yellow"))
+  expect call.reply(sticky, :unsure).conclusions.is_empty()
+  expect call.blockers(aphids) == [sticky] and call.reply_to(sticky) == Answer.unsure
+}
+
+test "a refused reply changes nothing" {
+  var call = garden().start()
+  call.reply(sticky, :yes)
+  before = copy call
+  expect call.reply(sticky, each(Answer.yes, :no, :unsure)) fails :already_replied
+  expect call.reply(color, :yes) fails :wrong_kind
+  expect call.reply(color, :choice("blue")) fails :unknown_option("blue")
+  expect call.reply(waterings, :number(15)) fails :out_of_range(0, 14)
+  expect call.reply(Question(each(-1, 4)), :yes) fails :unknown_question
+  expect call == before
+}
+
+test "another rulebook's rules and questions are refused if they're out of range" {
+  machine = garden()
+  rule = Rule(each(-1, 3))
+  expect machine.conclusion(rule) fails :unknown_rule
+  expect machine.start().truth(rule) fails :unknown_rule
+  expect machine.start().blockers(rule) fails :unknown_rule
+  expect machine.card(Question(4)) fails :unknown_question
+  expect machine.start().reply_to(Question(4)) fails :unknown_question
+}
