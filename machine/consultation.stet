@@ -18,6 +18,9 @@ pub type Consultation { compiled: Frozen<Compiled>, replies: List<Answer?>, stat
 pub data Report {
   // The rules that hold, in the order in which they were stated.
   conclusions: List<Rule>,
+  // Of the questions that have had no reply, the one that blocks the most open rules. A tie goes to
+  // the one that was declared first. It's none when nothing is left that's worth asking.
+  next: Question?,
 }
 
 // Compiles the rulebook as it is now. Later changes to it don't affect the machine.
@@ -51,17 +54,17 @@ pub fn Consultation.reply(edit self, question: Question, answer: Answer) -> igno
     fails Refusal {
   index = @compiled.question_index(question)
   if @replies[index] is not none { fail :already_replied }
-  encoded = @compiled.cards[index].kind.encode(answer)
+  code = @compiled.cards[index].kind.encode(answer)
 
   @replies[index] = answer
-  if encoded is some(code) { @state.answer(@compiled.linked, index, code) }
+  @state.reply(@compiled.linked, index, code)
   @report()
 }
 
 pub fn Consultation.report(self) -> Report {
   var conclusions = List<Rule>()
   for rule in @state.concluded_rules().iter() { conclusions.push(Rule(rule)) }
-  Report { conclusions }
+  Report { conclusions, next: @state.next_question() }
 }
 
 // Returns the reply that a question has had, if any.
@@ -79,8 +82,8 @@ pub fn Consultation.blockers(self, rule: Rule) -> List<Question> fails Refusal {
   @state.blockers(@compiled.linked.program, @compiled.rule_index(rule))
 }
 
-fn Compiled.question_index(self, question: Question) -> Int fails Refusal {
-  if 0 <= Int(question) < @cards.size { Int(question) } else { fail :unknown_question }
+fn Compiled.question_index(self, question: Question) -> u32 fails Refusal {
+  if 0 <= Int(question) < @cards.size { u32(question) } else { fail :unknown_question }
 }
 
 fn Compiled.rule_index(self, rule: Rule) -> Int fails Refusal {

@@ -9,6 +9,7 @@
 import bitset { BitSet }
 import ./bytecode { Address, Program, Truth, compare }
 import ./questions { Question }
+import ./ranking { Ranking }
 import ./rows { Rows }
 
 // A program, with the indexes that lead from an answer to what's waiting for it.
@@ -32,6 +33,7 @@ internal type State {
   answers: List<Int?>,
   slots: List<Slot>,
   concluded: BitSet = BitSet.new(),
+  ranking: Ranking,
   // These two stacks are empty between calls, and are only kept for their memory.
   settled: List<Address> = [],
   released: List<Address> = [],
@@ -53,6 +55,7 @@ internal fn State.new(linked: Linked) -> State {
   var state = State {
     answers: List.filled(linked.asks.count(), none),
     slots: List.filled(linked.program.code.size, Slot {}),
+    ranking: Ranking.new(linked.asks.count()),
   }
 
   var truths = List<Truth>()
@@ -77,8 +80,13 @@ internal fn State.blockers(self, program: Program, rule: Int) -> List<Question> 
 
 internal fn State.concluded_rules(self) -> read BitSet { @concluded }
 
-// Records the answer to a question that had none, and resumes the tests that it was blocking.
-internal fn State.answer(edit self, linked: Linked, question: Int, code: Int) {
+internal fn State.next_question(self) -> Question? { Question(try @ranking.best()) }
+
+// Records the reply to a question that had none. If it's an answer, this resumes the tests that the
+// question was blocking.
+internal fn State.reply(edit self, linked: Linked, question: u32, answer: Int?) {
+  @ranking.set_retired(question, true)
+  code = answer else return
   @answers[question] = code
   for ask in linked.asks.row(question) {
     if not @is_parked(ask) { continue }
@@ -113,6 +121,7 @@ fn State.park_rule(edit self, program: Program, rule: Int, edit truths: List<Tru
   // An instruction comes before all that use it, so its waiters are known by the time it's reached.
   for at in reverse start..end {
     if not @is_parked(u32(at)) { continue }
+    if program.code[at] is :ask(ask) { @ranking.add_blocked_rule(ask.question) }
 
     for operand in program.operands.row(at) {
       if truths[Int(operand) - start] == :unknown {
@@ -150,6 +159,8 @@ fn State.release(edit self, program: Program, first: Address) {
   @released.push(first)
   while @released.pop() is some(at) {
     @slots[at] = Slot {}
+    if program.code[at] is :ask(ask) { @ranking.remove_blocked_rule(ask.question) }
+
     for operand in program.operands.row(at) {
       edit slot = @slots[operand]
       if slot.waiters == 0 { continue }

@@ -33,6 +33,7 @@ fn expect_agreement(call: Consultation, model: Model, replies: [Answer?]) {
   }
 
   expect call.report().conclusions == conclusions
+  expect call.report().next == model.next_question(replies)
 }
 
 test "the machine agrees with the model after every reply" (seed: u32) {
@@ -64,6 +65,27 @@ test "no missing answer could overturn a settled rule" (seed: u32) {
       for rule, formula in model.rules {
         if model.is_true(formula, answers) { expect call.truth(Rule(rule)) != :ruled_out }
       }
+    }
+  }
+}
+
+test "no question is asked twice or in vain, and none is needed after the last" (seed: u32) {
+  var rng = random.new(seed)
+  for _ in 0..10 {
+    model = Model.random(edit rng)
+    var call = model.machine().start(), replies = no_replies()
+    while call.report().next is some(question) {
+      expect replies[Int(question)] is none
+      expect model.rules.any(formula => model.blocks(Int(question), formula, replies))
+      answer = random_answer(edit rng, Int(question))
+      replies[Int(question)] = answer
+      call.reply(question, answer)
+    }
+
+    last = call.report()
+    for question, reply in replies {
+      if reply is not none { continue }
+      expect call.reply(Question(question), random_answer(edit rng, question)) == last
     }
   }
 }

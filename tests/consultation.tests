@@ -66,3 +66,36 @@ test "another rulebook's rules and questions are refused if they're out of range
   expect machine.card(Question(4)) fails :unknown_question
   expect machine.start().reply_to(Question(4)) fails :unknown_question
 }
+
+test "the next question blocks the most open rules, and a tie goes to the first" {
+  var call = garden().start()
+  expect call.report().next == color
+  expect call.reply(color, :choice("brown")).next == soggy
+  expect call.reply(soggy, :no).next == waterings
+  report = call.reply(waterings, :number(0))
+  expect report.next is none and report.conclusions == [thirst]
+}
+
+test "a question that the caller is unsure of isn't asked again" {
+  var call = garden().start()
+  for question in [color, waterings, soggy, sticky] {
+    expect call.report().next == question
+    call.reply(question, :unsure)
+  }
+
+  expect call.report().next is none and call.truth(rot) == :unknown
+}
+
+test "nothing is asked for a test that every answer passes" {
+  var book = Rulebook.new()
+  book.rule("Anywhere", book.is_one_of(book.choice("Where?", ["in", "out"]), ["out", "in"]))
+  days = book.number("Days?", Int.min_value(), Int.max_value())
+  book.rule("Never", book.is_between(days, Int.min_value(), Int.max_value()).negated())
+  report = Machine.new(book).start().report()
+  expect report.conclusions == [Rule(0)] and report.next is none
+}
+
+test "an empty rulebook asks nothing and concludes nothing" {
+  report = Machine.new(Rulebook.new()).start().report()
+  expect report.conclusions.is_empty() and report.next is none
+}

@@ -148,3 +148,13 @@ pub fn Model.blocks(self, asked: Int, formula: Int, replies: [Answer?]) -> Bool 
     :all(parts) | :any(parts) => parts.any(part => @blocks(asked, part, replies))
   }
 }
+
+pub fn Model.next_question(self, replies: [Answer?]) -> Question? {
+  var best: Question? = none, most = 0
+  for question, reply in replies {
+    blocked = @rules.count(formula => @blocks(question, formula, replies))
+    if reply is none and blocked > most { (best, most) = (some(Question(question)), blocked) }
+  }
+
+  best
+}
