@@ -36,6 +36,8 @@ internal data Program {
 
 internal fn Program.rule_count(self) -> Int { @rule_starts.size - 1 }
 
+internal fn Program.conclude_address(self, rule: Int) -> Address { @rule_starts[rule + 1] - 1 }
+
 // Runs a rule from its start, and leaves the truth of each of its instructions in `truths`. The
 // last is the rule's own. `answers` has a code for each question that has been answered.
 internal fn Program.run(self, rule: Int, answers: [Int?], edit truths: List<Truth>) {

@@ -61,6 +61,17 @@ pub fn Consultation.reply(edit self, question: Question, answer: Answer) -> igno
   @report()
 }
 
+// Takes back a reply, and leaves the consultation exactly as if it had never been given. The other
+// replies stay, and this question may be suggested again.
+pub fn Consultation.withdraw(edit self, question: Question) -> ignorable Report fails Refusal {
+  index = @compiled.question_index(question)
+  if @replies[index] is none { fail :no_reply }
+
+  @replies[index] = none
+  @state.withdraw(@compiled.linked, index)
+  @report()
+}
+
 pub fn Consultation.report(self) -> Report {
   var conclusions = List<Rule>()
   for rule in @state.concluded_rules().iter() { conclusions.push(Rule(rule)) }

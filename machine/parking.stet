@@ -64,7 +64,7 @@ internal fn State.new(linked: Linked) -> State {
 }
 
 internal fn State.truth(self, program: Program, rule: Int) -> Truth {
-  if @is_parked(program.rule_starts[rule + 1] - 1) { return :unknown }
+  if @is_parked(program.conclude_address(rule)) { return :unknown }
   if @concluded.has(rule) { :holds } else { :ruled_out }
 }
 
@@ -103,6 +103,22 @@ internal fn State.reply(edit self, linked: Linked, question: u32, answer: Int?) 
       @settle(linked, at, truth == :holds)
     }
   }
+}
+
+// Forgets the reply to a question. An answer may have settled any part of a rule that uses it, so
+// each of those rules is run again from its start.
+internal fn State.withdraw(edit self, linked: Linked, question: u32) {
+  if @answers[question].take() is not none {
+    var truths = List<Truth>()
+    for at in linked.asks.row(question) {
+      :ask(ask) = linked.program.code[at] else panic("`asks` only has the addresses of asks")
+      @concluded.remove(ask.rule)
+      @release(linked.program, linked.program.conclude_address(ask.rule))
+      @park_rule(linked.program, ask.rule, edit truths)
+    }
+  }
+
+  @ranking.set_retired(question, false)
 }
 
 fn State.is_parked(self, at: Address) -> Bool { @slots[at].waiters > 0 }

@@ -5,6 +5,7 @@ pub type Refusal =
   | unknown_condition
   | unknown_rule
   | already_replied
+  | no_reply
   | wrong_kind
   | unknown_option(Text)
   // Holds the lowest and the highest answer that the question takes.
@@ -21,6 +22,7 @@ pub Refusal is Shown {
       :unknown_condition => "that condition isn't in this rulebook"
       :unknown_rule => "that rule isn't in this rulebook"
       :already_replied => "that question already has a reply"
+      :no_reply => "that question has no reply to withdraw"
       :wrong_kind => "that question takes another kind of answer"
       :unknown_option(option) => "\"{option}\" isn't one of that question's options"
       :out_of_range(low, high) => "the answer has to be from {low} to {high}"

@@ -89,3 +89,31 @@ test "no question is asked twice or in vain, and none is needed after the last" 
     }
   }
 }
+
+// `==` compares all of a consultation, including what's parked and the ranking of its questions.
+test "a withdrawal leaves the state that the other replies would have made" (seed: u32) {
+  var rng = random.new(seed)
+  for _ in 0..4 {
+    model = Model.random(edit rng)
+    machine = model.machine()
+    var call = machine.start(), replies = no_replies(), history = List<(Int, Answer)>()
+    for _ in 0..20 {
+      question = rng.below(question_count)
+      if replies[question] is none {
+        answer = random_answer(edit rng, question)
+        replies[question] = answer
+        history.push((question, answer))
+        call.reply(Question(question), answer)
+      } else {
+        replies[question] = none
+        history.retain(((asked, _)) => asked != question)
+        expect call.withdraw(Question(question)) == call.report()
+      }
+
+      var replayed = machine.start()
+      for (asked, answer) in history { replayed.reply(Question(asked), answer) }
+      expect call == replayed
+      expect_agreement(call, model, replies)
+    }
+  }
+}

@@ -99,3 +99,38 @@ test "an empty rulebook asks nothing and concludes nothing" {
   report = Machine.new(Rulebook.new()).start().report()
   expect report.conclusions.is_empty() and report.next is none
 }
+
+test "withdrawing an answer reopens what it settled, and keeps the later answers" {
+  var call = garden().start()
+  call.reply(soggy, :yes)
+  call.reply(color, :choice("green"))
+  expect call.report().conclusions == [rot]
+  report = call.withdraw(soggy)
+  expect report.conclusions.is_empty() and report.next == soggy
+  expect call.blockers(rot) == [soggy] and call.reply_to(color) == Answer.choice("green")
+}
+
+test "an answer that wasn't needed at first counts once another is withdrawn" {
+  var call = garden().start()
+  call.reply(soggy, :yes)
+  call.reply(color, :choice("yellow"))
+  call.reply(waterings, :number(9))
+  expect call.withdraw(soggy).conclusions == [rot]
+}
+
+test "a refused withdrawal changes nothing" {
+  var call = garden().start()
+  call.reply(color, :choice("yellow"))
+  before = copy call
+  expect call.withdraw(sticky) fails :no_reply
+  expect call.withdraw(Question(each(-1, 4))) fails :unknown_question
+  expect call == before
+}
+
+test "consultations that share a machine don't affect each other" {
+  machine = garden()
+  var first = machine.start(), second = machine.start()
+  first.reply(soggy, :yes)
+  expect second == garden().start() and machine.start() == second
+  expect second.reply(soggy, :no).conclusions.is_empty() and first.report().conclusions == [rot]
+}
