@@ -41,13 +41,29 @@ internal fn Program.conclude_address(self, rule: Int) -> Address { @rule_starts[
 // Runs a rule from its start, and leaves the truth of each of its instructions in `truths`. The
 // last is the rule's own. `answers` has a code for each question that has been answered.
 internal fn Program.run(self, rule: Int, answers: [Int?], edit truths: List<Truth>) {
+  // Whatever the missing answers turn out to be, nothing that's settled here is overturned.
+  claim @are_final(truths, @rule_starts[rule], answers)
+  claim if not answers.has(none) { not truths.has(:unknown) }
+  claim truths.size == max(Int(@rule_starts[rule + 1]) - Int(@rule_starts[rule]), 0)
+
   start = Int(@rule_starts[rule])
   truths.clear()
-  for at in start..Int(@rule_starts[rule + 1]) { truths.push(@step(at, answers, truths, start)) }
+  for at in start..Int(@rule_starts[rule + 1]) {
+    invariant truths.size == at - start and @are_final(truths, start, answers)
+    invariant if not answers.has(none) { not truths.has(:unknown) }
+
+    truths.push(@step(at, answers, truths, start))
+  }
 }
 
 // Returns the truth of one instruction, given those of the instructions from `start` up to it.
 fn Program.step(self, at: Int, answers: [Int?], truths: [Truth], start: Int) -> Truth {
+  claim if at == start + truths.size and @are_final(truths, start, answers) {
+    @is_final(result, at, answers)
+  }
+
+  claim if not answers.has(none) and not truths.has(:unknown) { result != :unknown }
+
   match @code[at] {
     :ask(ask) => if answers[ask.question] is none { :unknown } else { :holds }
     :within(check) => compare(answers[check.question], @ranges[check.range], true)
@@ -70,6 +86,18 @@ fn combine(
   decisive: Truth,
   otherwise: Truth,
 ) -> Truth {
+  claim if result == decisive and decisive != otherwise and decisive != :unknown {
+    any operand in operands { truths.get(operand - start) == decisive }
+  }
+
+  claim if result != decisive and result != :unknown {
+    result == otherwise and every operand in operands {
+      truths.get(operand - start) is some(truth) and truth != decisive and truth != :unknown
+    }
+  }
+
+  claim if result == :unknown and otherwise != :unknown { truths.has(:unknown) }
+
   var combined = otherwise
   for operand in operands {
     truth = truths[Int(operand) - start]
@@ -78,4 +106,44 @@ fn combine(
   }
 
   combined
+}
+
+// The claims above are written in terms of these definitions, which are never compiled.
+
+// What an instruction means in ordinary two-valued logic, when every question has an answer.
+spec fn Program.is_true(self, at: Int, full: [Int]) -> Bool {
+  decreases max(at, 0)
+
+  instruction = @code.get(at) else return false
+  match instruction {
+    :ask(_) => true
+    :within(check) => @is_in_range(check, full)
+    :outside(check) => not @is_in_range(check, full)
+    :all | :conclude(_) => every operand in @operands.row_or_empty(at) {
+      operand < at and @is_true(operand, full)
+    }
+    :any => any operand in @operands.row_or_empty(at) { operand < at and @is_true(operand, full) }
+  }
+}
+
+spec fn Program.is_in_range(self, check: Test, full: [Int]) -> Bool {
+  full.get(check.question) is some(code)
+    and @ranges.get(check.range) is some(range)
+    and range.low <= code <= range.high
+}
+
+spec fn fills_in(full: [Int], answers: [Int?]) -> Bool {
+  full.size == answers.size
+    and every question, answer in answers { answer is none or answer == full[question] }
+}
+
+// Whether a truth is either unknown, or right for every way to fill in the missing answers.
+spec fn Program.is_final(self, truth: Truth, at: Int, answers: [Int?]) -> Bool {
+  truth == :unknown or every full: List<Int> {
+    if fills_in(full, answers) { @is_true(at, full) == (truth == :holds) }
+  }
+}
+
+spec fn Program.are_final(self, truths: [Truth], start: Int, answers: [Int?]) -> Bool {
+  every offset, truth in truths { @is_final(truth, start + offset, answers) }
 }

@@ -33,3 +33,12 @@ internal fn Rows.reversed(self) -> Rows {
 
   Rows { starts, items }
 }
+
+// The same as `row`, but defined for every index, as a claim needs.
+internal spec fn Rows.row_or_empty(self, index: Int) -> [u32] {
+  if 0 <= index < @starts.size - 1 and @starts[index] <= @starts[index + 1] <= @items.size {
+    @items[@starts[index]..@starts[index + 1]]
+  } else {
+    []
+  }
+}
