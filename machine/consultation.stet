@@ -52,6 +52,14 @@ pub fn Machine.start(self) -> Consultation {
 // Records a reply to any question that has none yet, whether or not it was the one suggested.
 pub fn Consultation.reply(edit self, question: Question, answer: Answer) -> ignorable Report
     fails Refusal {
+  spec number = Int(question)
+
+  claim succeeds
+    == (0 <= number < @compiled.cards.size
+      and (old @replies)[number] is none
+      and @compiled.cards[number].kind.accepts(answer))
+  claim if fails { identical(self, old self) } else { @replies[number] == answer }
+
   index = @compiled.question_index(question)
   if @replies[index] is not none { fail :already_replied }
   code = @compiled.cards[index].kind.encode(answer)
@@ -64,6 +72,11 @@ pub fn Consultation.reply(edit self, question: Question, answer: Answer) -> igno
 // Takes back a reply, and leaves the consultation exactly as if it had never been given. The other
 // replies stay, and this question may be suggested again.
 pub fn Consultation.withdraw(edit self, question: Question) -> ignorable Report fails Refusal {
+  spec number = Int(question)
+
+  claim succeeds == (0 <= number < @compiled.cards.size and (old @replies)[number] is not none)
+  claim if fails { identical(self, old self) } else { @replies[number] is none }
+
   index = @compiled.question_index(question)
   if @replies[index] is none { fail :no_reply }
 

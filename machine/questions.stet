@@ -34,6 +34,9 @@ internal fn Kind.codes(self) -> Range {
 
 // Returns an answer's code, or none if the caller is unsure.
 internal fn Kind.encode(self, answer: Answer) -> Int? fails Refusal {
+  claim succeeds == @accepts(answer)
+  claim if succeeds { (result is none) == (answer is :unsure) }
+
   match answer {
     :unsure => none
     :yes | :no => {
@@ -50,5 +53,14 @@ internal fn Kind.encode(self, answer: Answer) -> Int? fails Refusal {
       if not range.has(number) { fail :out_of_range(range.low, range.high) }
       number
     }
+  }
+}
+
+// Whether an answer fits this kind of question. Only claims use this.
+internal spec fn Kind.accepts(self, answer: Answer) -> Bool {
+  answer is :unsure or match self {
+    :yes_no => answer is :yes | :no
+    :choice(options) => answer is :choice(option) and options.has(option)
+    :number(range) => answer is :number(number) and range.low <= number <= range.high
   }
 }
