@@ -9,10 +9,17 @@ internal type Ranking {
   // n has the larger of the keys at 2i and 2i + 1. So the largest of all is at 1.
   keys: List<u64>,
 }
+  claim @counts.size <= key_base and @is_retired.size == @counts.size
+  claim @keys.size == 2 * @counts.size and is_tournament(@keys)
+  claim every question, count in @counts {
+    @keys[@counts.size + question] == key_of(u32(question), count, @is_retired[question])
+  }
 
 const key_base = 1 << 32
 
 internal fn Ranking.new(question_count: Size) -> Ranking {
+  require question_count <= key_base
+
   Ranking {
     counts: List.filled(question_count, 0),
     is_retired: List.filled(question_count, false),
@@ -23,23 +30,36 @@ internal fn Ranking.new(question_count: Size) -> Ranking {
 // Returns the first of the questions that block the most rules, or none if no question that's in
 // the running blocks any.
 internal fn Ranking.best(self) -> Int? {
+  claim if result is some(best) { @is_candidate(best) }
+  claim every other, count in @counts {
+    if @is_candidate(other) {
+      result is some(best) and (count < @counts[best] or (count == @counts[best] and best <= other))
+    }
+  }
+
   key = try @keys.get(1)
+  prove every other in 0..@counts.size { @keys[@counts.size + other] <= key } by {
+    top_beats(@keys, @counts.size + other)
+  }
+
+  spec top = origin(@keys, 1)
+  prove key == key_of(u32(top), @counts[top], @is_retired[top])
   if key == 0 { none } else { key_base - 1 - Int(key % key_base) }
 }
 
 internal fn Ranking.add_blocked_rule(edit self, question: u32) {
   @counts[question] += 1
-  @update(question)
+  replay(edit @keys, question, key_of(question, @counts[question], @is_retired[question]))
 }
 
 internal fn Ranking.remove_blocked_rule(edit self, question: u32) {
   @counts[question] -= 1
-  @update(question)
+  replay(edit @keys, question, key_of(question, @counts[question], @is_retired[question]))
 }
 
 internal fn Ranking.set_retired(edit self, question: u32, is_retired: Bool) {
   @is_retired[question] = is_retired
-  @update(question)
+  replay(edit @keys, question, key_of(question, @counts[question], @is_retired[question]))
 }
 
 // A key is larger if its count is, or else if its question is earlier.
@@ -51,14 +71,66 @@ fn key_of(question: u32, count: u32, is_retired: Bool) -> u64 {
   }
 }
 
-// Replays a question's matches, up to the first whose outcome is unchanged.
-fn Ranking.update(edit self, question: u32) {
-  var at = @counts.size + question
-  var key = key_of(question, @counts[question], @is_retired[question])
-  while @keys[at] != key {
-    @keys[at] = key
+// Changes a question's key, and replays its matches up to the first whose outcome is unchanged.
+fn replay(edit keys: List<u64>, question: u32, new_key: u64) {
+  proved require is_tournament(keys), question < keys.size / 2
+
+  spec leaves = (old keys).size / 2
+
+  claim keys.size == old keys.size and is_tournament(keys)
+  claim every at in leaves..keys.size {
+    keys[at] == if at == leaves + question { new_key } else { (old keys)[at] }
+  }
+
+  var at = keys.size / 2 + question, key = new_key
+  while keys[at] != key {
+    invariant keys.size == old keys.size and at >= 1
+    invariant every other in 1..leaves { other == at or keys[other] == winner(keys, other) }
+    invariant if at < leaves {
+      key == winner(keys, at)
+    } else {
+      at == leaves + question and key == new_key
+    }
+
+    invariant every other in leaves..keys.size {
+      keys[other]
+        == if other == leaves + question and at < leaves { new_key } else { (old keys)[other] }
+    }
+
+    keys[at] = key
     if at == 1 { return }
     at /= 2
-    key = max(@keys[2 * at], @keys[2 * at + 1])
+    key = max(keys[2 * at], keys[2 * at + 1])
   }
+}
+
+// The claims above are written in terms of these definitions, which are never compiled.
+
+spec fn Ranking.is_candidate(self, question: Int) -> Bool {
+  0 <= question < @counts.size and not @is_retired[question] and @counts[question] > 0
+}
+
+spec fn winner(keys: [u64], at: Int) -> u64 { max(keys[2 * at], keys[2 * at + 1]) }
+
+spec fn is_tournament(keys: [u64]) -> Bool {
+  keys.size % 2 == 0 and every at in 1..keys.size / 2 { keys[at] == winner(keys, at) }
+}
+
+proof fn top_beats(keys: [u64], at: Int) {
+  require is_tournament(keys), 1 <= at < keys.size
+
+  claim keys[at] <= keys[1]
+
+  if at > 1 { top_beats(keys, at / 2) }
+}
+
+// Returns the question whose key has risen to a position.
+spec fn origin(keys: [u64], at: Int) -> Int {
+  require is_tournament(keys), 1 <= at < keys.size
+  decreases keys.size - at
+
+  claim 0 <= result < keys.size / 2 and keys[keys.size / 2 + result] == keys[at]
+
+  if at >= keys.size / 2 { return at - keys.size / 2 }
+  origin(keys, if keys[at] == keys[2 * at] { 2 * at } else { 2 * at + 1 })
 }
