@@ -1,4 +1,5 @@
 import helpline { Answer, Machine, Question, Rule, Rulebook }
+import tasks
 
 const sticky = Question(0)
 const color = Question(1)
@@ -133,4 +134,18 @@ test "consultations that share a machine don't affect each other" {
   first.reply(soggy, :yes)
   expect second == garden().start() and machine.start() == second
   expect second.reply(soggy, :no).conclusions.is_empty() and first.report().conclusions == [rot]
+}
+
+test "several volunteers can use one machine at the same time" {
+  machine = garden()
+  simulate(only: [], () => {
+    found = tasks.map([Answer.yes, :no, :unsure], answer => {
+      var call = machine.start()
+      call.reply(waterings, :number(0))
+      _ = tasks.sleep(1s)
+      call.reply(soggy, answer).conclusions
+    })
+
+    expect found[0] == [rot] and found[1] == [thirst] and found[2].is_empty()
+  })
 }
