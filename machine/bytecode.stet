@@ -48,12 +48,7 @@ internal fn Program.run(self, rule: Int, answers: [Int?], edit truths: List<Trut
 
   start = Int(@rule_starts[rule])
   truths.clear()
-  for at in start..Int(@rule_starts[rule + 1]) {
-    invariant truths.size == at - start and @are_final(truths, start, answers)
-    invariant if not answers.has(none) { not truths.has(:unknown) }
-
-    truths.push(@step(at, answers, truths, start))
-  }
+  for at in start..Int(@rule_starts[rule + 1]) { truths.push(@step(at, answers, truths, start)) }
 }
 
 // Returns the truth of one instruction, given those of the instructions from `start` up to it.

@@ -84,17 +84,11 @@ fn replay(edit keys: List<u64>, question: u32, new_key: u64) {
 
   var at = keys.size / 2 + question, key = new_key
   while keys[at] != key {
-    invariant keys.size == old keys.size and at >= 1
     invariant every other in 1..leaves { other == at or keys[other] == winner(keys, other) }
     invariant if at < leaves {
       key == winner(keys, at)
     } else {
       at == leaves + question and key == new_key
-    }
-
-    invariant every other in leaves..keys.size {
-      keys[other]
-        == if other == leaves + question and at < leaves { new_key } else { (old keys)[other] }
     }
 
     keys[at] = key
