@@ -18,3 +18,12 @@
    more.
 5. When I withdraw an answer, everything is exactly as if I had never given it.
 6. A reply that's refused changes nothing.
+
+## Other rules
+- Withdrawing an answer keeps every other reply, even one that was only asked for because of it.
+- A rule that's blocked by an `unsure` reply stays open, so its other questions are still asked,
+  even if they could only rule it out.
+- A test that every answer passes, such as `is_one_of` with all the options, is true from the start.
+- `all` of no conditions is true, and `any` of none is false.
+- Prompts, options and conclusions are compared exactly, including case and spaces.
+- A question that no rule uses is never suggested, but a reply to it is accepted.
