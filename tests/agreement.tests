@@ -1,69 +1,87 @@
 // Runs random rulebooks and replies through both the package and the plain model.
 
-import helpline { Answer, Consultation, Question, Rule }
+import helpline { Answer, Consultation, Rule, Truth }
 import random
-import ./model { Model, completions, possible_answers, question_count }
+import ./model { Built, Model, Scale, next_question }
 
-fn no_replies() -> List<Answer?> { List.filled(question_count, none) }
+// The rulebooks that a test draws from one seed. Most are tiny, since those are the quickest.
+const scales: List<Scale> = List.filled(10, Scale.tiny) + [:medium, :medium, :large]
 
-fn random_answer(edit rng: random.Rng, question: Int) -> Answer {
-  answers = possible_answers(question)
+fn no_replies(model: Model) -> List<Answer?> { List.filled(model.answers.size, none) }
+
+fn random_answer(edit rng: random.Rng, model: Model, question: Int) -> Answer {
+  answers = model.answers[question]
   if rng.below(6) == 0 { :unsure } else { answers[rng.below(answers.size)] }
 }
 
-fn shuffled_questions(edit rng: random.Rng) -> List<Int> {
-  var questions = List.filled_by(question_count, question => question)
+fn shuffled_questions(edit rng: random.Rng, model: Model) -> List<Int> {
+  var questions = List.filled_by(model.answers.size, question => question)
   rng.shuffle(edit questions)
   questions
 }
 
-fn expect_agreement(call: Consultation, model: Model, replies: [Answer?]) {
+fn expect_agreement(call: Consultation, model: Model, built: Built, replies: [Answer?]) {
+  verdicts = model.verdicts(replies)
   var conclusions = List<Rule>()
-  for rule, formula in model.rules {
-    truth = model.truth(formula, replies)
-    expect call.truth(Rule(rule)) == truth
-    if truth == :holds { conclusions.push(Rule(rule)) }
-
-    var blockers = List<Question>()
-    for question in 0..question_count {
-      if model.blocks(question, formula, replies) { blockers.push(Question(question)) }
-    }
-
-    expect call.blockers(Rule(rule)) == blockers
+  for number, rule in built.rules {
+    verdict = verdicts[number]
+    expect call.truth(rule) == verdict.truth
+    expect call.blockers(rule) == verdict.blockers.map(question => built.questions[question])
+    if verdict.truth == :holds { conclusions.push(rule) }
   }
 
+  expect built.questions.map(question => call.reply_to(question)) == replies
   expect call.report().conclusions == conclusions
-  expect call.report().next == model.next_question(replies)
+  expect call.report().next == next_question(verdicts, replies).map(next => built.questions[next])
 }
 
 test "the machine agrees with the model after every reply" (seed: u32) {
   var rng = random.new(seed)
-  for _ in 0..10 {
-    model = Model.random(edit rng)
-    var call = model.machine().start(), replies = no_replies()
-    expect_agreement(call, model, replies)
-    for question in shuffled_questions(edit rng) {
-      answer = random_answer(edit rng, question)
+  for scale in scales {
+    model = Model.random(edit rng, scale)
+    built = model.build()
+    var call = built.machine.start(), replies = no_replies(model)
+    expect_agreement(call, model, built, replies)
+    for question in shuffled_questions(edit rng, model) {
+      answer = random_answer(edit rng, model, question)
       replies[question] = answer
-      expect call.reply(Question(question), answer) == call.report()
-      expect_agreement(call, model, replies)
+      expect call.reply(built.questions[question], answer) == call.report()
+      expect_agreement(call, model, built, replies)
     }
   }
+}
+
+// Returns every way to fill in a tiny rulebook's missing answers, and a few for a larger one's.
+fn completions_to_try(
+  edit rng: random.Rng,
+  model: Model,
+  scale: Scale,
+  replies: [Answer?],
+) -> List<List<Answer>> {
+  if scale == :tiny { return model.completions(replies) }
+
+  List.filled_by(4, _ => List.filled_by(replies.size, question => {
+    candidates = model.candidates(question, replies[question])
+    candidates[rng.below(candidates.size)]
+  }))
 }
 
 // This one uses no three-valued logic, in case the model and the machine share a mistake in it.
 test "no missing answer could overturn a settled rule" (seed: u32) {
   var rng = random.new(seed)
-  model = Model.random(edit rng)
-  var call = model.machine().start(), replies = no_replies()
-  for question in shuffled_questions(edit rng) {
-    answer = random_answer(edit rng, question)
-    replies[question] = answer
-    report = call.reply(Question(question), answer)
-    for answers in completions(replies) {
-      expect report.conclusions.all(rule => model.is_true(model.rules[Int(rule)], answers))
-      for rule, formula in model.rules {
-        if model.is_true(formula, answers) { expect call.truth(Rule(rule)) != :ruled_out }
+  for scale in Scale.all {
+    model = Model.random(edit rng, scale)
+    built = model.build()
+    var call = built.machine.start(), replies = no_replies(model)
+    for question in shuffled_questions(edit rng, model) {
+      answer = random_answer(edit rng, model, question)
+      replies[question] = answer
+      announced = Set.of(call.reply(built.questions[question], answer).conclusions)
+      for answers in completions_to_try(edit rng, model, scale, replies) {
+        for number, is_true in model.outcomes(answers) {
+          rule = built.rules[number]
+          expect if is_true { call.truth(rule) != :ruled_out } else { not announced.has(rule) }
+        }
       }
     }
   }
@@ -71,21 +89,23 @@ test "no missing answer could overturn a settled rule" (seed: u32) {
 
 test "no question is asked twice or in vain, and none is needed after the last" (seed: u32) {
   var rng = random.new(seed)
-  for _ in 0..10 {
-    model = Model.random(edit rng)
-    var call = model.machine().start(), replies = no_replies()
-    while call.report().next is some(question) {
-      expect replies[Int(question)] is none
-      expect model.rules.any(formula => model.blocks(Int(question), formula, replies))
-      answer = random_answer(edit rng, Int(question))
-      replies[Int(question)] = answer
-      call.reply(question, answer)
+  for scale in scales {
+    model = Model.random(edit rng, scale)
+    built = model.build()
+    var call = built.machine.start(), replies = no_replies(model)
+    while call.report().next is some(next) {
+      question = built.questions.find(next) else panic("it's one of the rulebook's questions")
+      expect replies[question] is none
+      expect model.verdicts(replies).any(verdict => verdict.blockers.has(question))
+      answer = random_answer(edit rng, model, question)
+      replies[question] = answer
+      call.reply(next, answer)
     }
 
     last = call.report()
     for question, reply in replies {
       if reply is not none { continue }
-      expect call.reply(Question(question), random_answer(edit rng, question)) == last
+      expect call.reply(built.questions[question], random_answer(edit rng, model, question)) == last
     }
   }
 }
@@ -93,27 +113,27 @@ test "no question is asked twice or in vain, and none is needed after the last" 
 // `==` compares all of a consultation, including what's parked and the ranking of its questions.
 test "a withdrawal leaves the state that the other replies would have made" (seed: u32) {
   var rng = random.new(seed)
-  for _ in 0..4 {
-    model = Model.random(edit rng)
-    machine = model.machine()
-    var call = machine.start(), replies = no_replies(), history = List<(Int, Answer)>()
-    for _ in 0..20 {
-      question = rng.below(question_count)
+  for scale in scales.last_items(7) {
+    model = Model.random(edit rng, scale)
+    built = model.build()
+    var call = built.machine.start(), replies = no_replies(model), history = List<(Int, Answer)>()
+    for _ in 0..20 + replies.size {
+      question = rng.below(replies.size)
       if replies[question] is none {
-        answer = random_answer(edit rng, question)
+        answer = random_answer(edit rng, model, question)
         replies[question] = answer
         history.push((question, answer))
-        call.reply(Question(question), answer)
+        call.reply(built.questions[question], answer)
       } else {
         replies[question] = none
         history.retain(((asked, _)) => asked != question)
-        expect call.withdraw(Question(question)) == call.report()
+        expect call.withdraw(built.questions[question]) == call.report()
       }
 
-      var replayed = machine.start()
-      for (asked, answer) in history { replayed.reply(Question(asked), answer) }
+      var replayed = built.machine.start()
+      for (asked, answer) in history { replayed.reply(built.questions[asked], answer) }
       expect call == replayed
-      expect_agreement(call, model, replies)
+      expect_agreement(call, model, built, replies)
     }
   }
 }

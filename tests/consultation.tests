@@ -119,6 +119,20 @@ test "an answer that wasn't needed at first counts once another is withdrawn" {
   expect call.withdraw(soggy).conclusions == [rot]
 }
 
+test "a large answer is still the same answer after another is withdrawn" {
+  number = each(1001, -1001, 1 << 32, (1 << 53) + 1, Int.min_value(), Int.max_value())
+  var book = Rulebook.new()
+  seeds = book.number("Seeds?", Int.min_value(), Int.max_value())
+  crowded = book.yes_no("Crowded?")
+  rule =
+    book.rule("Thin them", book.any([book.is_between(seeds, number, number), book.is_yes(crowded)]))
+
+  var call = Machine.new(book).start()
+  call.reply(crowded, :yes)
+  call.reply(seeds, :number(number))
+  expect call.withdraw(crowded).conclusions == [rule]
+}
+
 test "a refused withdrawal changes nothing" {
   var call = garden().start()
   call.reply(color, :choice("yellow"))

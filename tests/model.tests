@@ -1,39 +1,45 @@
-// A slow, plain version of the machine, written from the spec. It walks each rule's conditions
-// afresh whenever it's asked anything, and uses none of the package's logic.
+// A slow, plain version of the machine, written from the spec. It works every formula out afresh
+// whenever it's asked anything, and uses none of the package's logic.
 
-import helpline { Answer, Condition, Machine, Question, Rulebook, Truth }
+import helpline { Answer, Condition, Machine, Question, Rule, Rulebook, Truth }
 import random
 
-// Questions 0 to 2 are yes-or-no, 3 is a choice and 4 is a number.
-pub const question_count = 5
-const color = 3
-const degrees = 4
-const colors: List<Text> = ["green", "yellow", "brown"]
+// The most that a drawn rulebook has of each thing. A tiny one has so few answers that a test can
+// try them all, and a large one has more rules and options than a word has bits.
+pub table Scale | questions: Int | options: Int | tests: Int | joins: Int | rules: Int {
+  tiny          | 5              | 4            | 8          | 12         | 6
+  medium        | 12             | 9            | 24         | 30         | 20
+  large         | 40             | 70           | 70         | 70         | 150
+}
 
-// Parts are positions of earlier formulas, so formulas share them.
+type Topic = yes_no | choice(List<Text>) | number(Int, Int)
+
+// A test starts with its question's position. Parts are positions of earlier formulas, so formulas
+// share them.
 type Formula =
   | is_yes(Int)
   | is_no(Int)
-  | is_one_of(List<Text>)
-  | is_between(Int, Int)
+  | is_one_of(Int, List<Text>)
+  | is_between(Int, Int, Int)
   | opposite(Int)
   | all(List<Int>)
   | any(List<Int>)
 
-pub type Model { formulas: List<Formula>, pub rules: List<Int> }
-
-pub fn possible_answers(question: Int) -> List<Answer> {
-  match question {
-    3 => colors.map(option => Answer.choice(option))
-    4 => [:number(-1), :number(0), :number(1), :number(2)]
-    else => [:yes, :no]
-  }
+pub type Model {
+  topics: List<Topic>,
+  formulas: List<Formula>,
+  pub rules: List<Int>,
+  // For each question, enough of its answers to get every outcome of its tests.
+  pub answers: List<List<Answer>>,
 }
 
-pub fn Model.random(edit rng: random.Rng) -> Model {
-  var formulas = List<Formula>()
-  for _ in 0..2 + rng.below(6) { formulas.push(random_test(edit rng)) }
-  for _ in 0..rng.below(12) {
+// The same rules in the real package.
+pub data Built { machine: Machine, questions: List<Question>, rules: List<Rule> }
+
+pub fn Model.random(edit rng: random.Rng, scale: Scale) -> Model {
+  topics = List.filled_by(rng.between(1, scale.questions), _ => random_topic(edit rng, scale))
+  var formulas = List.filled_by(rng.between(2, scale.tests), _ => random_test(edit rng, topics))
+  for _ in 0..rng.between(0, scale.joins) {
     parts = List.filled_by(rng.below(5), _ => rng.below(formulas.size))
     formulas.push(match rng.below(5) {
       0 => :opposite(rng.below(formulas.size))
@@ -42,118 +48,209 @@ pub fn Model.random(edit rng: random.Rng) -> Model {
     })
   }
 
-  Model { formulas, rules: List.filled_by(rng.below(7), _ => rng.below(formulas.size)) }
+  rules = List.filled_by(rng.between(0, scale.rules), _ => rng.below(formulas.size))
+  answers = List.filled_by(topics.size, question => telling_answers(topics, formulas, question))
+  Model { topics, formulas, rules, answers }
 }
 
-fn random_test(edit rng: random.Rng) -> Formula {
-  match rng.below(5) {
-    0 | 1 => :is_yes(rng.below(3))
-    2 => :is_no(rng.below(3))
-    3 => :is_one_of(List.filled_by(1 + rng.below(3), _ => colors[rng.below(3)]))
+fn random_topic(edit rng: random.Rng, scale: Scale) -> Topic {
+  match rng.below(4) {
+    0 | 1 => :yes_no
+    2 => :choice(List.filled_by(rng.between(1, scale.options), option => "Option {option}"))
     else => {
-      fitting = rng.below(4) - 1
-      :is_between(fitting - rng.below(3), fitting + rng.below(3))
+      first = random_number(edit rng)
+      second = if scale == :tiny { nudged(first, rng.below(4)) } else { random_number(edit rng) }
+      :number(min(first, second), max(first, second))
     }
   }
 }
 
-// Builds the same rules with the real package.
-pub fn Model.machine(self) -> Machine {
-  var book = Rulebook.new(), built = List<Condition>()
-  for question in 0..3 { _ = book.yes_no("Symptom {question}?") }
-  _ = book.choice("Color?", ["green", "yellow", "brown"])
-  _ = book.number("Degrees?", -1, 2)
+// Favors the numbers at which a narrower type would wrap, or a float would round.
+fn random_number(edit rng: random.Rng) -> Int {
+  anchor = match rng.below(4) {
+    0 => 0
+    1 => rng.between(-5000, 5000)
+    2 => [-1, 1][rng.below(2)] * (1 << [7, 8, 15, 16, 31, 32, 53, 62][rng.below(8)])
+    else => [Int.min_value(), Int.max_value()][rng.below(2)]
+  }
+
+  nudged(anchor, rng.between(-2, 2))
+}
+
+fn nudged(number: Int, change: Int) -> Int { number.checked_add(change) else number }
+
+fn random_test(edit rng: random.Rng, topics: [Topic]) -> Formula {
+  question = rng.below(topics.size)
+  match topics[question] {
+    :yes_no => if rng.below(3) == 0 { :is_no(question) } else { :is_yes(question) }
+    :choice(options) => {
+      count = rng.between(1, options.size)
+      :is_one_of(question, List.filled_by(count, _ => options[rng.below(options.size)]))
+    }
+    :number(low, high) => {
+      // The test's range has an answer that fits, but may reach beyond the question's.
+      fitting =
+        nudged(random_number(edit rng).clamp(low, high), rng.between(-2, 2)).clamp(low, high)
+      ends = List.filled_by(2, _ => {
+        if rng.below(2) == 0 {
+          nudged(fitting, rng.between(-2, 2))
+        } else {
+          random_number(edit rng)
+        }
+      })
+
+      :is_between(question, min(fitting, ends[0]), max(fitting, ends[1]))
+    }
+  }
+}
+
+// A number's are the ends of its range and of each of its tests, with their neighbors.
+fn telling_answers(topics: [Topic], formulas: [Formula], question: Int) -> List<Answer> {
+  match topics[question] {
+    :yes_no => [:yes, :no]
+    :choice(options) => options.map(option => Answer.choice(option))
+    :number(low, high) => {
+      var ends: List<Int> = [low, high], numbers = Set<Int>()
+      for formula in formulas {
+        if formula is :is_between(asked, first, last) and asked == question {
+          ends.extend([first, last])
+        }
+      }
+
+      for end in ends {
+        for change in -1..=1 { numbers.add(nudged(end, change).clamp(low, high)) }
+      }
+
+      numbers.map(number => Answer.number(number))
+    }
+  }
+}
+
+pub fn Model.build(self) -> Built {
+  var book = Rulebook.new(), questions = List<Question>(), built = List<Condition>()
+  for number, topic in @topics {
+    prompt = "Question {number}?"
+    questions.push(match topic {
+      :yes_no => book.yes_no(prompt)
+      :choice(options) => book.choice(prompt, options.map(option => option[..]))
+      :number(low, high) => book.number(prompt, low, high)
+    })
+  }
+
   for formula in @formulas {
     built.push(match formula {
-      :is_yes(question) => book.is_yes(Question(question))
-      :is_no(question) => book.is_no(Question(question))
-      :is_one_of(options) => book.is_one_of(Question(color), options.map(option => option[..]))
-      :is_between(low, high) => book.is_between(Question(degrees), low, high)
+      :is_yes(question) => book.is_yes(questions[question])
+      :is_no(question) => book.is_no(questions[question])
+      :is_one_of(question, options) => {
+        book.is_one_of(questions[question], options.map(option => option[..]))
+      }
+      :is_between(question, low, high) => book.is_between(questions[question], low, high)
       :opposite(part) => built[part].negated()
       :all(parts) => book.all(parts.map(part => built[part]))
       :any(parts) => book.any(parts.map(part => built[part]))
     })
   }
 
-  for rule, formula in @rules { book.rule("Problem {rule}", built[formula]) }
-  Machine.new(book)
+  rules = List.filled_by(@rules.size, rule => book.rule("Problem {rule}", built[@rules[rule]]))
+  Built { machine: Machine.new(book), questions, rules }
 }
 
-// Ordinary two-valued logic, for a caller who has answered everything.
-pub fn Model.is_true(self, formula: Int, answers: [Answer]) -> Bool {
-  match @formulas[formula] {
-    :is_yes(question) => answers[question] == :yes
-    :is_no(question) => answers[question] == :no
-    :is_one_of(options) => answers[color] is :choice(option) and options.has(option)
-    :is_between(low, high) => answers[degrees] is :number(number) and low <= number <= high
-    :opposite(part) => not @is_true(part, answers)
-    :all(parts) => parts.all(part => @is_true(part, answers))
-    :any(parts) => parts.any(part => @is_true(part, answers))
+fn Formula.question(self) -> Int? {
+  match self {
+    :is_yes(question) | :is_no(question) => question
+    :is_one_of(question, _) | :is_between(question, _, _) => question
+    :opposite(_) | :all(_) | :any(_) => none
   }
 }
 
+fn Formula.passes(self, answer: Answer) -> Bool {
+  match self {
+    :is_yes(_) => answer == :yes
+    :is_no(_) => answer == :no
+    :is_one_of(_, options) => answer is :choice(option) and options.has(option)
+    :is_between(_, low, high) => answer is :number(number) and low <= number <= high
+    :opposite(_) | :all(_) | :any(_) => panic("only a test looks at an answer")
+  }
+}
+
+// Returns each rule's truth in ordinary two-valued logic, for a caller who has answered everything.
+pub fn Model.outcomes(self, answers: [Answer]) -> List<Bool> {
+  var found = List<Bool>()
+  for formula in @formulas {
+    found.push(match formula {
+      :opposite(part) => not found[part]
+      :all(parts) => parts.all(part => found[part])
+      :any(parts) => parts.any(part => found[part])
+      else => formula.passes(answers[formula.question() else panic("it's a test")])
+    })
+  }
+
+  @rules.map(formula => found[formula])
+}
+
+// Returns the answers that a question could still turn out to have.
+pub fn Model.candidates(self, question: Int, reply: Answer?) -> List<Answer> {
+  if reply is some(answer) and answer != :unsure { [answer] } else { @answers[question] }
+}
+
 // Returns every way to fill in the missing answers.
-pub fn completions(replies: [Answer?]) -> List<List<Answer>> {
+pub fn Model.completions(self, replies: [Answer?]) -> List<List<Answer>> {
   var found: List<List<Answer>> = [[]]
   for question, reply in replies {
-    found = found.flat_map(start => candidates(question, reply).map(answer => start + [answer]))
+    found = found.flat_map(start => @candidates(question, reply).map(answer => start + [answer]))
   }
 
   found
 }
 
-fn candidates(question: Int, reply: Answer?) -> List<Answer> {
-  if reply is some(answer) and answer != :unsure { [answer] } else { possible_answers(question) }
+// `blockers` has the questions that are reached through unknown formulas alone, in order.
+pub data Verdict { truth: Truth, blockers: List<Int> = [] }
+
+// Returns each rule's verdict in three-valued logic.
+pub fn Model.verdicts(self, replies: [Answer?]) -> List<Verdict> {
+  var found = List<Verdict>()
+  for formula in @formulas {
+    found.push(match formula {
+      :opposite(part) => opposite(found[part])
+      :all(parts) => all_of(parts.map(part => found[part]))
+      :any(parts) => opposite(all_of(parts.map(part => opposite(found[part]))))
+      else => @test_verdict(formula, replies)
+    })
+  }
+
+  @rules.map(formula => found[formula])
 }
 
-pub fn Model.truth(self, formula: Int, replies: [Answer?]) -> Truth {
-  match @formulas[formula] {
-    :is_yes(question) | :is_no(question) => @test_truth(formula, question, replies)
-    :is_one_of(_) => @test_truth(formula, color, replies)
-    :is_between(_, _) => @test_truth(formula, degrees, replies)
-    :opposite(part) => match @truth(part, replies) {
-      :holds => :ruled_out
-      :ruled_out => :holds
-      :unknown => :unknown
-    }
-    :all(parts) => {
-      truths = parts.map(part => @truth(part, replies))
-      if truths.has(:ruled_out) { return :ruled_out }
-      if truths.has(:unknown) { :unknown } else { :holds }
-    }
-    :any(parts) => {
-      truths = parts.map(part => @truth(part, replies))
-      if truths.has(:holds) { return :holds }
-      if truths.has(:unknown) { :unknown } else { :ruled_out }
-    }
+fn opposite(verdict: Verdict) -> Verdict {
+  match verdict.truth {
+    :holds => Verdict { truth: :ruled_out }
+    :ruled_out => Verdict { truth: :holds }
+    :unknown => verdict
   }
 }
 
-fn Model.test_truth(self, formula: Int, question: Int, replies: [Answer?]) -> Truth {
-  outcomes = candidates(question, replies[question])
-    .map(answer => @is_true(formula, List.filled(question_count, answer)))
-
-  if not outcomes.has(true) { :ruled_out } else if outcomes.has(false) { :unknown } else { :holds }
-}
-
-// A question blocks a formula if it's reached from there through unknown formulas alone.
-pub fn Model.blocks(self, asked: Int, formula: Int, replies: [Answer?]) -> Bool {
-  if @truth(formula, replies) != :unknown { return false }
-
-  match @formulas[formula] {
-    :is_yes(question) | :is_no(question) => asked == question
-    :is_one_of(_) => asked == color
-    :is_between(_, _) => asked == degrees
-    :opposite(part) => @blocks(asked, part, replies)
-    :all(parts) | :any(parts) => parts.any(part => @blocks(asked, part, replies))
+fn all_of(parts: [Verdict]) -> Verdict {
+  if parts.any(part => part.truth == :ruled_out) { return Verdict { truth: :ruled_out } }
+  if parts.all(part => part.truth == :holds) { return Verdict { truth: :holds } }
+  Verdict {
+    truth: :unknown,
+    blockers: Set.of(parts.flat_map(part => part.blockers)).keys().sorted(),
   }
 }
 
-pub fn Model.next_question(self, replies: [Answer?]) -> Question? {
-  var best: Question? = none, most = 0
+fn Model.test_verdict(self, formula: Formula, replies: [Answer?]) -> Verdict {
+  question = formula.question() else panic("it's a test")
+  passed = @candidates(question, replies[question]).map(answer => formula.passes(answer))
+  if not passed.has(true) { return Verdict { truth: :ruled_out } }
+  if not passed.has(false) { return Verdict { truth: :holds } }
+  Verdict { truth: :unknown, blockers: [question] }
+}
+
+pub fn next_question(verdicts: [Verdict], replies: [Answer?]) -> Int? {
+  var best: Int? = none, most = 0
   for question, reply in replies {
-    blocked = @rules.count(formula => @blocks(question, formula, replies))
-    if reply is none and blocked > most { (best, most) = (some(Question(question)), blocked) }
+    blocked = verdicts.count(verdict => verdict.blockers.has(question))
+    if reply is none and blocked > most { (best, most) = (some(question), blocked) }
   }
 
   best
