@@ -18,6 +18,7 @@
    more.
 5. When I withdraw an answer, everything is exactly as if I had never given it.
 6. A reply that's refused changes nothing.
+7. A question, a condition or a rule from another rulebook is never taken for a different one.
 
 ## Other rules
 - Withdrawing an answer keeps every other reply, even one that was only asked for because of it.

@@ -44,6 +44,7 @@ demo/ takes a whole call at the terminal. To try it, run
 | `book.all`, `book.any`, `condition.negated()` | Combines conditions. One can be reused anywhere. |
 | `book.rule(conclusion, condition)` | States a rule. |
 | `Machine.new(book)`, `machine.start()` | Compiles the rules once, and begins one caller's consultation. |
+| `machine.questions()`, `machine.rules()` | Lists them all. Each is at the position that's its `number`, so a saved number can be looked up. |
 | `machine.card(question)`, `machine.conclusion(rule)` | Gives the words to read out. |
 | `call.report()` | Returns `conclusions`, in the rules' order, and `next`, which is none when nothing is worth asking. A tie goes to the question that was declared first. |
 | `call.reply(question, answer)` | Records `:yes`, `:no`, `:choice(option)`, `:number(n)` or `:unsure`, and returns the report. Questions can be answered in any order. To change a reply, withdraw it first. |
@@ -51,8 +52,10 @@ demo/ takes a whole call at the terminal. To try it, run
 | `call.truth(rule)`, `call.blockers(rule)`, `call.reply_to(question)` | Says whether a rule holds, which missing answers block it, and what was replied. |
 
 A method fails with a `Refusal` if an answer or a test doesn't fit its question, if no answer could pass
-a test, or if a prompt, an option or a conclusion is given twice. Use a Question, a Condition or a Rule
-only with its own rulebook, since one from another is noticed only if its number is out of range.
+a test, or if a prompt, an option or a conclusion is given twice. A Question, a Condition or a Rule
+from another rulebook is refused too, unless this one has just the same thing in the same position.
+That's told by a hash of what it says (64 bits, or 32 for a Rule), which catches mistakes but not a
+deliberate forgery.
 
 ## What's proved
 These hold for every call that returns or is refused. Freedom from panics is only tested.

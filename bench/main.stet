@@ -3,10 +3,9 @@
 import helpline { Answer, Condition, Kind, Machine, Question, Rulebook }
 import random
 
-fn random_test(edit book: Rulebook, edit rng: random.Rng, question_count: Int) -> Condition {
-  number = rng.below(question_count)
-  question = Question(number)
-  condition = match number % 3 {
+fn random_test(edit book: Rulebook, edit rng: random.Rng, questions: [Question]) -> Condition {
+  question = questions[rng.below(questions.size)]
+  condition = match question.number % 3 {
     0 => book.is_yes(question)
     1 => book.is_one_of(question, [["a", "b", "c"][rng.below(3)]])
     else => book.is_between(question, rng.below(50), 50 + rng.below(49))
@@ -18,17 +17,17 @@ fn random_test(edit book: Rulebook, edit rng: random.Rng, question_count: Int) -
 // Each rule needs one test from each of four pairs.
 fn random_rulebook(edit rng: random.Rng, question_count: Int, rule_count: Int) -> Rulebook {
   var book = Rulebook.new()
-  for number in 0..question_count {
-    _ = match number % 3 {
+  questions = List.filled_by(question_count, number => {
+    match number % 3 {
       0 => book.yes_no("{number}")
       1 => book.choice("{number}", ["a", "b", "c"])
       else => book.number("{number}", 0, 99)
     }
-  }
+  })
 
   for number in 0..rule_count {
     pairs = List.filled_by(4, _ => {
-      book.any(List.filled_by(2, _ => random_test(edit book, edit rng, question_count)))
+      book.any(List.filled_by(2, _ => random_test(edit book, edit rng, questions)))
     })
 
     book.rule("{number}", book.all(pairs))

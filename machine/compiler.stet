@@ -28,7 +28,7 @@ internal fn compile(book: Rulebook) -> Program fails Refusal {
     ask_addresses: List.filled(book.cards.size, none),
   }
 
-  for _, condition in book.rules { compiler.emit_rule(book.nodes, condition) }
+  for condition in book.conditions { compiler.emit_rule(book.nodes, condition) }
   take compiler.program
 }
 
@@ -70,7 +70,7 @@ fn Compiler.emit_rule(edit self, nodes: [Node], root: Condition) fails Refusal {
 fn Compiler.instruction_for(edit self, node: Node, is_negated: Bool) -> Instruction {
   match node {
     :test(question, range) => {
-      check = Test { question: u32(question), range: @position_of(range) }
+      check = Test { question: u32(question.number), range: @position_of(range) }
       if is_negated { :outside(check) } else { :within(check) }
     }
     :all(_) => if is_negated { :any } else { :all }
@@ -80,10 +80,10 @@ fn Compiler.instruction_for(edit self, node: Node, is_negated: Bool) -> Instruct
 
 // Returns the address of this rule's `ask` for a question, and emits it if there's none yet.
 fn Compiler.ask_for(edit self, question: Question) -> Address fails Refusal {
-  if @ask_addresses[Int(question)] is some(at) and at >= @rule_start { return at }
+  if @ask_addresses[question.number] is some(at) and at >= @rule_start { return at }
 
-  at = @emit(:ask(Ask { question: u32(question), rule: u32(@program.rule_count()) }), [])
-  @ask_addresses[Int(question)] = at
+  at = @emit(:ask(Ask { question: u32(question.number), rule: u32(@program.rule_count()) }), [])
+  @ask_addresses[question.number] = at
   at
 }
 

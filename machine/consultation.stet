@@ -10,7 +10,14 @@ import ./rulebook { Rule, Rulebook }
 // A compiled rulebook. It never changes, and any number of consultations can share it.
 pub type Machine { compiled: Frozen<Compiled> }
 
-type Compiled { cards: List<Card>, conclusions: List<Text>, linked: Linked, unanswered: State }
+type Compiled {
+  questions: List<Question>,
+  cards: List<Card>,
+  rules: List<Rule>,
+  conclusions: List<Text>,
+  linked: Linked,
+  unanswered: State,
+}
 
 // One call to the helpline.
 pub type Consultation { compiled: Frozen<Compiled>, replies: List<Answer?>, state: State }
@@ -27,13 +34,27 @@ pub data Report {
 pub fn Machine.new(book: Rulebook) -> Machine fails Refusal {
   linked = Linked.new(compile(book), book.cards.size)
   unanswered = State.new(linked)
-  compiled = Compiled { cards: book.cards, conclusions: book.rules.keys(), linked, unanswered }
+  compiled = Compiled {
+    questions: book.questions,
+    cards: book.cards,
+    rules: book.rules,
+    conclusions: book.conclusions.keys(),
+    linked,
+    unanswered,
+  }
+
   Machine { compiled: Frozen.of(compiled) }
 }
 
+// Returns all the questions, each at the position that's its number.
+pub fn Machine.questions(self) -> [Question] { @compiled.questions }
+
+// Returns all the rules, each at the position that's its number.
+pub fn Machine.rules(self) -> [Rule] { @compiled.rules }
+
 // Returns a question's prompt, and the kind of answer that it takes.
 pub fn Machine.card(self, question: Question) -> read Card fails Refusal {
-  @compiled.cards.get(Int(question)) else fail :unknown_question
+  @compiled.cards[@compiled.question_index(question)]
 }
 
 pub fn Machine.conclusion(self, rule: Rule) -> Str fails Refusal {
@@ -52,10 +73,10 @@ pub fn Machine.start(self) -> Consultation {
 // Records a reply to any question that has none yet, whether or not it was the one suggested.
 pub fn Consultation.reply(edit self, question: Question, answer: Answer) -> ignorable Report
     fails Refusal {
-  spec number = Int(question)
+  spec number = question.number
 
   claim succeeds
-    == (0 <= number < @compiled.cards.size
+    == (@compiled.questions.get(number) == question
       and (old @replies)[number] is none
       and @compiled.cards[number].kind.accepts(answer))
   claim if fails { identical(self, old self) } else { @replies[number] == answer }
@@ -72,9 +93,10 @@ pub fn Consultation.reply(edit self, question: Question, answer: Answer) -> igno
 // Takes back a reply, and leaves the consultation exactly as if it had never been given. The other
 // replies stay, and this question may be suggested again.
 pub fn Consultation.withdraw(edit self, question: Question) -> ignorable Report fails Refusal {
-  spec number = Int(question)
+  spec number = question.number
 
-  claim succeeds == (0 <= number < @compiled.cards.size and (old @replies)[number] is not none)
+  claim succeeds
+    == (@compiled.questions.get(number) == question and (old @replies)[number] is not none)
   claim if fails { identical(self, old self) } else { @replies[number] is none }
 
   index = @compiled.question_index(question)
@@ -87,8 +109,8 @@ pub fn Consultation.withdraw(edit self, question: Question) -> ignorable Report 
 
 pub fn Consultation.report(self) -> Report {
   var conclusions = List<Rule>()
-  for rule in @state.concluded_rules().iter() { conclusions.push(Rule(rule)) }
-  Report { conclusions, next: @state.next_question() }
+  for rule in @state.concluded_rules().iter() { conclusions.push(@compiled.rules[rule]) }
+  Report { conclusions, next: @state.next_question().map(number => @compiled.questions[number]) }
 }
 
 // Returns the reply that a question has had, if any.
@@ -103,13 +125,16 @@ pub fn Consultation.truth(self, rule: Rule) -> Truth fails Refusal {
 // Returns the questions whose missing answers block a rule, in the order in which they were
 // declared. It's empty exactly when the rule is settled.
 pub fn Consultation.blockers(self, rule: Rule) -> List<Question> fails Refusal {
-  @state.blockers(@compiled.linked.program, @compiled.rule_index(rule))
+  numbers = @state.blockers(@compiled.linked.program, @compiled.rule_index(rule))
+  numbers.map(number => @compiled.questions[number])
 }
 
 fn Compiled.question_index(self, question: Question) -> u32 fails Refusal {
-  if 0 <= Int(question) < @cards.size { u32(question) } else { fail :unknown_question }
+  if @questions.get(question.number) != question { fail :unknown_question }
+  u32(question.number)
 }
 
 fn Compiled.rule_index(self, rule: Rule) -> Int fails Refusal {
-  if 0 <= Int(rule) < @conclusions.size { Int(rule) } else { fail :unknown_rule }
+  if @rules.get(rule.number) != rule { fail :unknown_rule }
+  rule.number
 }

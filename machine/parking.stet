@@ -8,7 +8,6 @@
 
 import bitset { BitSet }
 import ./bytecode { Address, Program, Truth, compare }
-import ./questions { Question }
 import ./ranking { Ranking }
 import ./rows { Rows }
 
@@ -68,10 +67,10 @@ internal fn State.truth(self, program: Program, rule: Int) -> Truth {
   if @concluded.has(rule) { :holds } else { :ruled_out }
 }
 
-internal fn State.blockers(self, program: Program, rule: Int) -> List<Question> {
-  var blockers = List<Question>()
+internal fn State.blockers(self, program: Program, rule: Int) -> List<u32> {
+  var blockers = List<u32>()
   for at in program.rule_starts[rule]..program.rule_starts[rule + 1] {
-    if program.code[at] is :ask(ask) and @is_parked(at) { blockers.push(Question(ask.question)) }
+    if program.code[at] is :ask(ask) and @is_parked(at) { blockers.push(ask.question) }
   }
 
   blockers.sort()
@@ -80,7 +79,7 @@ internal fn State.blockers(self, program: Program, rule: Int) -> List<Question> 
 
 internal fn State.concluded_rules(self) -> read BitSet { @concluded }
 
-internal fn State.next_question(self) -> Question? { Question(try @ranking.best()) }
+internal fn State.next_question(self) -> Int? { @ranking.best() }
 
 // Records the reply to a question that had none. If it's an answer, this resumes the tests that the
 // question was blocking.

@@ -2,10 +2,12 @@
 // encoded as an Int, so that every test of an answer is a test of a range.
 
 import ./refusal { Refusal }
+import ./stamps { Stamp }
 
-// Stands for a question, and only means something with the rulebook that it came from. Its number
-// is its position there, counting from 0.
-pub type Question = distinct Int
+// Stands for a question. Its number is its position in its rulebook, counting from 0. Another
+// rulebook refuses it, unless that has the same card in the same position.
+pub type Question { pub readonly number: Size, internal stamp: Stamp }
+Question is Ordered
 
 // Both ends are included.
 pub data Range { low: Int, high: Int }
@@ -22,6 +24,17 @@ const no_code = 0
 internal const yes_code = 1
 
 pub fn Range.has(self, number: Int) -> Bool { @low <= number <= @high }
+
+internal fn Question.new(number: Size, card: Card) -> Question {
+  var stamp = Stamp.of_text(card.prompt)
+  match card.kind {
+    :yes_no => {}
+    :choice(options) => for option in options { stamp = stamp.then(Stamp.of_text(option)) }
+    :number(range) => stamp = stamp.then_number(range.low).then_number(range.high)
+  }
+
+  Question { number, stamp }
+}
 
 // Returns the range of the codes that answers to this kind of question can have.
 internal fn Kind.codes(self) -> Range {

@@ -2,24 +2,37 @@
 
 import ./questions { Card, Question, Range, yes_code }
 import ./refusal { Refusal }
+import ./stamps { Stamp }
 
-// Stands for a rule, and only means something with the rulebook that it came from. Its number is
-// its position there, counting from 0.
-pub type Rule = distinct Int
+// Stands for a rule. Its number is its position in its rulebook, counting from 0. Another rulebook
+// refuses it, unless that has the same rule in the same position.
+pub type Rule {
+  pub readonly number: u32,
+  // Every report copies its rules, and a whole stamp would make a long one a fifth slower.
+  half_stamp: u32,
+}
+
+Rule is Ordered
 
 // Something that may be true of a caller's answers. It can be used in any number of other
-// conditions and rules, but only in the rulebook that it came from.
-pub type Condition { internal node: Size, internal is_negated: Bool = false }
+// conditions and rules. Another rulebook refuses it, unless it means just the same there.
+pub type Condition { internal node: Size, internal is_negated: Bool = false, stamp: Stamp }
 
 // A node only refers to earlier ones, so conditions can't form a cycle.
 internal type Node = test(Question, Range) | all(List<Condition>) | any(List<Condition>)
 
 pub type Rulebook {
+  // These have an item for each question.
+  internal questions: List<Question> = [],
   internal cards: List<Card> = [],
-  internal nodes: List<Node> = [],
-  // Each rule's conclusion and condition, in the order in which they were stated.
-  internal rules: Map<Text, Condition> = Map(),
   prompts: Set<Text> = Set(),
+  // These have an item for each node.
+  internal nodes: List<Node> = [],
+  node_stamps: List<Stamp> = [],
+  // These have an item for each rule, in the order in which they were stated.
+  internal rules: List<Rule> = [],
+  internal conclusions: Set<Text> = Set(),
+  internal conditions: List<Condition> = [],
 }
 
 pub fn Rulebook.new() -> Rulebook { Rulebook {} }
@@ -102,35 +115,63 @@ pub fn Condition.negated(self) -> Condition { Condition { ..self, is_negated: no
 pub fn Rulebook.rule(edit self, conclusion: Str, condition: Condition) -> ignorable Rule
     fails Refusal {
   @check_conditions([condition])
-  if @rules.has(conclusion) { fail :duplicate(conclusion) }
-  @rules[conclusion] = condition
-  Rule(@rules.size - 1)
+  if not @conclusions.add(conclusion) { fail :duplicate(conclusion) }
+
+  stamp = then_condition(Stamp.of_text(conclusion), condition)
+  rule = Rule { number: u32(@rules.size), half_stamp: u32.wrap(u64(stamp)) }
+  @rules.push(rule)
+  @conditions.push(condition)
+  rule
 }
 
 fn Rulebook.card(self, question: Question) -> read Card fails Refusal {
-  @cards.get(Int(question)) else fail :unknown_question
+  if @questions.get(question.number) != question { fail :unknown_question }
+  @cards[question.number]
 }
 
 fn Rulebook.check_conditions(self, conditions: [Condition]) fails Refusal {
-  if conditions.any(condition => condition.node >= @nodes.size) { fail :unknown_condition }
+  for condition in conditions {
+    if @node_stamps.get(condition.node) != condition.stamp { fail :unknown_condition }
+  }
 }
 
 // Two questions with one prompt would sound to the caller like one question asked twice.
 fn Rulebook.add_card(edit self, take card: Card) -> Question fails Refusal {
   if not @prompts.add(card.prompt) { fail :duplicate(card.prompt) }
+
+  question = Question.new(@questions.size, card)
+  @questions.push(question)
   @cards.push(card)
-  Question(@cards.size - 1)
+  question
 }
 
 // A test that every answer passes is simply true, so that nobody is asked for its sake.
 fn Rulebook.add_test(edit self, question: Question, range: Range) -> Condition {
-  is_certain = range == @cards[Int(question)].kind.codes()
+  is_certain = range == @cards[question.number].kind.codes()
   @add_node(if is_certain { :all([]) } else { :test(question, range) })
 }
 
 fn Rulebook.add_node(edit self, take node: Node) -> Condition {
+  condition = Condition { node: @nodes.size, stamp: node.stamp() }
   @nodes.push(node)
-  Condition { node: @nodes.size - 1 }
+  @node_stamps.push(condition.stamp)
+  condition
+}
+
+// It covers the stamps of the node's parts, and so all the way down to the questions.
+fn Node.stamp(self) -> Stamp {
+  match self {
+    :test(question, range) => question.stamp.then_number(range.low).then_number(range.high)
+    :all(parts) | :any(parts) => {
+      var stamp = Stamp.of_text(if self is :all(_) { "all" } else { "any" })
+      for part in parts { stamp = then_condition(stamp, part) }
+      stamp
+    }
+  }
+}
+
+fn then_condition(stamp: Stamp, condition: Condition) -> Stamp {
+  stamp.then(condition.stamp).then_number(Int(condition.is_negated))
 }
 
 // Returns the fewest ranges that have just these codes.

@@ -1,6 +1,6 @@
 test "a question needs a prompt of its own, and a possible answer" {
   var book = Rulebook.new()
-  expect book.yes_no("Sticky?") == Question(0)
+  expect book.yes_no("Sticky?").number == 0
   before = copy book
   expect book.number("Sticky?", 0, 9) fails :duplicate("Sticky?")
   expect book.number("Days?", 1, 0) fails :no_possible_answer
@@ -22,14 +22,14 @@ test "a test has to suit its question" {
   expect book.is_one_of(color, []) fails :no_possible_answer
   expect book.is_between(days, 5, 4) fails :no_possible_answer
   expect book.is_between(days, 8, 9) fails :no_possible_answer
-  expect book.is_no(Question(each(-1, 3))) fails :unknown_question
+  expect book.is_no(Question.new(3, book.cards[0])) fails :unknown_question
   expect book == before
 }
 
 test "a rule needs a conclusion of its own, and a condition from its rulebook" {
   var book = Rulebook.new(), other = Rulebook.new()
   sticky = book.is_yes(book.yes_no("Sticky?"))
-  expect book.rule("Aphids", sticky) == Rule(0)
+  expect book.rule("Aphids", sticky).number == 0
   expect book.rule("Aphids", sticky.negated()) fails :duplicate("Aphids")
   expect other.rule("Aphids", sticky) fails :unknown_condition
   expect other.all([sticky]) fails :unknown_condition

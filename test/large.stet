@@ -1,6 +1,6 @@
 // Runs rulebooks whose shapes would exhaust the stack or take quadratic time in a careless machine.
 
-import helpline { Condition, Machine, Question, Rule, Rulebook }
+import helpline { Condition, Machine, Rulebook }
 
 const size = 300_000
 
@@ -24,9 +24,9 @@ fn deep_rule() {
   machine = Machine.new(book)
   var call = machine.start()
   confirm(call.blockers(rule).size == size, "every question blocks the deep rule")
-  confirm(call.reply(Question(0), :no).next is none, "one answer ends the call")
+  confirm(call.reply(machine.questions()[0], :no).next is none, "one answer ends the call")
   confirm(call.truth(rule) == :ruled_out, "the deep rule is ruled out")
-  call.withdraw(Question(0))
+  call.withdraw(machine.questions()[0])
   confirm(call == machine.start(), "the withdrawal restores the deep rule")
 }
 
@@ -34,11 +34,12 @@ fn deep_rule() {
 fn wide_rule() {
   var book = Rulebook.new()
   rule = book.rule("Wide", book.all(symptoms(edit book)))
-  var call = Machine.new(book).start(), report = call.report()
-  for number in 0..size {
-    confirm(report.next == Question(number), "each question is asked in turn")
+  machine = Machine.new(book)
+  var call = machine.start(), report = call.report()
+  for question in machine.questions() {
+    confirm(report.next == question, "each question is asked in turn")
     confirm(report.conclusions.is_empty(), "nothing is concluded early")
-    report = call.reply(Question(number), :yes)
+    report = call.reply(question, :yes)
   }
 
   confirm(report.conclusions == [rule] and report.next is none, "the wide rule is concluded")
@@ -56,7 +57,10 @@ fn many_rules() {
   var call = machine.start()
   confirm(call.report().next == dead, "the shared question comes first")
   report = call.reply(dead, :yes)
-  confirm(report.conclusions == List.filled_by(size, rule => Rule(rule)), "every rule holds")
+  confirm(
+    report.conclusions.size == size and report.conclusions == machine.rules(),
+    "every rule holds",
+  )
   confirm(report.next is none, "nothing else is asked")
   call.withdraw(dead)
   confirm(call == machine.start(), "the withdrawal reopens every rule")

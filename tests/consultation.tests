@@ -1,14 +1,14 @@
-import helpline { Answer, Machine, Question, Rule, Rulebook }
+import helpline { Answer, Machine, Rulebook }
 import tasks
 
-const sticky = Question(0)
-const color = Question(1)
-const waterings = Question(2)
-const soggy = Question(3)
+const sticky = garden().questions()[0]
+const color = garden().questions()[1]
+const waterings = garden().questions()[2]
+const soggy = garden().questions()[3]
 
-const aphids = Rule(0)
-const rot = Rule(1)
-const thirst = Rule(2)
+const aphids = garden().rules()[0]
+const rot = garden().rules()[1]
+const thirst = garden().rules()[2]
 
 fn garden() -> Machine {
   var book = Rulebook.new()
@@ -19,6 +19,16 @@ fn garden() -> Machine {
   book.rule("Aphids", book.all([is_sticky, is_yellow]))
   book.rule("Rot", book.any([book.all([is_yellow, is_often]), is_soggy]))
   book.rule("Thirst", book.any([is_often, is_soggy]).negated())
+  Machine.new(book)
+}
+
+// Returns a machine whose last question and rule are past the end of the garden's.
+fn orchard() -> Machine {
+  var book = Rulebook.new()
+  for tree in 0..5 {
+    book.rule("Prune {tree}", book.is_yes(book.yes_no("Is {tree} crowded?")))
+  }
+
   Machine.new(book)
 }
 
@@ -54,18 +64,19 @@ test "a refused reply changes nothing" {
   expect call.reply(color, :yes) fails :wrong_kind
   expect call.reply(color, :choice("blue")) fails :unknown_option("blue")
   expect call.reply(waterings, :number(15)) fails :out_of_range(0, 14)
-  expect call.reply(Question(each(-1, 4)), :yes) fails :unknown_question
+  expect call.reply(orchard().questions()[each(0, 4)], :yes) fails :unknown_question
   expect call == before
 }
 
-test "another rulebook's rules and questions are refused if they're out of range" {
+test "another rulebook's rules and questions are refused" {
   machine = garden()
-  rule = Rule(each(-1, 3))
+  rule = orchard().rules()[each(0, 3)]
+  question = orchard().questions()[each(0, 4)]
   expect machine.conclusion(rule) fails :unknown_rule
   expect machine.start().truth(rule) fails :unknown_rule
   expect machine.start().blockers(rule) fails :unknown_rule
-  expect machine.card(Question(4)) fails :unknown_question
-  expect machine.start().reply_to(Question(4)) fails :unknown_question
+  expect machine.card(question) fails :unknown_question
+  expect machine.start().reply_to(question) fails :unknown_question
 }
 
 test "the next question blocks the most open rules, and a tie goes to the first" {
@@ -89,11 +100,12 @@ test "a question that the caller is unsure of isn't asked again" {
 
 test "nothing is asked for a test that every answer passes" {
   var book = Rulebook.new()
-  book.rule("Anywhere", book.is_one_of(book.choice("Where?", ["in", "out"]), ["out", "in"]))
+  anywhere =
+    book.rule("Anywhere", book.is_one_of(book.choice("Where?", ["in", "out"]), ["out", "in"]))
   days = book.number("Days?", Int.min_value(), Int.max_value())
   book.rule("Never", book.is_between(days, Int.min_value(), Int.max_value()).negated())
   report = Machine.new(book).start().report()
-  expect report.conclusions == [Rule(0)] and report.next is none
+  expect report.conclusions == [anywhere] and report.next is none
 }
 
 test "an empty rulebook asks nothing and concludes nothing" {
@@ -138,7 +150,7 @@ test "a refused withdrawal changes nothing" {
   call.reply(color, :choice("yellow"))
   before = copy call
   expect call.withdraw(sticky) fails :no_reply
-  expect call.withdraw(Question(each(-1, 4))) fails :unknown_question
+  expect call.withdraw(orchard().questions()[each(0, 4)]) fails :unknown_question
   expect call == before
 }
 
