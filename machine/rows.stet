@@ -2,16 +2,30 @@
 
 // Row i is items[starts[i]..starts[i + 1]].
 internal type Rows { starts: List<u32> = [0], items: List<u32> = [] }
+  claim divides_up(@starts, @items.size)
 
-internal fn Rows.new() -> Rows { Rows {} }
+internal fn Rows.new() -> Rows {
+  claim result.count() == 0
+
+  Rows {}
+}
 
 internal fn Rows.count(self) -> Int { @starts.size - 1 }
 
 internal fn Rows.item_count(self) -> Size { @items.size }
 
-internal fn Rows.row(self, index: Int) -> [u32] { @items[@starts[index]..@starts[index + 1]] }
+internal fn Rows.row(self, index: Int) -> [u32] {
+  claim result == @row_or_empty(index)
+
+  @items[@starts[index]..@starts[index + 1]]
+}
 
 internal fn Rows.push(edit self, row: [u32]) {
+  spec last = (old self).count()
+
+  claim @count() == last + 1 and @row_or_empty(last) == row
+  claim every index in 0..last { @row_or_empty(index) == (old self).row_or_empty(index) }
+
   @items.extend(row)
   @starts.push(u32(@items.size))
 }
@@ -19,26 +33,189 @@ internal fn Rows.push(edit self, row: [u32]) {
 // Returns the rows of a graph with every edge reversed: row j has i once for each j in this row i.
 // Every item has to be the index of a row.
 internal fn Rows.reversed(self) -> Rows {
-  var starts = List.filled(@starts.size, u32(0))
-  for item in @items { starts[Int(item) + 1] += 1 }
-  for index in 1..starts.size { starts[index] += starts[index - 1] }
+  claim result.reverses(self)
 
+  starts = starts_by_item(@items, @count())
   var items = List.filled(@items.size, u32(0)), next = copy starts
   for index in 0..@count() {
-    for item in @row(index) {
-      items[next[item]] = u32(index)
-      next[item] += 1
+    invariant items.size == @items.size and next.size == starts.size
+    invariant every target in 0..@count() {
+      next[target] == starts[target] + occurrences(@items[..@starts[index]], target)
+    }
+
+    invariant are_partly_filled(starts, next)
+    invariant every target in 0..@count() {
+      every source: Int {
+        occurrences(items[starts[target]..next[target]], source)
+          == if source < index { occurrences(@row_or_empty(source), target) } else { 0 }
+      }
+    }
+
+    row = @row(index)
+    prove every target in 0..@count() {
+      occurrences(@items[..@starts[index + 1]], target)
+          == occurrences(@items[..@starts[index]], target) + occurrences(row, target)
+        and occurrences(@items[..@starts[index + 1]], target) <= occurrences(@items, target)
+    } by {
+      unfold @row_or_empty(index)
+      prove @items[..@starts[index + 1]] == @items[..@starts[index]] + row
+      prove @items == @items[..@starts[index + 1]] + @items[@starts[index + 1]..]
+    }
+
+    prove every target in row { target < @count() } by { unfold @row_or_empty(index) }
+    spec (was, was_next) = (items, next)
+    place(edit items, edit next, proof_only(starts), row, u32(index))
+    prove every target in 0..@count() {
+      every source: Int {
+        occurrences(items[starts[target]..next[target]], source)
+          == occurrences(was[starts[target]..was_next[target]], source)
+            + if source == index { occurrences(row, target) } else { 0 }
+      }
+    } by {
+      padded(was[starts[target]..was_next[target]], items[starts[target]..next[target]], index)
     }
   }
 
-  Rows { starts, items }
+  prove @items[..@starts[@count()]] == @items
+  prove every target in 0..@count() { next[target] == starts[target + 1] }
+  reversed = Rows { starts, items }
+  prove every target in 0..@count() {
+    reversed.row_or_empty(target) == reversed.items[reversed.starts[target]..next[target]]
+  } by {
+    unfold reversed.row_or_empty(target)
+  }
+
+  reversed
 }
+
+// Returns where rows would start if row j had room for each j among these items.
+fn starts_by_item(items: [u32], count: Size) -> List<u32> {
+  claim result.size == count + 1 and divides_up(result, items.size)
+  claim every item in items { item < count }
+  claim every item in 0..count { result[item + 1] == result[item] + occurrences(items, item) }
+
+  var starts = List.filled(count + 1, u32(0))
+  for done, item in items {
+    invariant starts.size == count + 1 and starts[0] == 0
+    invariant every at in 0..done { items[at] < count }
+    invariant every at in 1..count + 1 { starts[at] == occurrences(items[..done], at - 1) }
+
+    starts[Int(item) + 1] += 1
+  }
+
+  for index in 1..starts.size {
+    invariant starts.size == count + 1
+    invariant every at in 0..index { starts[at] == count_below(items, at) }
+    invariant every at in index..count + 1 { starts[at] == occurrences(items, at - 1) }
+    invariant every later in 0..index {
+      every earlier in 0..later { starts[earlier] <= starts[later] }
+    }
+
+    proof count_below_next(items, index - 1)
+    starts[index] += starts[index - 1]
+  }
+
+  prove every item in 0..count { starts[item + 1] == starts[item] + occurrences(items, item) } by {
+    count_below_next(items, item)
+  }
+
+  starts
+}
+
+// Adds `source` to the row of each target. `next` has where each row's free room begins.
+fn place(
+  edit items: List<u32>,
+  edit next: List<u32>,
+  starts: ProofOnly<List<u32>>,
+  targets: [u32],
+  source: u32,
+) {
+  proved require divides_up(starts, items.size) and are_partly_filled(starts, next)
+  proved require every target in targets { target < starts.size - 1 }
+  proved require every row in 0..starts.size - 1 {
+    next[row] + occurrences(targets, row) <= starts[row + 1]
+  }
+
+  claim items.size == old items.size and are_partly_filled(starts, next)
+  claim every row in 0..starts.size - 1 { next[row] == (old next)[row] + occurrences(targets, row) }
+  claim every row in 0..starts.size - 1 {
+    every at in Int(starts[row])..Int(next[row]) {
+      items[at] == if at < (old next)[row] { (old items)[at] } else { source }
+    }
+  }
+
+  for done, target in targets {
+    invariant items.size == old items.size and are_partly_filled(starts, next)
+    invariant every row in 0..starts.size - 1 {
+      next[row] == (old next)[row] + occurrences(targets[..done], row)
+    }
+
+    invariant every row in 0..starts.size - 1 {
+      every at in Int(starts[row])..Int(next[row]) {
+        items[at] == if at < (old next)[row] { (old items)[at] } else { source }
+      }
+    }
+
+    prove occurrences(targets[..done], target) < occurrences(targets, target) by {
+      prove targets == targets[..done] + [target] + targets[done + 1..]
+    }
+
+    items[next[target]] = source
+    next[target] += 1
+  }
+}
+
+// The claims above are written in terms of these definitions, which are never compiled.
 
 // The same as `row`, but defined for every index, as a claim needs.
 internal spec fn Rows.row_or_empty(self, index: Int) -> [u32] {
-  if 0 <= index < @starts.size - 1 and @starts[index] <= @starts[index + 1] <= @items.size {
-    @items[@starts[index]..@starts[index + 1]]
-  } else {
-    []
+  opaque
+
+  claim if not 0 <= index < @starts.size - 1 { result.size == 0 }
+
+  if 0 <= index < @starts.size - 1 { @items[@starts[index]..@starts[index + 1]] } else { [] }
+}
+
+internal spec fn Rows.reverses(self, other: Rows) -> Bool {
+  @count() == other.count() and every target in 0..@count() {
+    every source: Int {
+      occurrences(@row_or_empty(target), source) == occurrences(other.row_or_empty(source), target)
+    }
   }
+}
+
+internal spec fn occurrences(row: [u32], number: Int) -> Int { row.count(item => item == number) }
+
+spec fn divides_up(starts: [u32], size: Int) -> Bool {
+  starts.size > 0
+    and starts[0] == 0
+    and starts[starts.size - 1] == size
+    and every later in 0..starts.size {
+      every earlier in 0..later { starts[earlier] <= starts[later] }
+    }
+}
+
+spec fn are_partly_filled(starts: [u32], next: [u32]) -> Bool {
+  next.size == starts.size
+    and every row in 0..starts.size - 1 { starts[row] <= next[row] <= starts[row + 1] }
+}
+
+spec fn count_below(items: [u32], limit: Int) -> Int { items.count(item => item < limit) }
+
+proof fn count_below_next(items: [u32], limit: Int) {
+  claim count_below(items, limit + 1) == count_below(items, limit) + occurrences(items, limit)
+}
+
+proof fn padded(short: [u32], long: [u32], padding: Int) {
+  require short.size <= long.size
+  require every at, item in long {
+    item == if at < short.size { short[at] } else { padding }
+  }
+
+  claim every number: Int {
+    occurrences(long, number)
+      == occurrences(short, number) + if number == padding { long.size - short.size } else { 0 }
+  }
+
+  prove long == short + long[short.size..]
 }
