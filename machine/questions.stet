@@ -26,6 +26,8 @@ internal const yes_code = 1
 pub fn Range.has(self, number: Int) -> Bool { @low <= number <= @high }
 
 internal fn Question.new(number: Size, card: Card) -> Question {
+  claim result.number == number
+
   var stamp = Stamp.of_text(card.prompt)
   match card.kind {
     :yes_no => {}
@@ -49,6 +51,7 @@ internal fn Kind.codes(self) -> Range {
 internal fn Kind.encode(self, answer: Answer) -> Int? fails Refusal {
   claim succeeds == @accepts(answer)
   claim if succeeds { (result is none) == (answer is :unsure) }
+  claim if succeeds { result == @code_of(answer) }
 
   match answer {
     :unsure => none
@@ -75,5 +78,16 @@ internal spec fn Kind.accepts(self, answer: Answer) -> Bool {
     :yes_no => answer is :yes | :no
     :choice(options) => answer is :choice(option) and options.has(option)
     :number(range) => answer is :number(number) and range.low <= number <= range.high
+  }
+}
+
+// The code of an answer that fits. Only claims use this.
+internal spec fn Kind.code_of(self, answer: Answer) -> Int? {
+  match answer {
+    :unsure => none
+    :yes => 1
+    :no => 0
+    :choice(option) => if self is :choice(options) { options.find(option) } else { none }
+    :number(number) => number
   }
 }

@@ -1,6 +1,7 @@
 // The calls by which advisers declare questions, build conditions and state rules.
 
-import ./questions { Card, Question, Range, yes_code }
+import ./meaning { are_complete, extends, is_node_true, is_true, meaning_is_kept }
+import ./questions { Answer, Card, Question, Range, yes_code }
 import ./refusal { Refusal }
 import ./stamps { Stamp }
 
@@ -23,31 +24,51 @@ internal type Node = test(Question, Range) | all(List<Condition>) | any(List<Con
 
 pub type Rulebook {
   // These have an item for each question.
-  internal questions: List<Question> = [],
-  internal cards: List<Card> = [],
+  internal readonly questions: List<Question> = [],
+  internal readonly cards: List<Card> = [],
   prompts: Set<Text> = Set(),
   // These have an item for each node.
-  internal nodes: List<Node> = [],
-  node_stamps: List<Stamp> = [],
+  internal readonly nodes: List<Node> = [],
+  internal readonly node_stamps: List<Stamp> = [],
   // These have an item for each rule, in the order in which they were stated.
-  internal rules: List<Rule> = [],
-  internal conclusions: Set<Text> = Set(),
-  internal conditions: List<Condition> = [],
+  internal readonly rules: List<Rule> = [],
+  internal readonly conclusions: Set<Text> = Set(),
+  internal readonly conditions: List<Condition> = [],
 }
+  claim @cards.size == @questions.size and @node_stamps.size == @nodes.size
+  claim @conditions.size == @rules.size and @conclusions.size == @rules.size
+  claim every number, question in @questions { question.number == number }
+  claim every number, rule in @rules { rule.number == number }
+  claim every condition in @conditions { condition.node < @nodes.size }
+  claim every position, node in @nodes { node.refers_below(position, @cards.size) }
+  claim every pub method { extends(self, old self) }
 
 pub fn Rulebook.new() -> Rulebook { Rulebook {} }
 
 // Declares a question that's answered by `:yes` or `:no`.
 pub fn Rulebook.yes_no(edit self, prompt: Str) -> Question fails Refusal {
+  claim if succeeds {
+    @declares(result, prompt) and @cards[result.number].kind is :yes_no
+  }
+
   @add_card(Card { prompt, kind: :yes_no })
 }
 
 // Declares a question that's answered by exactly one of its options.
 pub fn Rulebook.choice(edit self, prompt: Str, options: [Str]) -> Question fails Refusal {
+  claim if succeeds {
+    @declares(result, prompt)
+      and @cards[result.number].kind is :choice(offered)
+      and offered == options
+  }
+
   if options.is_empty() { fail :no_possible_answer }
 
   var distinct_options = Set<Text>()
-  for option in options {
+  for done, option in options {
+    invariant distinct_options.size == done
+    invariant every at, kept in distinct_options.keys() { kept == options[at] }
+
     if not distinct_options.add(option) { fail :duplicate(option) }
   }
 
@@ -56,39 +77,81 @@ pub fn Rulebook.choice(edit self, prompt: Str, options: [Str]) -> Question fails
 
 // Declares a question that's answered by a whole number from low to high, both included.
 pub fn Rulebook.number(edit self, prompt: Str, low: Int, high: Int) -> Question fails Refusal {
+  claim if succeeds {
+    @declares(result, prompt) and @cards[result.number].kind == :number(Range { low, high })
+  }
+
   if low > high { fail :no_possible_answer }
   @add_card(Card { prompt, kind: :number(Range { low, high }) })
 }
 
 pub fn Rulebook.is_yes(edit self, question: Question) -> Condition fails Refusal {
+  claim if succeeds { @has_question(question) and @has_condition(result) }
+  claim every answers: List<Answer> {
+    if succeeds and are_complete(answers, @cards) {
+      is_true(self, result, answers) == (answers[question.number] is :yes)
+    }
+  }
+
   if @card(question).kind is not :yes_no { fail :wrong_kind }
   @add_test(question, Range { low: yes_code, high: yes_code })
 }
 
 pub fn Rulebook.is_no(edit self, question: Question) -> Condition fails Refusal {
+  claim if succeeds { @has_question(question) and @has_condition(result) }
+  claim every answers: List<Answer> {
+    if succeeds and are_complete(answers, @cards) {
+      is_true(self, result, answers) == (answers[question.number] is :no)
+    }
+  }
+
   @is_yes(question).negated()
 }
 
 // Holds if a choice is answered by any of these options.
 pub fn Rulebook.is_one_of(edit self, question: Question, options: [Str]) -> Condition
     fails Refusal {
+  claim if succeeds { @has_question(question) and @has_condition(result) }
+  claim every answers: List<Answer> {
+    if succeeds and are_complete(answers, @cards) {
+      is_true(self, result, answers)
+        == (answers[question.number] is :choice(chosen)
+          and any option in options { option == chosen })
+    }
+  }
+
   :choice(offered) = @card(question).kind else fail :wrong_kind
   if options.is_empty() { fail :no_possible_answer }
 
   var codes = List<Int>()
-  for option in options {
+  for done, option in options {
+    invariant codes.size == done and every at, code in codes { offered.find(options[at]) == code }
+
     codes.push(offered.find(option) else fail :unknown_option(option))
   }
 
-  var tests = List<Condition>()
-  for range in ranges_covering(codes) { tests.push(@add_test(question, range)) }
-  @any(tests)
+  ranges = ranges_covering(codes)
+  prove every chosen: Text {
+    if offered.find(chosen) is some(code) {
+      covers(ranges, code) == any option in options { option == chosen }
+    }
+  }
+
+  @add_tests(question, ranges)
 }
 
 // Holds if a number is from low to high, both included. Either end may lie beyond the question's
 // own range, as long as some answer fits.
 pub fn Rulebook.is_between(edit self, question: Question, low: Int, high: Int) -> Condition
     fails Refusal {
+  claim if succeeds { @has_question(question) and @has_condition(result) }
+  claim every answers: List<Answer> {
+    if succeeds and are_complete(answers, @cards) {
+      is_true(self, result, answers)
+        == (answers[question.number] is :number(number) and low <= number <= high)
+    }
+  }
+
   :number(allowed) = @card(question).kind else fail :wrong_kind
   range = Range { low: max(low, allowed.low), high: min(high, allowed.high) }
   if range.low > range.high { fail :no_possible_answer }
@@ -97,23 +160,48 @@ pub fn Rulebook.is_between(edit self, question: Question, low: Int, high: Int) -
 
 // Holds if every part does, which includes when there are no parts.
 pub fn Rulebook.all(edit self, parts: [Condition]) -> Condition fails Refusal {
+  claim succeeds == every part in parts { (old self).has_condition(part) }
+  claim if succeeds { @has_condition(result) }
+  claim every answers: List<Answer> {
+    if succeeds {
+      is_true(self, result, answers) == every part in parts { is_true(self, part, answers) }
+    }
+  }
+
   @check_conditions(parts)
   if parts is [only] { only } else { @add_node(:all(parts)) }
 }
 
 // Holds if at least one part does.
 pub fn Rulebook.any(edit self, parts: [Condition]) -> Condition fails Refusal {
+  claim succeeds == every part in parts { (old self).has_condition(part) }
+  claim if succeeds { @has_condition(result) }
+  claim every answers: List<Answer> {
+    if succeeds {
+      is_true(self, result, answers) == any part in parts { is_true(self, part, answers) }
+    }
+  }
+
   @check_conditions(parts)
   if parts is [only] { only } else { @add_node(:any(parts)) }
 }
 
 // Returns the opposite condition. The opposite of an unknown one is unknown too.
-pub fn Condition.negated(self) -> Condition { Condition { ..self, is_negated: not @is_negated } }
+pub fn Condition.negated(self) -> Condition {
+  claim result.node == @node and result.stamp == @stamp and result.is_negated != @is_negated
+
+  Condition { ..self, is_negated: not @is_negated }
+}
 
 // States that a conclusion follows from a condition. Each conclusion has one rule, so if there are
 // several ways to reach it, join them with `any`.
 pub fn Rulebook.rule(edit self, conclusion: Str, condition: Condition) -> ignorable Rule
     fails Refusal {
+  claim succeeds == ((old self).has_condition(condition) and not (old @conclusions).has(conclusion))
+  claim if succeeds {
+    @rules.get(result.number) == result and @conditions[result.number] == condition
+  }
+
   @check_conditions([condition])
   if not @conclusions.add(conclusion) { fail :duplicate(conclusion) }
 
@@ -130,6 +218,8 @@ fn Rulebook.card(self, question: Question) -> read Card fails Refusal {
 }
 
 fn Rulebook.check_conditions(self, conditions: [Condition]) fails Refusal {
+  claim succeeds == every condition in conditions { @has_condition(condition) }
+
   for condition in conditions {
     if @node_stamps.get(condition.node) != condition.stamp { fail :unknown_condition }
   }
@@ -147,11 +237,53 @@ fn Rulebook.add_card(edit self, take card: Card) -> Question fails Refusal {
 
 // A test that every answer passes is simply true, so that nobody is asked for its sake.
 fn Rulebook.add_test(edit self, question: Question, range: Range) -> Condition {
+  proved require question.number < @cards.size
+
+  claim extends(self, old self) and @has_condition(result)
+  claim every answers: List<Answer> {
+    if are_complete(answers, @cards) {
+      is_true(self, result, answers) == @is_within(answers, question, range)
+    }
+  }
+
   is_certain = range == @cards[question.number].kind.codes()
   @add_node(if is_certain { :all([]) } else { :test(question, range) })
 }
 
+// Returns a condition that holds if the answer is in any of these ranges.
+fn Rulebook.add_tests(edit self, question: Question, ranges: [Range]) -> Condition fails Refusal {
+  proved require question.number < @cards.size
+
+  claim succeeds and extends(self, old self) and @has_condition(result)
+  claim every answers: List<Answer> {
+    if succeeds and are_complete(answers, @cards) {
+      is_true(self, result, answers)
+        == (@cards[question.number].kind.code_of(answers[question.number]) is some(code)
+          and covers(ranges, code))
+    }
+  }
+
+  var tests = List<Condition>()
+  for done, range in ranges {
+    invariant extends(self, old self) and tests.size == done
+    invariant every check in tests { @has_condition(check) }
+    invariant every answers: List<Answer> {
+      every at, check in tests {
+        if are_complete(answers, @cards) {
+          is_true(self, check, answers) == @is_within(answers, question, ranges[at])
+        }
+      }
+    }
+
+    tests.push(@add_test(question, range))
+  }
+
+  @any(tests)
+}
+
 fn Rulebook.add_node(edit self, take node: Node) -> Condition {
+  proved require node.refers_below(@nodes.size, @cards.size)
+
   condition = Condition { node: @nodes.size, stamp: node.stamp() }
   @nodes.push(node)
   @node_stamps.push(condition.stamp)
@@ -176,8 +308,16 @@ fn then_condition(stamp: Stamp, condition: Condition) -> Stamp {
 
 // Returns the fewest ranges that have just these codes.
 fn ranges_covering(codes: [Int]) -> List<Range> {
+  claim every code: Int { codes.has(code) == covers(result, code) }
+
   var ranges = List<Range>()
-  for code in codes.sorted() {
+  sorted = codes.sorted()
+  for done, code in sorted {
+    invariant every number: Int { sorted[..done].has(number) == covers(ranges, number) }
+    invariant if ranges.last() is some(last) {
+      done > 0 and last.low <= last.high and last.high == sorted[done - 1]
+    }
+
     if edit ranges.last() is some(last) and code <= last.high + 1 {
       last.high = code
     } else {
@@ -186,4 +326,36 @@ fn ranges_covering(codes: [Int]) -> List<Range> {
   }
 
   ranges
+}
+
+// The claims above are written in terms of these definitions, which are never compiled.
+
+internal spec fn Node.refers_below(self, position: Int, question_count: Int) -> Bool {
+  match self {
+    :test(question, _) => question.number < question_count
+    :all(parts) | :any(parts) => every part in parts { part.node < position }
+  }
+}
+
+spec fn Rulebook.has_question(self, question: Question) -> Bool {
+  @questions.get(question.number) == question
+}
+
+spec fn Rulebook.has_condition(self, condition: Condition) -> Bool {
+  @node_stamps.get(condition.node) == condition.stamp
+}
+
+spec fn Rulebook.declares(self, question: Question, prompt: Str) -> Bool {
+  @has_question(question) and @cards[question.number].prompt == prompt
+}
+
+spec fn Rulebook.is_within(self, answers: [Answer], question: Question, range: Range) -> Bool {
+  @cards.get(question.number) is some(card)
+    and answers.get(question.number) is some(answer)
+    and card.kind.code_of(answer) is some(code)
+    and range.low <= code <= range.high
+}
+
+spec fn covers(ranges: [Range], code: Int) -> Bool {
+  any range in ranges { range.low <= code <= range.high }
 }

@@ -1,0 +1,63 @@
+// What an adviser's conditions mean, with no mention of bytecode. The package's claims are written
+// in these terms, and none of this is compiled.
+
+import ./questions { Answer, Card }
+import ./rulebook { Condition, Rulebook }
+
+// Whether these are answers to all the questions, each of which fits and isn't `:unsure`.
+internal spec fn are_complete(answers: [Answer], cards: [Card]) -> Bool {
+  every question, card in cards {
+    answers.get(question) is some(answer) and answer is not :unsure and card.kind.accepts(answer)
+  }
+}
+
+// Ordinary two-valued logic, for a caller who has answered everything.
+internal spec fn is_true(book: Rulebook, condition: Condition, answers: [Answer]) -> Bool {
+  is_node_true(book, condition.node, answers) != condition.is_negated
+}
+
+internal spec fn is_node_true(book: Rulebook, node: Int, answers: [Answer]) -> Bool {
+  decreases max(node, 0)
+
+  found = book.nodes.get(node) else return false
+  match found {
+    :test(question, range) => book.cards.get(question.number) is some(card)
+      and answers.get(question.number) is some(answer)
+      and card.kind.code_of(answer) is some(code)
+      and range.low <= code <= range.high
+    :all(parts) => every part in parts {
+      part.node < node and is_node_true(book, part.node, answers) != part.is_negated
+    }
+    :any(parts) => any part in parts {
+      part.node < node and is_node_true(book, part.node, answers) != part.is_negated
+    }
+  }
+}
+
+// Whether a rulebook has all that an earlier one had, in the same positions.
+internal spec fn extends(book: Rulebook, earlier: Rulebook) -> Bool {
+  earlier.questions.is_prefix_of(book.questions)
+    and earlier.cards.is_prefix_of(book.cards)
+    and earlier.nodes.is_prefix_of(book.nodes)
+    and earlier.node_stamps.is_prefix_of(book.node_stamps)
+    and earlier.rules.is_prefix_of(book.rules)
+    and earlier.conditions.is_prefix_of(book.conditions)
+}
+
+// Adding to a rulebook never changes what an earlier condition means.
+internal proof fn meaning_is_kept(book: Rulebook, earlier: Rulebook, node: Int, answers: [Answer]) {
+  require extends(book, earlier), 0 <= node < earlier.nodes.size
+  decreases node
+
+  about is_node_true(book, node, answers), extends(book, earlier)
+
+  claim is_node_true(book, node, answers) == is_node_true(earlier, node, answers)
+
+  if earlier.nodes[node] is :all(parts) | :any(parts) {
+    prove every part in parts {
+      is_node_true(book, part.node, answers) == is_node_true(earlier, part.node, answers)
+    } by {
+      meaning_is_kept(book, earlier, part.node, answers)
+    }
+  }
+}
