@@ -7,6 +7,7 @@ import ./bytecode { Address, Ask, Instruction, Program, Test }
 import ./questions { Question, Range }
 import ./refusal { Refusal }
 import ./rulebook { Condition, Node, Rulebook }
+import ./shape { grows_from, is_sound_at, is_well_begun, is_well_formed, rule_of, stays_sound }
 
 const max_count = 0xffff_ffff
 
@@ -21,6 +22,12 @@ type Compiler {
 }
 
 internal fn compile(book: Rulebook) -> Program fails Refusal {
+  claim if succeeds {
+    book.cards.size <= max_count and is_well_formed(result, book.cards.size)
+  }
+
+  claim if succeeds { result.rule_count() == book.rules.size }
+
   if book.cards.size > max_count { fail :too_large }
 
   var compiler = Compiler {
@@ -28,68 +35,162 @@ internal fn compile(book: Rulebook) -> Program fails Refusal {
     ask_addresses: List.filled(book.cards.size, none),
   }
 
-  for condition in book.conditions { compiler.emit_rule(book.nodes, condition) }
+  for rule, condition in book.conditions {
+    invariant compiler.is_valid(book) and compiler.rule_start == compiler.program.code.size
+    invariant compiler.program.rule_count() == rule
+
+    root = compiler.emit_condition(book, condition)
+    compiler.end_rule(proof_only(book), root)
+  }
+
   take compiler.program
 }
 
-// This keeps its own stack, since conditions can be nested deeper than calls can.
-fn Compiler.emit_rule(edit self, nodes: [Node], root: Condition) fails Refusal {
+// Emits a condition and all its parts, and returns its address. This keeps its own stack, since
+// conditions can be nested deeper than calls can.
+fn Compiler.emit_condition(edit self, book: Rulebook, root: Condition) -> Address fails Refusal {
+  proved require @is_valid(book)
+
+  claim if succeeds {
+    @is_valid(book) and @follows(old self) and @has_compiled(root, result)
+  }
+
   var stack: List<Condition> = [root], operands = List<Address>()
   while stack.last() is some(condition) {
+    invariant @is_valid(book) and @follows(old self)
+
     if @address_of(condition) is not none {
       _ = stack.pop()
       continue
     }
 
-    node = nodes[condition.node]
-    operands.clear()
-    match node {
-      :test(question, _) => operands.push(@ask_for(question))
+    match book.nodes[condition.node] {
+      :test(question, range) => @emit_test(proof_only(book), condition, question, range)
       :all(parts) | :any(parts) => {
-        for part in reverse parts {
-          // By De Morgan's laws, which hold for three truth values too, negating the whole negates
-          // each part and swaps `all` with `any`.
-          operand = if condition.is_negated { part.negated() } else { part }
-          if @address_of(operand) is some(at) { operands.push(at) } else { stack.push(operand) }
-        }
+        @find_parts(proof_only(book), parts, condition.is_negated, edit operands, edit stack)
+        if operands.size == parts.size { @emit_join(book, condition, operands) }
+      }
+    }
+  }
 
-        if operands.size < parts.size { continue }
-        operands.reverse()
+  @address_of(root) else panic("the root leaves the stack once it has been emitted")
+}
+
+// Lists the addresses of the parts that have been emitted, and puts the others on the stack.
+fn Compiler.find_parts(
+  self,
+  book: ProofOnly<Rulebook>,
+  parts: [Condition],
+  is_negated: Bool,
+  edit operands: List<Address>,
+  edit stack: List<Condition>,
+) {
+  proved require @is_valid(book)
+
+  claim if operands.size == parts.size {
+    every at, part in parts { @has_compiled(part.negated_if(is_negated), operands[at]) }
+  }
+
+  operands.clear()
+  for left, part in reverse parts {
+    invariant operands.size <= parts.size - left
+    invariant if operands.size == parts.size - left {
+      every at, operand in operands {
+        @has_compiled(parts[parts.size - 1 - at].negated_if(is_negated), operand)
       }
     }
 
-    instruction = @instruction_for(node, condition.is_negated)
-    @condition_addresses[slot_of(condition)] = @emit(instruction, operands)
+    // By De Morgan's laws, which hold for three truth values too, negating the whole negates each
+    // part and swaps `all` with `any`.
+    operand = part.negated_if(is_negated)
+    if @address_of(operand) is some(at) { operands.push(at) } else { stack.push(operand) }
   }
 
-  root_address = @address_of(root) else panic("the root leaves the stack once it has been emitted")
-  @rule_start = @emit(:conclude(u32(@program.rule_count())), [root_address]) + 1
-  @program.rule_starts.push(@rule_start)
+  operands.reverse()
 }
 
-fn Compiler.instruction_for(edit self, node: Node, is_negated: Bool) -> Instruction {
-  match node {
-    :test(question, range) => {
-      check = Test { question: u32(question.number), range: @position_of(range) }
-      if is_negated { :outside(check) } else { :within(check) }
+fn Compiler.emit_join(edit self, book: Rulebook, condition: Condition, operands: [Address])
+    fails Refusal {
+  proved require @is_valid(book)
+  proved require book.nodes.get(condition.node) is some(:all(parts) | :any(parts))
+    and operands.size == parts.size
+    and every at, part in parts {
+      @has_compiled(part.negated_if(condition.is_negated), operands[at])
     }
-    :all(_) => if is_negated { :any } else { :all }
-    :any(_) => if is_negated { :all } else { :any }
+
+  claim if succeeds { @is_valid(book) and @follows(old self) }
+
+  is_all = (book.nodes[condition.node] is :all(_)) != condition.is_negated
+  at = @emit(proof_only(book), if is_all { :all } else { :any }, operands)
+  prove is_sound_at(@program, at, book.cards.size)
+  @condition_addresses[slot_of(condition)] = at
+}
+
+fn Compiler.emit_test(
+  edit self,
+  book: ProofOnly<Rulebook>,
+  condition: Condition,
+  question: Question,
+  range: Range,
+) fails Refusal {
+  proved require @is_valid(book)
+  proved require book.nodes.get(condition.node) == Node.test(question, range)
+
+  claim if succeeds { @is_valid(book) and @follows(old self) }
+
+  ask = @ask_for(book, u32(question.number))
+  check = Test { question: u32(question.number), range: @position_of(book, range) }
+  at = @emit(book, if condition.is_negated { :outside(check) } else { :within(check) }, [ask])
+  prove is_sound_at(@program, at, book.cards.size)
+  @condition_addresses[slot_of(condition)] = at
+}
+
+fn Compiler.end_rule(edit self, book: ProofOnly<Rulebook>, root: Address) fails Refusal {
+  proved require @is_valid(book) and @is_condition(root)
+
+  claim if succeeds { @is_valid(book) and @rule_start == @program.code.size }
+  claim if succeeds { @program.rule_count() == (old @program).rule_count() + 1 }
+
+  at = @emit(book, :conclude(u32(@program.rule_count())), [root])
+  prove is_sound_at(@program, at, book.cards.size)
+  spec unended = @program
+  @rule_start = at + 1
+  @program.rule_starts.push(@rule_start)
+  prove every earlier in 0..@program.code.size {
+    rule_of(@program.rule_starts, earlier) == rule_of(unended.rule_starts, earlier)
   }
+
+  proof stays_sound(@program, unended, book.cards.size)
 }
 
 // Returns the address of this rule's `ask` for a question, and emits it if there's none yet.
-fn Compiler.ask_for(edit self, question: Question) -> Address fails Refusal {
-  if @ask_addresses[question.number] is some(at) and at >= @rule_start { return at }
+fn Compiler.ask_for(edit self, book: ProofOnly<Rulebook>, question: u32) -> Address fails Refusal {
+  proved require @is_valid(book)
 
-  at = @emit(:ask(Ask { question: u32(question.number), rule: u32(@program.rule_count()) }), [])
-  @ask_addresses[question.number] = at
+  claim if succeeds { @is_valid(book) and @follows(old self) }
+  claim if succeeds { result >= @rule_start and @asks_at(result, question) }
+
+  if @ask_addresses[question] is some(at) and at >= @rule_start { return at }
+
+  instruction = Instruction.ask(Ask { question, rule: u32(@program.rule_count()) })
+  prove every earlier in 0..@program.code.size { @program.code[earlier] != instruction } by {
+    prove is_sound_at(@program, earlier, book.cards.size)
+  }
+
+  at = @emit(book, instruction, [])
+  prove is_sound_at(@program, at, book.cards.size)
+  @ask_addresses[question] = at
   at
 }
 
-fn Compiler.position_of(edit self, range: Range) -> u32 {
+fn Compiler.position_of(edit self, book: ProofOnly<Rulebook>, range: Range) -> u32 {
+  proved require @is_valid(book)
+
+  claim @is_valid(book) and @follows(old self) and @program.ranges.get(result) == range
+
   position = @range_positions.get_or_insert(range, u32(@program.ranges.size))
   if position == @program.ranges.size { @program.ranges.push(range) }
+  proof stays_sound(@program, old @program, book.cards.size)
   position
 }
 
@@ -100,13 +201,72 @@ fn Compiler.address_of(self, condition: Condition) -> Address? {
 
 fn slot_of(condition: Condition) -> Int { 2 * condition.node + Int(condition.is_negated) }
 
-fn Compiler.emit(edit self, instruction: Instruction, operands: [Address]) -> Address
-    fails Refusal {
+fn Compiler.emit(
+  edit self,
+  book: ProofOnly<Rulebook>,
+  instruction: Instruction,
+  operands: [Address],
+) -> Address fails Refusal {
+  proved require @is_valid(book)
+
+  claim identical(self, Compiler { ..old self, program: @program })
+  claim if succeeds {
+    result == old @program.code.size and result < max_count and @follows(old self)
+  }
+
+  claim if succeeds { @program.code == old @program.code + [instruction] }
+  claim if succeeds { @program.ranges == old @program.ranges }
+  claim if succeeds {
+    @program.operands.count() == result + 1 and @program.operands.row_or_empty(result) == operands
+  }
+
+  claim if succeeds {
+    every at in 0..Int(result) { is_sound_at(@program, at, book.cards.size) }
+  }
+
   if max(@program.code.size + 1, @program.operands.item_count() + operands.size) > max_count {
     fail :too_large
   }
 
   @program.code.push(instruction)
   @program.operands.push(operands)
+  proof stays_sound(@program, old @program, book.cards.size)
   u32(@program.code.size - 1)
 }
+
+// The claims above are written in terms of these definitions, which are never compiled.
+
+spec fn Compiler.is_valid(self, book: Rulebook) -> Bool {
+  is_well_begun(@program, book.cards.size)
+    and @rule_start == @program.rule_starts[@program.rule_starts.size - 1]
+    and @ask_addresses.size == book.cards.size
+    and (every range, position in @range_positions { @program.ranges.get(position) == range })
+    and (every question, address in @ask_addresses {
+      if address is some(at) { @asks_at(at, question) }
+    })
+    and (every at in Int(@rule_start)..@program.code.size {
+      if @program.code[at] is :ask(ask) {
+        @ask_addresses.get(ask.question) is some(some(address)) and address == at
+      }
+    })
+    and every address in @condition_addresses {
+      if address is some(at) {
+        @program.code.get(at) is some(:within(_) | :outside(_) | :all | :any)
+      }
+    }
+}
+
+// Whether this is a later stage of compiling the same rule.
+spec fn Compiler.follows(self, earlier: Compiler) -> Bool {
+  grows_from(@program, earlier.program) and @program.rule_starts == earlier.program.rule_starts
+}
+
+spec fn Compiler.asks_at(self, at: Int, question: Int) -> Bool {
+  @program.code.get(at) is some(:ask(ask)) and ask.question == question
+}
+
+spec fn Compiler.is_condition(self, at: Int) -> Bool {
+  at >= @rule_start and @program.code.get(at) is some(:within(_) | :outside(_) | :all | :any)
+}
+
+spec fn Compiler.has_compiled(self, _condition: Condition, at: Int) -> Bool { @is_condition(at) }

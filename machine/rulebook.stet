@@ -193,6 +193,10 @@ pub fn Condition.negated(self) -> Condition {
   Condition { ..self, is_negated: not @is_negated }
 }
 
+internal fn Condition.negated_if(self, is_negated: Bool) -> Condition {
+  if is_negated { @negated() } else { self }
+}
+
 // States that a conclusion follows from a condition. Each conclusion has one rule, so if there are
 // several ways to reach it, join them with `any`.
 pub fn Rulebook.rule(edit self, conclusion: Str, condition: Condition) -> ignorable Rule
