@@ -105,6 +105,47 @@ fn combine(
 
 // The claims above are written in terms of these definitions, which are never compiled.
 
+// What an instruction means in three-valued logic.
+internal spec fn Program.truth_at(self, at: Int, answers: [Int?]) -> Truth {
+  decreases max(at, 0)
+
+  instruction = @code.get(at) else return :ruled_out
+  match instruction {
+    :ask(ask) => if answers.get(ask.question) is some(some(_)) { :holds } else { :unknown }
+    :within(check) | :outside(check) => {
+      some(some(code)) = answers.get(check.question) else return :unknown
+      is_inside = @ranges.get(check.range) is some(range) and range.low <= code <= range.high
+      if is_inside == (instruction is :within(_)) { :holds } else { :ruled_out }
+    }
+    :all | :any | :conclude(_) => {
+      operands = @operands.row_or_empty(at)
+      decisive: Truth = if instruction is :any { :holds } else { :ruled_out }
+      is_decided = any operand in operands {
+        operand < at and @truth_at(operand, answers) == decisive
+      }
+
+      is_open = any operand in operands { operand < at and @truth_at(operand, answers) == :unknown }
+      if is_decided { decisive } else if is_open { :unknown } else { instruction.neutral() }
+    }
+  }
+}
+
+// The truth of an operand that makes no difference to this instruction.
+internal spec fn Instruction.neutral(self) -> Truth {
+  if self is :any { :ruled_out } else { :holds }
+}
+
+// Whether a question's `ask` is reached from an instruction through unknown ones alone.
+internal spec fn Program.waits_for(self, at: Int, question: Int, answers: [Int?]) -> Bool {
+  decreases max(at, 0)
+
+  if @truth_at(at, answers) != :unknown { return false }
+  if @code.get(at) is some(:ask(ask)) { return ask.question == question }
+  any operand in @operands.row_or_empty(at) {
+    operand < at and @waits_for(operand, question, answers)
+  }
+}
+
 // What an instruction means in ordinary two-valued logic, when every question has an answer.
 spec fn Program.is_true(self, at: Int, full: [Int]) -> Bool {
   decreases max(at, 0)

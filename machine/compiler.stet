@@ -8,6 +8,9 @@ import ./questions { Question, Range }
 import ./refusal { Refusal }
 import ./rulebook { Condition, Node, Rulebook }
 import ./shape { grows_from, is_sound_at, is_well_begun, is_well_formed, rule_of, stays_sound }
+import ./translation {
+  comes_from, mirror_translates, mirrors, mirrors_at, stays_mirrored, translates,
+}
 
 const max_count = 0xffff_ffff
 
@@ -19,6 +22,8 @@ type Compiler {
   condition_addresses: List<Address?>,
   ask_addresses: List<Address?>,
   rule_start: Address = 0,
+  // The condition that each instruction came from, if any.
+  sources: ProofOnly<List<Condition?>> = proof_only([]),
 }
 
 internal fn compile(book: Rulebook) -> Program fails Refusal {
@@ -26,7 +31,9 @@ internal fn compile(book: Rulebook) -> Program fails Refusal {
     book.cards.size <= max_count and is_well_formed(result, book.cards.size)
   }
 
-  claim if succeeds { result.rule_count() == book.rules.size }
+  claim if succeeds {
+    result.rule_count() == book.rules.size and translates(result, book)
+  }
 
   if book.cards.size > max_count { fail :too_large }
 
@@ -43,6 +50,7 @@ internal fn compile(book: Rulebook) -> Program fails Refusal {
     compiler.end_rule(proof_only(book), root)
   }
 
+  proof mirror_translates(compiler.program, compiler.sources, book)
   take compiler.program
 }
 
@@ -121,8 +129,8 @@ fn Compiler.emit_join(edit self, book: Rulebook, condition: Condition, operands:
   claim if succeeds { @is_valid(book) and @follows(old self) }
 
   is_all = (book.nodes[condition.node] is :all(_)) != condition.is_negated
-  at = @emit(proof_only(book), if is_all { :all } else { :any }, operands)
-  prove is_sound_at(@program, at, book.cards.size)
+  at = @emit(proof_only(book), if is_all { :all } else { :any }, operands, proof_only(condition))
+  prove is_sound_at(@program, at, book.cards.size) and mirrors_at(@program, @sources, book, at)
   @condition_addresses[slot_of(condition)] = at
 }
 
@@ -140,19 +148,26 @@ fn Compiler.emit_test(
 
   ask = @ask_for(book, u32(question.number))
   check = Test { question: u32(question.number), range: @position_of(book, range) }
-  at = @emit(book, if condition.is_negated { :outside(check) } else { :within(check) }, [ask])
-  prove is_sound_at(@program, at, book.cards.size)
+  at = @emit(
+    book,
+    if condition.is_negated { :outside(check) } else { :within(check) },
+    [ask],
+    proof_only(condition),
+  )
+  prove is_sound_at(@program, at, book.cards.size) and mirrors_at(@program, @sources, book, at)
   @condition_addresses[slot_of(condition)] = at
 }
 
 fn Compiler.end_rule(edit self, book: ProofOnly<Rulebook>, root: Address) fails Refusal {
-  proved require @is_valid(book) and @is_condition(root)
+  proved require @is_valid(book)
+  proved require book.conditions.get(@program.rule_count()) is some(condition)
+    and @has_compiled(condition, root)
 
   claim if succeeds { @is_valid(book) and @rule_start == @program.code.size }
   claim if succeeds { @program.rule_count() == (old @program).rule_count() + 1 }
 
-  at = @emit(book, :conclude(u32(@program.rule_count())), [root])
-  prove is_sound_at(@program, at, book.cards.size)
+  at = @emit(book, :conclude(u32(@program.rule_count())), [root], proof_only(none))
+  prove is_sound_at(@program, at, book.cards.size) and mirrors_at(@program, @sources, book, at)
   spec unended = @program
   @rule_start = at + 1
   @program.rule_starts.push(@rule_start)
@@ -161,6 +176,7 @@ fn Compiler.end_rule(edit self, book: ProofOnly<Rulebook>, root: Address) fails 
   }
 
   proof stays_sound(@program, unended, book.cards.size)
+  proof stays_mirrored(@program, @sources, old @program, old @sources, book)
 }
 
 // Returns the address of this rule's `ask` for a question, and emits it if there's none yet.
@@ -177,8 +193,8 @@ fn Compiler.ask_for(edit self, book: ProofOnly<Rulebook>, question: u32) -> Addr
     prove is_sound_at(@program, earlier, book.cards.size)
   }
 
-  at = @emit(book, instruction, [])
-  prove is_sound_at(@program, at, book.cards.size)
+  at = @emit(book, instruction, [], proof_only(none))
+  prove is_sound_at(@program, at, book.cards.size) and mirrors_at(@program, @sources, book, at)
   @ask_addresses[question] = at
   at
 }
@@ -191,6 +207,7 @@ fn Compiler.position_of(edit self, book: ProofOnly<Rulebook>, range: Range) -> u
   position = @range_positions.get_or_insert(range, u32(@program.ranges.size))
   if position == @program.ranges.size { @program.ranges.push(range) }
   proof stays_sound(@program, old @program, book.cards.size)
+  proof stays_mirrored(@program, @sources, old @program, old @sources, book)
   position
 }
 
@@ -206,22 +223,28 @@ fn Compiler.emit(
   book: ProofOnly<Rulebook>,
   instruction: Instruction,
   operands: [Address],
+  source: ProofOnly<Condition?>,
 ) -> Address fails Refusal {
   proved require @is_valid(book)
 
-  claim identical(self, Compiler { ..old self, program: @program })
+  claim identical(self, Compiler { ..old self, program: @program, sources: @sources })
   claim if succeeds {
     result == old @program.code.size and result < max_count and @follows(old self)
   }
 
-  claim if succeeds { @program.code == old @program.code + [instruction] }
+  claim if succeeds {
+    @program.code == old @program.code + [instruction] and @sources == old @sources + [source]
+  }
+
   claim if succeeds { @program.ranges == old @program.ranges }
   claim if succeeds {
     @program.operands.count() == result + 1 and @program.operands.row_or_empty(result) == operands
   }
 
   claim if succeeds {
-    every at in 0..Int(result) { is_sound_at(@program, at, book.cards.size) }
+    every at in 0..Int(result) {
+      is_sound_at(@program, at, book.cards.size) and mirrors_at(@program, @sources, book, at)
+    }
   }
 
   if max(@program.code.size + 1, @program.operands.item_count() + operands.size) > max_count {
@@ -230,7 +253,9 @@ fn Compiler.emit(
 
   @program.code.push(instruction)
   @program.operands.push(operands)
+  @sources = proof_only(@sources + [source])
   proof stays_sound(@program, old @program, book.cards.size)
+  proof stays_mirrored(@program, @sources, old @program, old @sources, book)
   u32(@program.code.size - 1)
 }
 
@@ -238,6 +263,7 @@ fn Compiler.emit(
 
 spec fn Compiler.is_valid(self, book: Rulebook) -> Bool {
   is_well_begun(@program, book.cards.size)
+    and mirrors(@program, @sources, book)
     and @rule_start == @program.rule_starts[@program.rule_starts.size - 1]
     and @ask_addresses.size == book.cards.size
     and (every range, position in @range_positions { @program.ranges.get(position) == range })
@@ -249,9 +275,9 @@ spec fn Compiler.is_valid(self, book: Rulebook) -> Bool {
         @ask_addresses.get(ask.question) is some(some(address)) and address == at
       }
     })
-    and every address in @condition_addresses {
+    and every slot, address in @condition_addresses {
       if address is some(at) {
-        @program.code.get(at) is some(:within(_) | :outside(_) | :all | :any)
+        @sources.get(at) is some(some(source)) and slot == 2 * source.node + Int(source.is_negated)
       }
     }
 }
@@ -265,8 +291,6 @@ spec fn Compiler.asks_at(self, at: Int, question: Int) -> Bool {
   @program.code.get(at) is some(:ask(ask)) and ask.question == question
 }
 
-spec fn Compiler.is_condition(self, at: Int) -> Bool {
-  at >= @rule_start and @program.code.get(at) is some(:within(_) | :outside(_) | :all | :any)
+spec fn Compiler.has_compiled(self, condition: Condition, at: Int) -> Bool {
+  at >= @rule_start and comes_from(@sources, at, condition.node, condition.is_negated)
 }
-
-spec fn Compiler.has_compiled(self, _condition: Condition, at: Int) -> Bool { @is_condition(at) }

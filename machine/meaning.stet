@@ -1,6 +1,7 @@
 // What an adviser's conditions mean, with no mention of bytecode. The package's claims are written
 // in these terms, and none of this is compiled.
 
+import ./bytecode { Truth }
 import ./questions { Answer, Card }
 import ./rulebook { Condition, Rulebook }
 
@@ -30,6 +31,57 @@ internal spec fn is_node_true(book: Rulebook, node: Int, answers: [Answer]) -> B
     }
     :any(parts) => any part in parts {
       part.node < node and is_node_true(book, part.node, answers) != part.is_negated
+    }
+  }
+}
+
+// Three-valued logic. `codes` has the code of each answer that isn't missing.
+internal spec fn truth_of(book: Rulebook, condition: Condition, codes: [Int?]) -> Truth {
+  negated_if(node_truth(book, condition.node, codes), condition.is_negated)
+}
+
+internal spec fn node_truth(book: Rulebook, node: Int, codes: [Int?]) -> Truth {
+  decreases max(node, 0)
+
+  found = book.nodes.get(node) else return :unknown
+  match found {
+    :test(question, range) => {
+      some(some(code)) = codes.get(question.number) else return :unknown
+      if range.low <= code <= range.high { :holds } else { :ruled_out }
+    }
+    :all(parts) | :any(parts) => {
+      decisive: Truth = if found is :all(_) { :ruled_out } else { :holds }
+      is_decided = any part in parts {
+        part.node < node
+          and negated_if(node_truth(book, part.node, codes), part.is_negated) == decisive
+      }
+
+      is_open = any part in parts {
+        part.node < node and node_truth(book, part.node, codes) == :unknown
+      }
+
+      if is_decided { decisive } else if is_open { :unknown } else { negated_if(decisive, true) }
+    }
+  }
+}
+
+spec fn negated_if(truth: Truth, is_negated: Bool) -> Truth {
+  match truth {
+    :holds => if is_negated { :ruled_out } else { :holds }
+    :ruled_out => if is_negated { :holds } else { :ruled_out }
+    :unknown => :unknown
+  }
+}
+
+// A question blocks a node if a test of it is reached from there through unknown nodes alone.
+internal spec fn blocks(question: Int, book: Rulebook, node: Int, codes: [Int?]) -> Bool {
+  decreases max(node, 0)
+
+  found = book.nodes.get(node) else return false
+  node_truth(book, node, codes) == :unknown and match found {
+    :test(tested, _) => tested.number == question
+    :all(parts) | :any(parts) => any part in parts {
+      part.node < node and blocks(question, book, part.node, codes)
     }
   }
 }
