@@ -2,6 +2,7 @@
 
 import ./bytecode { Truth }
 import ./compiler { compile }
+import ./meaning { code_of }
 import ./parking { Linked, State }
 import ./questions { Answer, Card, Question }
 import ./refusal { Refusal }
@@ -18,9 +19,19 @@ type Compiled {
   linked: Linked,
   unanswered: State,
 }
+  claim @unanswered.is_valid(@linked) and @unanswered.answers.size == @cards.size
+  claim every question, answer in @unanswered.answers {
+    answer is none and not @unanswered.ranking.is_retired[question]
+  }
 
 // One call to the helpline.
 pub type Consultation { compiled: Frozen<Compiled>, replies: List<Answer?>, state: State }
+  claim @state.is_valid(@compiled.linked)
+  claim @replies.size == @compiled.cards.size and @state.answers.size == @replies.size
+  claim every question, reply in @replies {
+    @state.ranking.is_retired[question] == (reply is not none)
+      and @state.answers[question] == code_of(@compiled.cards[question], reply)
+  }
 
 pub data Report {
   // The rules that hold, in the order in which they were stated.

@@ -35,6 +35,8 @@ internal spec fn is_node_true(book: Rulebook, node: Int, answers: [Answer]) -> B
   }
 }
 
+internal spec fn code_of(card: Card, reply: Answer?) -> Int? { card.kind.code_of(try reply) }
+
 // Three-valued logic. `codes` has the code of each answer that isn't missing.
 internal spec fn truth_of(book: Rulebook, condition: Condition, codes: [Int?]) -> Truth {
   negated_if(node_truth(book, condition.node, codes), condition.is_negated)

@@ -6,19 +6,28 @@
 // Nothing is remembered about any other instruction. That makes the whole state depend only on the
 // answers, and not on the order in which they came.
 
+part counting
+
 import bitset { BitSet }
-import ./bytecode { Address, Program, Truth, compare }
+import ./bytecode { Address, Instruction, Program, Truth, compare }
 import ./ranking { Ranking }
-import ./rows { Rows }
+import ./rows { Rows, occurrences }
+import ./shape { is_sound_at, is_well_formed, rule_of }
 
 // A program, with the indexes that lead from an answer to what's waiting for it.
 internal type Linked {
-  internal program: Program,
+  internal readonly program: Program,
   // For each instruction, those that have it as an operand.
   users: Rows,
   // For each question, its `ask` in each rule that uses it.
   asks: Rows,
 }
+  claim is_well_formed(@program, @asks.count()) and @users.reverses(@program.operands)
+  claim every question in 0..@asks.count() {
+    every at: Int {
+      occurrences(@asks.row_or_empty(question), at) == Int(asks_for(@program, at, question))
+    }
+  }
 
 // Both counts are 0 unless the instruction is parked.
 data Slot {
@@ -29,28 +38,49 @@ data Slot {
 }
 
 internal type State {
-  answers: List<Int?>,
+  internal readonly answers: List<Int?>,
   slots: List<Slot>,
   concluded: BitSet = BitSet.new(),
-  ranking: Ranking,
+  internal readonly ranking: Ranking,
   // These two stacks are empty between calls, and are only kept for their memory.
   settled: List<Address> = [],
   released: List<Address> = [],
 }
 
 internal fn Linked.new(take program: Program, question_count: Size) -> Linked {
+  proved require is_well_formed(program, question_count)
+
+  claim identical(result.program, program) and result.asks.count() == question_count
+
   var by_question = List.filled(question_count, List<Address>()), asks = Rows.new()
   for at, instruction in program.code {
+    invariant by_question.size == question_count and every question, row in by_question {
+      every other: Int {
+        occurrences(row, other) == Int(other < at and asks_for(program, other, question))
+      }
+    }
+
     if instruction is :ask(ask) { by_question[ask.question].push(u32(at)) }
   }
 
-  for row in by_question { asks.push(row) }
+  for done, row in by_question {
+    invariant asks.count() == done
+    invariant every question in 0..done { asks.row_or_empty(question) == by_question[question] }
+
+    asks.push(row)
+  }
+
   users = program.operands.reversed()
   Linked { program, users, asks }
 }
 
 // Returns the state before any question has been answered.
 internal fn State.new(linked: Linked) -> State {
+  claim result.is_valid(linked)
+  claim every question, answer in result.answers {
+    answer is none and not result.ranking.is_retired[question]
+  }
+
   var state = State {
     answers: List.filled(linked.asks.count(), none),
     slots: List.filled(linked.program.code.size, Slot {}),
@@ -58,7 +88,14 @@ internal fn State.new(linked: Linked) -> State {
   }
 
   var truths = List<Truth>()
-  for rule in 0..linked.program.rule_count() { state.park_rule(linked.program, rule, edit truths) }
+  spec empty = state
+  for rule in 0..linked.program.rule_count() {
+    invariant state.is_counted(linked) and state.has_replies_of(empty) and state.settled.size == 0
+    invariant every at, slot in state.slots { linked.rule_at(at) < rule or slot.waiters == 0 }
+
+    state.park_rule(linked, rule, edit truths)
+  }
+
   state
 }
 
@@ -84,13 +121,23 @@ internal fn State.next_question(self) -> Int? { @ranking.best() }
 // Records the reply to a question that had none. If it's an answer, this resumes the tests that the
 // question was blocking.
 internal fn State.reply(edit self, linked: Linked, question: u32, answer: Int?) {
+  proved require @is_valid(linked) and @answers.get(question) is some(none)
+
+  claim @is_valid(linked) and @answers == (old @answers).with_item_at(question, answer)
+  claim @ranking.is_retired == (old @ranking.is_retired).with_item_at(question, true)
+
   @ranking.set_retired(question, true)
   code = answer else return
   @answers[question] = code
+  spec answered = self
   for ask in linked.asks.row(question) {
+    invariant @is_valid(linked) and @has_replies_of(answered)
+
     if not @is_parked(ask) { continue }
 
     for at in linked.users.row(ask) {
+      invariant @is_valid(linked) and @has_replies_of(answered)
+
       if not @is_parked(at) { continue }
 
       truth = match linked.program.code[at] {
@@ -107,13 +154,20 @@ internal fn State.reply(edit self, linked: Linked, question: u32, answer: Int?) 
 // Forgets the reply to a question. An answer may have settled any part of a rule that uses it, so
 // each of those rules is run again from its start.
 internal fn State.withdraw(edit self, linked: Linked, question: u32) {
+  proved require @is_valid(linked)
+
+  claim @is_valid(linked) and @answers == (old @answers).with_item_at(question, none)
+  claim @ranking.is_retired == (old @ranking.is_retired).with_item_at(question, false)
+
   if @answers[question].take() is not none {
     var truths = List<Truth>()
+    spec forgotten = self
     for at in linked.asks.row(question) {
+      invariant @is_counted(linked) and @has_replies_of(forgotten) and @settled.size == 0
+
       :ask(ask) = linked.program.code[at] else panic("`asks` only has the addresses of asks")
-      @concluded.remove(ask.rule)
-      @release(linked.program, linked.program.conclude_address(ask.rule))
-      @park_rule(linked.program, ask.rule, edit truths)
+      @clear_rule(linked, ask.rule)
+      @park_rule(linked, ask.rule, edit truths)
     }
   }
 
@@ -122,11 +176,45 @@ internal fn State.withdraw(edit self, linked: Linked, question: u32) {
 
 fn State.is_parked(self, at: Address) -> Bool { @slots[at].waiters > 0 }
 
+// Forgets all that's known about a rule.
+fn State.clear_rule(edit self, linked: Linked, rule: Int) {
+  proved require @is_counted(linked)
+
+  claim @is_counted(linked) and @has_replies_of(old self) and @settled == old @settled
+  claim @is_clear(linked, rule) and @differs_in(old self, linked, rule)
+  claim every other: Int {
+    @concluded.has(other) == (other != rule and (old @concluded).has(other))
+  }
+
+  @concluded.remove(rule)
+  end = linked.program.conclude_address(rule)
+  if @is_parked(end) { @release(linked, end) }
+  prove every at, slot in @slots {
+    if slot.waiters > 0 { linked.rule_at(at) != rule }
+  } by {
+    parked_up_to_the_end(self, linked, at)
+  }
+}
+
 // Runs a rule of which nothing is parked, and parks what's blocked.
-fn State.park_rule(edit self, program: Program, rule: Int, edit truths: List<Truth>) {
+fn State.park_rule(edit self, linked: Linked, rule: Int, edit truths: List<Truth>) {
+  proved require @is_counted(linked) and @is_clear(linked, rule)
+
+  claim @is_counted(linked) and @has_replies_of(old self) and @settled == old @settled
+  claim @differs_in(old self, linked, rule)
+
+  program = linked.program
   program.run(rule, @answers, edit truths)
   start = Int(program.rule_starts[rule])
   end = start + truths.size
+  prove every at in 0..@slots.size { (linked.rule_at(at) == rule) == (start <= at < end) }
+
+  // The instructions that have been added to their operands' waiters.
+  spec var waiting = parked_in(@slots)
+  prove every at in start..end { marked(linked.users.row_or_empty(at), waiting) == 0 } by {
+    users_follow(linked, at)
+  }
+
   match truths[truths.size - 1] {
     :holds => @concluded.add(rule)
     :ruled_out => {}
@@ -135,53 +223,219 @@ fn State.park_rule(edit self, program: Program, rule: Int, edit truths: List<Tru
 
   // An instruction comes before all that use it, so its waiters are known by the time it's reached.
   for at in reverse start..end {
+    invariant @differs_in(old self, linked, rule) and waiting.size == @slots.size
+    invariant ranks(@ranking, linked, waiting) and @ranking.is_retired == old @ranking.is_retired
+    invariant every other, slot in @slots {
+      waiting[other] == (slot.waiters > 0 and not start <= other < at)
+        and (waiting[other] or slot.pending == 0)
+    }
+
+    invariant every other, slot in @slots {
+      if start <= other < end {
+        slot.waiters
+          == if truths[other - start] == :unknown { linked.waiters_of(other, waiting) } else { 0 }
+      } else {
+        slot.waiters == 0 or slot.waiters == linked.waiters_of(other, waiting)
+      }
+    }
+
     if not @is_parked(u32(at)) { continue }
     if program.code[at] is :ask(ask) { @ranking.add_blocked_rule(ask.question) }
 
-    for operand in program.operands.row(at) {
-      if truths[Int(operand) - start] == :unknown {
-        @slots[operand].waiters += 1
-        @slots[at].pending += 1
-      }
+    prove is_sound_at(program, at, linked.asks.count())
+    prove every other in 0..@slots.size {
+      start <= other < at or occurrences(linked.operands_of(at), other) == 0
+    }
+
+    pending = wait_for(edit @slots, program.operands.row(at), truths, start)
+    @slots[at].pending = pending
+    proof one_more_mark(linked, waiting.with_item_at(at, true), waiting, at)
+    spec waiting = waiting.with_item_at(at, true)
+  }
+
+  prove waiting == parked_in(@slots)
+}
+
+// Adds a waiter to each operand that's unknown, and returns how many are.
+inline fn wait_for(
+  edit slots: List<Slot>,
+  operands: [Address],
+  truths: [Truth],
+  start: Int,
+) -> u32 {
+  claim result == operands.count(operand => truths.get(operand - start) == Truth.unknown)
+  claim slots.size == old slots.size and every at, slot in slots {
+    slot.pending == (old slots)[at].pending
+      and slot.waiters
+        == (old slots)[at].waiters
+          + if truths.get(at - start) == Truth.unknown { occurrences(operands, at) } else { 0 }
+  }
+
+  var pending: u32 = 0
+  for done, operand in operands {
+    invariant pending
+      == operands[..done].count(earlier => truths.get(earlier - start) == Truth.unknown)
+    invariant slots.size == old slots.size and every at, slot in slots {
+      slot.pending == (old slots)[at].pending
+        and slot.waiters
+          == (old slots)[at].waiters
+            + if truths.get(at - start) == Truth.unknown {
+              occurrences(operands[..done], at)
+            } else {
+              0
+            }
+    }
+
+    if truths[Int(operand) - start] == :unknown {
+      slots[operand].waiters += 1
+      pending += 1
     }
   }
+
+  pending
 }
 
 // Passes a test's result up to whatever it settles. With no `not` in the code, everything that it
 // settles gets the same truth as the test.
 fn State.settle(edit self, linked: Linked, check: Address, holds: Bool) {
+  proved require @is_valid(linked)
+
+  claim @is_valid(linked) and @has_replies_of(old self)
+
   @settled.push(check)
   while @settled.pop() is some(at) {
+    invariant @is_counted(linked) and @has_replies_of(old self)
+
     // All that were waiting for it may have been settled while it was on the stack.
     if not @is_parked(at) { continue }
     if holds and linked.program.code[at] is :conclude(rule) { @concluded.add(rule) }
 
-    for user in linked.users.row(at) {
-      edit slot = @slots[user]
-      if slot.pending == 0 { continue }
+    spec before = @slots
+    tell_users(edit @slots, edit @settled, linked.program.code, linked.users.row(at), holds)
+    prove parked_in(@slots) == parked_in(before)
+    @release(linked, at)
+  }
+}
 
-      is_decisive = (linked.program.code[user] is :any) == holds
-      slot.pending = if is_decisive { 0 } else { slot.pending - 1 }
-      if slot.pending == 0 { @settled.push(user) }
-    }
+// Tells the instructions that are waiting for one that it's settled, and stacks those that are
+// settled by that.
+inline fn tell_users(
+  edit slots: List<Slot>,
+  edit settled: List<Address>,
+  code: [Instruction],
+  users: [Address],
+  holds: Bool,
+) {
+  claim slots.size == old slots.size and every at, slot in slots {
+    slot.waiters == (old slots)[at].waiters and slot.pending <= (old slots)[at].pending
+  }
 
-    @release(linked.program, at)
+  for user in users {
+    edit slot = slots[user]
+    if slot.pending == 0 { continue }
+
+    is_decisive = (code[user] is :any) == holds
+    slot.pending = if is_decisive { 0 } else { slot.pending - 1 }
+    if slot.pending == 0 { settled.push(user) }
   }
 }
 
 // Unparks an instruction, and everything that nothing else was waiting for.
-fn State.release(edit self, program: Program, first: Address) {
-  @released.push(first)
-  while @released.pop() is some(at) {
-    @slots[at] = Slot {}
-    if program.code[at] is :ask(ask) { @ranking.remove_blocked_rule(ask.question) }
+fn State.release(edit self, linked: Linked, first: Address) {
+  proved require @is_counted(linked) and first < @slots.size and @slots[first].waiters > 0
 
-    for operand in program.operands.row(at) {
-      edit slot = @slots[operand]
-      if slot.waiters == 0 { continue }
-
-      slot.waiters -= 1
-      if slot.waiters == 0 { @released.push(operand) }
+  claim @is_counted(linked) and @has_replies_of(old self)
+  claim @settled == old @settled and identical(@concluded, old @concluded)
+  claim @slots[first].waiters == 0 and @differs_in(old self, linked, linked.rule_at(first))
+  claim every at, slot in @slots {
+    if slot.waiters > 0 {
+      (old @slots)[at].waiters > 0 and slot.pending == (old @slots)[at].pending
+    } else {
+      (old @slots)[at].waiters == 0 or at == first or linked.waiters_of(at, parked_in(@slots)) == 0
     }
   }
+
+  // The instructions that are still among their operands' waiters.
+  spec var waiting = parked_in(@slots)
+  @slots[first].waiters = 0
+  @released.push(first)
+  while @released.pop() is some(at) {
+    invariant @slots.size == old @slots.size and waiting.size == @slots.size
+    invariant ranks(@ranking, linked, waiting) and @ranking.is_retired == old @ranking.is_retired
+    invariant every other in @released { other < @slots.size }
+    invariant every other, slot in @slots {
+      occurrences(@released, other) == Int(waiting[other] and slot.waiters == 0)
+    }
+
+    invariant every other, slot in @slots {
+      if waiting[other] {
+        (old @slots)[other].waiters > 0 and slot.pending == (old @slots)[other].pending
+      } else {
+        slot.waiters == 0 and slot.pending == 0
+      }
+    }
+
+    invariant every other, slot in @slots {
+      slot.waiters
+        == if other == first or (old @slots)[other].waiters == 0 {
+          0
+        } else {
+          linked.waiters_of(other, waiting)
+        }
+    }
+
+    invariant @differs_in(old self, linked, linked.rule_at(first))
+    invariant every other in 0..@slots.size {
+      linked.rule_at(other) == linked.rule_at(first)
+        or waiting[other] == ((old @slots)[other].waiters > 0)
+    }
+
+    prove waiting[at] and @slots[at].waiters == 0
+    prove is_sound_at(linked.program, at, linked.asks.count())
+    prove every other in 0..@slots.size {
+      linked.rule_at(other) == linked.rule_at(first)
+        or occurrences(linked.operands_of(at), other) == 0
+    }
+
+    proof one_more_mark(linked, waiting, waiting.with_item_at(at, false), at)
+    spec waiting = waiting.with_item_at(at, false)
+    @slots[at] = Slot {}
+    if linked.program.code[at] is :ask(ask) { @ranking.remove_blocked_rule(ask.question) }
+    stop_waiting(edit @slots, edit @released, linked.program.operands.row(at))
+  }
+
+  prove waiting == parked_in(@slots)
+}
+
+// Takes a waiter from each operand that's parked, and stacks those that have none left.
+inline fn stop_waiting(edit slots: List<Slot>, edit released: List<Address>, operands: [Address]) {
+  claim slots.size == old slots.size and every at, slot in slots {
+    slot.pending == (old slots)[at].pending
+      and slot.waiters == max((old slots)[at].waiters - occurrences(operands, at), 0)
+      and occurrences(released, at)
+        == occurrences(old released, at) + Int(slot.waiters == 0 and (old slots)[at].waiters > 0)
+  }
+
+  claim if every at in old released { at < slots.size } {
+    every at in released { at < slots.size }
+  }
+
+  for done, operand in operands {
+    invariant slots.size == old slots.size and every at, slot in slots {
+      slot.pending == (old slots)[at].pending
+        and slot.waiters == max((old slots)[at].waiters - occurrences(operands[..done], at), 0)
+        and occurrences(released, at)
+          == occurrences(old released, at) + Int(slot.waiters == 0 and (old slots)[at].waiters > 0)
+    }
+
+    edit slot = slots[operand]
+    if slot.waiters == 0 { continue }
+
+    slot.waiters -= 1
+    if slot.waiters == 0 { released.push(operand) }
+  }
+}
+
+internal spec fn State.is_valid(self, linked: Linked) -> Bool {
+  @is_counted(linked) and @settled.size == 0
 }

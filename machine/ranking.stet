@@ -2,9 +2,9 @@
 
 internal type Ranking {
   // For each question, how many open rules it blocks.
-  counts: List<u32>,
+  internal readonly counts: List<u32>,
   // A question that has had a reply is out of the running, though it may still block rules.
-  is_retired: List<Bool>,
+  internal readonly is_retired: List<Bool>,
   // A tournament. With n questions, question q's key is at n + q, and each position i from 1 up to
   // n has the larger of the keys at 2i and 2i + 1. So the largest of all is at 1.
   keys: List<u64>,
@@ -19,6 +19,9 @@ const key_base = 1 << 32
 
 internal fn Ranking.new(question_count: Size) -> Ranking {
   require question_count <= key_base
+
+  claim result.counts.size == question_count
+  claim every question, count in result.counts { count == 0 and not result.is_retired[question] }
 
   Ranking {
     counts: List.filled(question_count, 0),
@@ -48,16 +51,25 @@ internal fn Ranking.best(self) -> Int? {
 }
 
 internal fn Ranking.add_blocked_rule(edit self, question: u32) {
+  claim @is_retired == old @is_retired and @counts.size == old @counts.size
+  claim every other, count in @counts { count == (old @counts)[other] + Int(other == question) }
+
   @counts[question] += 1
   replay(edit @keys, question, key_of(question, @counts[question], @is_retired[question]))
 }
 
 internal fn Ranking.remove_blocked_rule(edit self, question: u32) {
+  claim @is_retired == old @is_retired and @counts.size == old @counts.size
+  claim every other, count in @counts { count == (old @counts)[other] - Int(other == question) }
+
   @counts[question] -= 1
   replay(edit @keys, question, key_of(question, @counts[question], @is_retired[question]))
 }
 
 internal fn Ranking.set_retired(edit self, question: u32, is_retired: Bool) {
+  claim @counts == old @counts
+    and @is_retired == (old @is_retired).with_item_at(question, is_retired)
+
   @is_retired[question] = is_retired
   replay(edit @keys, question, key_of(question, @counts[question], @is_retired[question]))
 }
