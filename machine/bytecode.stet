@@ -45,6 +45,7 @@ internal fn Program.run(self, rule: Int, answers: [Int?], edit truths: List<Trut
   claim @are_final(truths, @rule_starts[rule], answers)
   claim if not answers.has(none) { not truths.has(:unknown) }
   claim truths.size == max(Int(@rule_starts[rule + 1]) - Int(@rule_starts[rule]), 0)
+  claim every offset, truth in truths { truth == @truth_at(@rule_starts[rule] + offset, answers) }
 
   start = Int(@rule_starts[rule])
   truths.clear()
@@ -58,6 +59,10 @@ fn Program.step(self, at: Int, answers: [Int?], truths: [Truth], start: Int) -> 
   }
 
   claim if not answers.has(none) and not truths.has(:unknown) { result != :unknown }
+  claim if at == start + truths.size
+      and every offset, truth in truths { truth == @truth_at(start + offset, answers) } {
+    result == @truth_at(at, answers)
+  }
 
   match @code[at] {
     :ask(ask) => if answers[ask.question] is none { :unknown } else { :holds }
@@ -92,6 +97,12 @@ fn combine(
   }
 
   claim if result == :unknown and otherwise != :unknown { truths.has(:unknown) }
+  claim if result == :unknown and decisive != :unknown and otherwise != :unknown {
+    (any operand in operands { truths.get(operand - start) == Truth.unknown })
+      and every operand in operands {
+        truths.get(operand - start) is some(truth) and truth != decisive
+      }
+  }
 
   var combined = otherwise
   for operand in operands {

@@ -69,6 +69,15 @@ proof fn marks_differ_at(row: [u32], more: [Bool], fewer: [Bool], at: Int) {
   unfold marked(row, fewer)
 }
 
+proof fn marks_agree(row: [u32], first: [Bool], second: [Bool]) {
+  require every item in row { (first.get(item) == true) == (second.get(item) == true) }
+
+  claim marked(row, first) == marked(row, second)
+
+  unfold marked(row, first)
+  unfold marked(row, second)
+}
+
 // What one more mark adds to each count.
 proof fn one_more_mark(linked: Linked, more: [Bool], fewer: [Bool], at: Int) {
   require more.size == fewer.size, 0 <= at < more.size, more[at], not fewer[at]

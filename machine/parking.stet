@@ -6,7 +6,7 @@
 // Nothing is remembered about any other instruction. That makes the whole state depend only on the
 // answers, and not on the order in which they came.
 
-part counting
+part counting, resuming
 
 import bitset { BitSet }
 import ./bytecode { Address, Instruction, Program, Truth, compare }
@@ -91,7 +91,17 @@ internal fn State.new(linked: Linked) -> State {
   spec empty = state
   for rule in 0..linked.program.rule_count() {
     invariant state.is_counted(linked) and state.has_replies_of(empty) and state.settled.size == 0
-    invariant every at, slot in state.slots { linked.rule_at(at) < rule or slot.waiters == 0 }
+    invariant every at, slot in state.slots {
+      if linked.rule_at(at) < rule {
+        state.is_right_at(linked, at, none)
+      } else {
+        slot.waiters == 0
+      }
+    }
+
+    invariant every other: Int {
+      if state.concluded.has(other) { 0 <= other < rule }
+    }
 
     state.park_rule(linked, rule, edit truths)
   }
@@ -127,27 +137,56 @@ internal fn State.reply(edit self, linked: Linked, question: u32, answer: Int?) 
   claim @ranking.is_retired == (old @ranking.is_retired).with_item_at(question, true)
 
   @ranking.set_retired(question, true)
+  prove every at in 0..@slots.size { @is_right_at(linked, at, none) }
   code = answer else return
   @answers[question] = code
+  proof answering_is_right(self, old self, linked, question)
+
   spec answered = self
-  for ask in linked.asks.row(question) {
-    invariant @is_valid(linked) and @has_replies_of(answered)
-
-    if not @is_parked(ask) { continue }
-
-    for at in linked.users.row(ask) {
-      invariant @is_valid(linked) and @has_replies_of(answered)
-
-      if not @is_parked(at) { continue }
-
-      truth = match linked.program.code[at] {
-        :within(check) => compare(code, linked.program.ranges[check.range], true)
-        :outside(check) => compare(code, linked.program.ranges[check.range], false)
-        :ask(_) | :all | :any | :conclude(_) => panic("only a test has an ask as its operand")
-      }
-
-      @settle(linked, at, truth == :holds)
+  asks = linked.asks.row(question)
+  for done, ask in asks {
+    invariant @is_resuming(linked, question) and @settled.size == 0 and @has_replies_of(answered)
+    invariant every earlier in 0..done {
+      @slots.get(asks[earlier]) is some(slot) and slot.waiters == 0
     }
+
+    prove occurrences(asks, ask) > 0
+    if @is_parked(ask) { @resume(linked, ask, code, proof_only(question)) }
+  }
+
+  prove every at in 0..@slots.size { @is_right_at(linked, at, none) } by {
+    prove occurrences(asks, at) == Int(asks_for(linked.program, at, question))
+    prove @is_right_at(linked, at, question)
+  }
+}
+
+// Runs the tests that are waiting for an `ask`, now that its question has an answer.
+fn State.resume(edit self, linked: Linked, ask: Address, code: Int, question: ProofOnly<Int>) {
+  proved require @is_resuming(linked, question) and @settled.size == 0
+  proved require asks_for(linked.program, ask, question)
+    and @answers.get(question) is some(some(answer))
+    and answer == code
+
+  claim @is_resuming(linked, question) and @settled.size == 0 and @has_replies_of(old self)
+  claim @slots[ask].waiters == 0 and parks_no_more(@slots, old @slots)
+
+  checks = linked.users.row(ask)
+  proof users_follow(linked, ask)
+  for done, at in checks {
+    invariant @is_resuming(linked, question) and @settled.size == 0 and @has_replies_of(old self)
+    invariant parks_no_more(@slots, old @slots)
+    invariant every earlier in 0..done { @slots[checks[earlier]].waiters == 0 }
+
+    if not @is_parked(at) { continue }
+
+    truth = match linked.program.code[at] {
+      :within(check) => compare(code, linked.program.ranges[check.range], true)
+      :outside(check) => compare(code, linked.program.ranges[check.range], false)
+      :ask(_) | :all | :any | :conclude(_) => panic("only a test has an ask as its operand")
+    }
+
+    prove is_sound_at(linked.program, at, linked.asks.count())
+    @settle(linked, at, truth == :holds, question)
   }
 }
 
@@ -162,10 +201,24 @@ internal fn State.withdraw(edit self, linked: Linked, question: u32) {
   if @answers[question].take() is not none {
     var truths = List<Truth>()
     spec forgotten = self
-    for at in linked.asks.row(question) {
+    asks = linked.asks.row(question)
+    prove every at in 0..@slots.size {
+      @is_right_at(linked, at, none)
+        or any ask in asks { linked.rule_at(ask) == linked.rule_at(at) }
+    } by {
+      unasked_stays_right(self, old self, linked, question, at)
+    }
+
+    for done, at in asks {
       invariant @is_counted(linked) and @has_replies_of(forgotten) and @settled.size == 0
+      invariant @concludes_only_rules(linked)
+      invariant every other in 0..@slots.size {
+        @is_right_at(linked, other, none)
+          or any later in done..asks.size { linked.rule_at(asks[later]) == linked.rule_at(other) }
+      }
 
       :ask(ask) = linked.program.code[at] else panic("`asks` only has the addresses of asks")
+      prove is_sound_at(linked.program, at, linked.asks.count())
       @clear_rule(linked, ask.rule)
       @park_rule(linked, ask.rule, edit truths)
     }
@@ -181,7 +234,7 @@ fn State.clear_rule(edit self, linked: Linked, rule: Int) {
   proved require @is_counted(linked)
 
   claim @is_counted(linked) and @has_replies_of(old self) and @settled == old @settled
-  claim @is_clear(linked, rule) and @differs_in(old self, linked, rule)
+  claim @is_clear(linked, rule) and @keeps_others_right(old self, linked, rule)
   claim every other: Int {
     @concluded.has(other) == (other != rule and (old @concluded).has(other))
   }
@@ -194,14 +247,23 @@ fn State.clear_rule(edit self, linked: Linked, rule: Int) {
   } by {
     parked_up_to_the_end(self, linked, at)
   }
+
+  proof other_rules_stay_right(self, old self, linked, rule)
 }
 
 // Runs a rule of which nothing is parked, and parks what's blocked.
 fn State.park_rule(edit self, linked: Linked, rule: Int, edit truths: List<Truth>) {
-  proved require @is_counted(linked) and @is_clear(linked, rule)
+  proved require @is_counted(linked) and @is_clear(linked, rule) and not @concluded.has(rule)
 
   claim @is_counted(linked) and @has_replies_of(old self) and @settled == old @settled
-  claim @differs_in(old self, linked, rule)
+  claim @differs_in(old self, linked, rule) and @keeps_others_right(old self, linked, rule)
+  claim every other: Int {
+    other == rule or @concluded.has(other) == (old @concluded).has(other)
+  }
+
+  claim every at in 0..@slots.size {
+    if linked.rule_at(at) == rule { @is_right_at(linked, at, none) }
+  }
 
   program = linked.program
   program.run(rule, @answers, edit truths)
@@ -239,6 +301,11 @@ fn State.park_rule(edit self, linked: Linked, rule: Int, edit truths: List<Truth
       }
     }
 
+    invariant every other in at..end {
+      @slots[other].waiters == 0
+        or @slots[other].pending == unknown_among(linked.operands_of(other), truths, start)
+    }
+
     if not @is_parked(u32(at)) { continue }
     if program.code[at] is :ask(ask) { @ranking.add_blocked_rule(ask.question) }
 
@@ -254,6 +321,13 @@ fn State.park_rule(edit self, linked: Linked, rule: Int, edit truths: List<Truth
   }
 
   prove waiting == parked_in(@slots)
+  prove @is_counted(linked)
+  prove every at in start..end { @is_right_at(linked, at, none) } by {
+    prove is_sound_at(program, at, linked.asks.count())
+    parking_is_right(self, linked, truths, start, at)
+  }
+
+  proof other_rules_stay_right(self, old self, linked, rule)
 }
 
 // Adds a waiter to each operand that's unknown, and returns how many are.
@@ -263,7 +337,7 @@ inline fn wait_for(
   truths: [Truth],
   start: Int,
 ) -> u32 {
-  claim result == operands.count(operand => truths.get(operand - start) == Truth.unknown)
+  claim result == unknown_among(operands, truths, start)
   claim slots.size == old slots.size and every at, slot in slots {
     slot.pending == (old slots)[at].pending
       and slot.waiters
@@ -273,8 +347,7 @@ inline fn wait_for(
 
   var pending: u32 = 0
   for done, operand in operands {
-    invariant pending
-      == operands[..done].count(earlier => truths.get(earlier - start) == Truth.unknown)
+    invariant pending == unknown_among(operands[..done], truths, start)
     invariant slots.size == old slots.size and every at, slot in slots {
       slot.pending == (old slots)[at].pending
         and slot.waiters
@@ -297,23 +370,38 @@ inline fn wait_for(
 
 // Passes a test's result up to whatever it settles. With no `not` in the code, everything that it
 // settles gets the same truth as the test.
-fn State.settle(edit self, linked: Linked, check: Address, holds: Bool) {
-  proved require @is_valid(linked)
+fn State.settle(edit self, linked: Linked, check: Address, holds: Bool, question: ProofOnly<Int>) {
+  proved require @is_resuming(linked, question) and @settled.size == 0
+  proved require @may_settle(linked, check, holds)
 
-  claim @is_valid(linked) and @has_replies_of(old self)
+  claim @is_resuming(linked, question) and @settled.size == 0 and @has_replies_of(old self)
+  claim @slots[check].waiters == 0 and parks_no_more(@slots, old @slots)
 
   @settled.push(check)
   while @settled.pop() is some(at) {
-    invariant @is_counted(linked) and @has_replies_of(old self)
+    invariant @is_resuming(linked, question) and @has_replies_of(old self)
+    invariant every other in @settled { @may_settle(linked, other, holds) }
+    invariant parks_no_more(@slots, old @slots)
+    invariant @slots[check].waiters == 0 or occurrences(@settled, check) > 0
 
     // All that were waiting for it may have been settled while it was on the stack.
     if not @is_parked(at) { continue }
+
+    spec before = State { ..self, settled: @settled + [at] }
+    prove every other in 0..@slots.size { before.is_right_at(linked, other, question) }
     if holds and linked.program.code[at] is :conclude(rule) { @concluded.add(rule) }
 
-    spec before = @slots
     tell_users(edit @slots, edit @settled, linked.program.code, linked.users.row(at), holds)
-    prove parked_in(@slots) == parked_in(before)
+    spec told = @slots
+    prove parked_in(told) == parked_in(before.slots)
+    prove every other in @settled { before.may_settle(linked, other, holds) } by {
+      user_is_settled(before, linked, at, holds, question, other)
+    }
+
     @release(linked, at)
+    prove every other in 0..@slots.size { @is_right_at(linked, other, question) } by {
+      settling_is_right(before, told, self, linked, at, holds, question, other)
+    }
   }
 }
 
@@ -326,11 +414,13 @@ inline fn tell_users(
   users: [Address],
   holds: Bool,
 ) {
-  claim slots.size == old slots.size and every at, slot in slots {
-    slot.waiters == (old slots)[at].waiters and slot.pending <= (old slots)[at].pending
-  }
+  proved require code.size == slots.size
 
-  for user in users {
+  claim is_telling(slots, settled, old slots, old settled, code, users, holds)
+
+  for done, user in users {
+    invariant is_telling(slots, settled, old slots, old settled, code, users[..done], holds)
+
     edit slot = slots[user]
     if slot.pending == 0 { continue }
 
@@ -346,14 +436,8 @@ fn State.release(edit self, linked: Linked, first: Address) {
 
   claim @is_counted(linked) and @has_replies_of(old self)
   claim @settled == old @settled and identical(@concluded, old @concluded)
-  claim @slots[first].waiters == 0 and @differs_in(old self, linked, linked.rule_at(first))
-  claim every at, slot in @slots {
-    if slot.waiters > 0 {
-      (old @slots)[at].waiters > 0 and slot.pending == (old @slots)[at].pending
-    } else {
-      (old @slots)[at].waiters == 0 or at == first or linked.waiters_of(at, parked_in(@slots)) == 0
-    }
-  }
+  claim @differs_in(old self, linked, linked.rule_at(first))
+  claim is_release(@slots, old @slots, linked, first)
 
   // The instructions that are still among their operands' waiters.
   spec var waiting = parked_in(@slots)
@@ -434,8 +518,4 @@ inline fn stop_waiting(edit slots: List<Slot>, edit released: List<Address>, ope
     slot.waiters -= 1
     if slot.waiters == 0 { released.push(operand) }
   }
-}
-
-internal spec fn State.is_valid(self, linked: Linked) -> Bool {
-  @is_counted(linked) and @settled.size == 0
 }
