@@ -19,6 +19,7 @@ type Compiled {
   linked: Linked,
   unanswered: State,
 }
+  claim @rules.size == @linked.program.rule_count()
   claim @unanswered.is_valid(@linked) and @unanswered.answers.size == @cards.size
   claim every question, answer in @unanswered.answers {
     answer is none and not @unanswered.ranking.is_retired[question]
@@ -120,8 +121,15 @@ pub fn Consultation.withdraw(edit self, question: Question) -> ignorable Report 
 
 pub fn Consultation.report(self) -> Report {
   var conclusions = List<Rule>()
-  for rule in @state.concluded_rules().iter() { conclusions.push(@compiled.rules[rule]) }
-  Report { conclusions, next: @state.next_question().map(number => @compiled.questions[number]) }
+  for rule in @state.concluded_rules(proof_only(@compiled.linked)).iter() {
+    conclusions.push(@compiled.rules[rule])
+  }
+
+  Report {
+    conclusions,
+    next: @state.next_question(proof_only(@compiled.linked))
+      .map(number => @compiled.questions[number]),
+  }
 }
 
 // Returns the reply that a question has had, if any.
@@ -130,13 +138,13 @@ pub fn Consultation.reply_to(self, question: Question) -> Answer? fails Refusal 
 }
 
 pub fn Consultation.truth(self, rule: Rule) -> Truth fails Refusal {
-  @state.truth(@compiled.linked.program, @compiled.rule_index(rule))
+  @state.truth(@compiled.linked, @compiled.rule_index(rule))
 }
 
 // Returns the questions whose missing answers block a rule, in the order in which they were
 // declared. It's empty exactly when the rule is settled.
 pub fn Consultation.blockers(self, rule: Rule) -> List<Question> fails Refusal {
-  numbers = @state.blockers(@compiled.linked.program, @compiled.rule_index(rule))
+  numbers = @state.blockers(@compiled.linked, @compiled.rule_index(rule))
   numbers.map(number => @compiled.questions[number])
 }
 
@@ -145,7 +153,7 @@ fn Compiled.question_index(self, question: Question) -> u32 fails Refusal {
   u32(question.number)
 }
 
-fn Compiled.rule_index(self, rule: Rule) -> Int fails Refusal {
+fn Compiled.rule_index(self, rule: Rule) -> Size fails Refusal {
   if @rules.get(rule.number) != rule { fail :unknown_rule }
   rule.number
 }

@@ -6,7 +6,7 @@
 // Nothing is remembered about any other instruction. That makes the whole state depend only on the
 // answers, and not on the order in which they came.
 
-part counting, resuming
+part blocking, counting, resuming
 
 import bitset { BitSet }
 import ./bytecode { Address, Instruction, Program, Truth, compare }
@@ -109,24 +109,113 @@ internal fn State.new(linked: Linked) -> State {
   state
 }
 
-internal fn State.truth(self, program: Program, rule: Int) -> Truth {
-  if @is_parked(program.conclude_address(rule)) { return :unknown }
+internal fn State.truth(self, linked: Linked, rule: Size) -> Truth {
+  proved require @is_valid(linked) and rule < linked.program.rule_count()
+
+  claim result == linked.program.truth_at(linked.program.rule_starts[rule + 1] - 1, @answers)
+
+  end = linked.program.conclude_address(rule)
+  prove @is_right_at(linked, end, none)
+  if @is_parked(end) {
+    proof parked_is_unknown(self, linked, end)
+    return :unknown
+  }
+
   if @concluded.has(rule) { :holds } else { :ruled_out }
 }
 
-internal fn State.blockers(self, program: Program, rule: Int) -> List<u32> {
+internal fn State.blockers(self, linked: Linked, rule: Size) -> List<u32> {
+  proved require @is_valid(linked) and rule < linked.program.rule_count()
+
+  claim every question in result { question < @answers.size }
+  claim every question in 0..@answers.size {
+    occurrences(result, question) == Int(is_blocked(linked.program, rule, question, @answers))
+  }
+
+  claim every later in 1..result.size { result[later - 1] <= result[later] }
+
+  program = linked.program
+  start = Int(program.rule_starts[rule])
   var blockers = List<u32>()
-  for at in program.rule_starts[rule]..program.rule_starts[rule + 1] {
-    if program.code[at] is :ask(ask) and @is_parked(at) { blockers.push(ask.question) }
+  for at in start..Int(program.rule_starts[rule + 1]) {
+    invariant every question in blockers { question < @answers.size }
+    invariant every question in 0..@answers.size {
+      occurrences(blockers, question) == Int(any earlier in start..at {
+        @slots[earlier].waiters > 0 and asks_for(program, earlier, question)
+      })
+    }
+
+    prove every earlier in start..at + 1 {
+      is_sound_at(program, earlier, @answers.size) and linked.rule_at(earlier) == rule
+    }
+
+    if program.code[at] is :ask(ask) and @is_parked(u32(at)) {
+      prove every earlier in start..at { not asks_for(program, earlier, ask.question) } by {
+        prove program.code[earlier] != program.code[at]
+      }
+
+      blockers.push(ask.question)
+    }
+  }
+
+  prove every at in 0..@slots.size {
+    (linked.rule_at(at) == rule) == (start <= at < program.rule_starts[rule + 1])
+  }
+
+  prove every question in 0..@answers.size {
+    occurrences(blockers, question) == Int(is_blocked(program, rule, question, @answers))
+  } by {
+    blockers_are_parked_asks(self, linked, rule, question)
   }
 
   blockers.sort()
   blockers
 }
 
-internal fn State.concluded_rules(self) -> read BitSet { @concluded }
+internal fn State.concluded_rules(self, linked: ProofOnly<Linked>) -> read BitSet {
+  proved require @is_valid(linked)
 
-internal fn State.next_question(self) -> Int? { @ranking.best() }
+  claim every rule: Int {
+    if result.has(rule) { 0 <= rule < linked.program.rule_count() }
+  }
+
+  claim every rule in 0..linked.program.rule_count() {
+    result.has(rule)
+      == (linked.program.truth_at(linked.program.rule_starts[rule + 1] - 1, @answers) == :holds)
+  } by {
+    end = linked.program.rule_starts[rule + 1] - 1
+    prove @is_right_at(linked, end, none)
+    if @slots[end].waiters > 0 { parked_is_unknown(self, linked, end) }
+  }
+
+  @concluded
+}
+
+internal fn State.next_question(self, linked: ProofOnly<Linked>) -> Int? {
+  proved require @is_valid(linked)
+
+  claim if result is some(next) {
+    0 <= next < @answers.size
+      and not @ranking.is_retired[next]
+      and blocked_count(linked.program, next, @answers) > 0
+  }
+
+  claim every other in 0..@answers.size {
+    count = blocked_count(linked.program, other, @answers)
+    if not @ranking.is_retired[other] and count > 0 {
+      result is some(next)
+        and (count, next) <= (blocked_count(linked.program, next, @answers), other)
+    }
+  }
+
+  prove every question, count in @ranking.counts {
+    count == blocked_count(linked.program, question, @answers)
+  } by {
+    counts_are_right(self, linked, question)
+  }
+
+  @ranking.best()
+}
 
 // Records the reply to a question that had none. If it's an answer, this resumes the tests that the
 // question was blocking.
