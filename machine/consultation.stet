@@ -1,12 +1,15 @@
 // A compiled rulebook, and one caller's way through it.
 
+import bitset { BitSet }
 import ./bytecode { Truth }
 import ./compiler { compile }
-import ./meaning { code_of }
-import ./parking { Linked, State }
+import ./meaning { truth_of }
+import ./parking { Linked, State, blocked_count, is_blocked }
+import ./promises { blocks_rule, codes_of, holds, is_right, rules_blocked_by }
 import ./questions { Answer, Card, Question }
 import ./refusal { Refusal }
 import ./rulebook { Rule, Rulebook }
+import ./translation { agrees, translates }
 
 // A compiled rulebook. It never changes, and any number of consultations can share it.
 pub type Machine { compiled: Frozen<Compiled> }
@@ -18,21 +21,32 @@ type Compiled {
   conclusions: List<Text>,
   linked: Linked,
   unanswered: State,
+  source: Source,
 }
-  claim @rules.size == @linked.program.rule_count()
+  claim @questions == @source.book.questions and identical(@cards, @source.book.cards)
+  claim @rules == @source.book.rules and @conclusions.size == @rules.size
+  claim @rules.size == @linked.program.rule_count() and translates(@linked.program, @source.book)
   claim @unanswered.is_valid(@linked) and @unanswered.answers.size == @cards.size
   claim every question, answer in @unanswered.answers {
     answer is none and not @unanswered.ranking.is_retired[question]
   }
 
+// The rulebook that a machine was compiled from. Only claims can read it, and it takes no memory,
+// so `==` has nothing to compare.
+type Source { book: ProofOnly<Rulebook> }
+
+Source is Equal {
+  fn equals(self, _other: Source) -> Bool { true }
+}
+
 // One call to the helpline.
 pub type Consultation { compiled: Frozen<Compiled>, replies: List<Answer?>, state: State }
-  claim @state.is_valid(@compiled.linked)
-  claim @replies.size == @compiled.cards.size and @state.answers.size == @replies.size
+  claim @state.is_valid(@compiled.linked) and @replies.size == @compiled.cards.size
+  claim @state.answers == codes_of(@compiled.source.book, @replies)
   claim every question, reply in @replies {
     @state.ranking.is_retired[question] == (reply is not none)
-      and @state.answers[question] == code_of(@compiled.cards[question], reply)
   }
+  claim every pub method { identical(@compiled, old @compiled) }
 
 pub data Report {
   // The rules that hold, in the order in which they were stated.
@@ -44,6 +58,8 @@ pub data Report {
 
 // Compiles the rulebook as it is now. Later changes to it don't affect the machine.
 pub fn Machine.new(book: Rulebook) -> Machine fails Refusal {
+  claim if succeeds { identical(result.compiled.source.book, book) }
+
   linked = Linked.new(compile(book), book.cards.size)
   unanswered = State.new(linked)
   compiled = Compiled {
@@ -53,6 +69,7 @@ pub fn Machine.new(book: Rulebook) -> Machine fails Refusal {
     conclusions: book.conclusions.keys(),
     linked,
     unanswered,
+    source: Source { book: proof_only(book) },
   }
 
   Machine { compiled: Frozen.of(compiled) }
@@ -75,6 +92,8 @@ pub fn Machine.conclusion(self, rule: Rule) -> Str fails Refusal {
 
 // Begins a consultation in which nothing has been answered.
 pub fn Machine.start(self) -> Consultation {
+  claim identical(result.compiled, @compiled) and every reply in result.replies { reply is none }
+
   Consultation {
     compiled: @compiled,
     replies: List.filled(@compiled.cards.size, none),
@@ -91,7 +110,9 @@ pub fn Consultation.reply(edit self, question: Question, answer: Answer) -> igno
     == (@compiled.questions.get(number) == question
       and (old @replies)[number] is none
       and @compiled.cards[number].kind.accepts(answer))
-  claim if fails { identical(self, old self) } else { @replies[number] == answer }
+  claim if fails { identical(self, old self) }
+  claim if succeeds { @replies == (old @replies).with_item_at(number, answer) }
+  claim if succeeds { is_right(result, @book(), @replies) }
 
   index = @compiled.question_index(question)
   if @replies[index] is not none { fail :already_replied }
@@ -109,7 +130,9 @@ pub fn Consultation.withdraw(edit self, question: Question) -> ignorable Report 
 
   claim succeeds
     == (@compiled.questions.get(number) == question and (old @replies)[number] is not none)
-  claim if fails { identical(self, old self) } else { @replies[number] is none }
+  claim if fails { identical(self, old self) }
+  claim if succeeds { @replies == (old @replies).with_item_at(number, none) }
+  claim if succeeds { is_right(result, @book(), @replies) }
 
   index = @compiled.question_index(question)
   if @replies[index] is none { fail :no_reply }
@@ -120,32 +143,85 @@ pub fn Consultation.withdraw(edit self, question: Question) -> ignorable Report 
 }
 
 pub fn Consultation.report(self) -> Report {
-  var conclusions = List<Rule>()
-  for rule in @state.concluded_rules(proof_only(@compiled.linked)).iter() {
-    conclusions.push(@compiled.rules[rule])
+  claim is_right(result, @book(), @replies)
+
+  linked = @compiled.linked
+  concluded = @state.concluded_rules(proof_only(linked))
+  prove every rule in 0..@compiled.rules.size {
+    concluded.has(rule) == holds(@book(), rule, @state.answers)
+  } by {
+    rule_agrees(@compiled, rule, @state.answers)
   }
 
-  Report {
-    conclusions,
-    next: @state.next_question(proof_only(@compiled.linked))
-      .map(number => @compiled.questions[number]),
+  prove every question in 0..@replies.size {
+    blocked_count(linked.program, question, @state.answers)
+      == rules_blocked_by(question, @book(), @state.answers)
+  } by {
+    counts_agree(@compiled, question, @state.answers)
   }
+
+  conclusions = select(@compiled.rules, concluded)
+  next = @state.next_question(proof_only(linked)).map(number => @compiled.questions[number])
+  Report { conclusions, next }
+}
+
+// Returns the rules that have these numbers.
+fn select(rules: [Rule], numbers: BitSet) -> List<Rule> {
+  proved require every number, rule in rules { rule.number == number }
+
+  claim result == rules.filter(rule => numbers.has(rule.number))
+
+  var selected = List<Rule>()
+  spec var from = 0
+  for number in numbers.iter() {
+    invariant 0 <= from <= rules.size
+      and selected == rules[..from].filter(rule => numbers.has(rule.number))
+    invariant every other: Int { _rest.has(other) == (other >= from and numbers.has(other)) }
+
+    selected.push(rules[number])
+    prove rules[..number + 1] == rules[..from] + rules[from..number] + [rules[number]]
+    spec from = number + 1
+  }
+
+  prove rules == rules[..from] + rules[from..]
+  selected
 }
 
 // Returns the reply that a question has had, if any.
 pub fn Consultation.reply_to(self, question: Question) -> Answer? fails Refusal {
+  claim succeeds == (@book().questions.get(question.number) == question)
+  claim if succeeds { result == @replies[question.number] }
+
   @replies[@compiled.question_index(question)]
 }
 
 pub fn Consultation.truth(self, rule: Rule) -> Truth fails Refusal {
-  @state.truth(@compiled.linked, @compiled.rule_index(rule))
+  claim succeeds == (@book().rules.get(rule.number) == rule)
+  claim if succeeds {
+    result == truth_of(@book(), @book().conditions[rule.number], codes_of(@book(), @replies))
+  }
+
+  index = @compiled.rule_index(rule)
+  proof rule_agrees(@compiled, index, @state.answers)
+  @state.truth(@compiled.linked, index)
 }
 
 // Returns the questions whose missing answers block a rule, in the order in which they were
 // declared. It's empty exactly when the rule is settled.
 pub fn Consultation.blockers(self, rule: Rule) -> List<Question> fails Refusal {
-  numbers = @state.blockers(@compiled.linked, @compiled.rule_index(rule))
-  numbers.map(number => @compiled.questions[number])
+  claim succeeds == (@book().rules.get(rule.number) == rule)
+  claim if succeeds {
+    (every blocker in result { @book().questions.get(blocker.number) == blocker })
+      and (every later in 1..result.size { result[later - 1].number <= result[later].number })
+      and every question in 0..@replies.size {
+        result.count(blocker => blocker.number == question)
+          == Int(blocks_rule(question, @book(), rule.number, codes_of(@book(), @replies)))
+      }
+  }
+
+  index = @compiled.rule_index(rule)
+  proof rule_agrees(@compiled, index, @state.answers)
+  @state.blockers(@compiled.linked, index).map(number => @compiled.questions[number])
 }
 
 fn Compiled.question_index(self, question: Question) -> u32 fails Refusal {
@@ -156,4 +232,32 @@ fn Compiled.question_index(self, question: Question) -> u32 fails Refusal {
 fn Compiled.rule_index(self, rule: Rule) -> Size fails Refusal {
   if @rules.get(rule.number) != rule { fail :unknown_rule }
   rule.number
+}
+
+// The claims above are written in terms of these definitions, which are never compiled.
+
+spec fn Consultation.book(self) -> Rulebook { @compiled.source.book }
+
+proof fn rule_agrees(compiled: Compiled, rule: Int, codes: List<Int?>) {
+  require 0 <= rule < compiled.rules.size
+
+  spec program = compiled.linked.program
+  spec book = compiled.source.book
+
+  claim agrees(program, program.rule_starts[rule + 1] - 1, book, book.conditions[rule], codes)
+
+  unfold translates(program, book)
+}
+
+proof fn counts_agree(compiled: Compiled, question: Size, codes: List<Int?>) {
+  spec program = compiled.linked.program
+  spec book = compiled.source.book
+
+  claim blocked_count(program, question, codes) == rules_blocked_by(question, book, codes)
+
+  prove every rule in 0..compiled.rules.size {
+    is_blocked(program, rule, question, codes) == blocks_rule(question, book, rule, codes)
+  } by {
+    rule_agrees(compiled, rule, codes)
+  }
 }
