@@ -5,7 +5,10 @@ import ./bytecode { Truth }
 import ./compiler { compile }
 import ./meaning { truth_of }
 import ./parking { Linked, State, blocked_count, is_blocked }
-import ./promises { blocks_rule, codes_of, holds, is_right, rules_blocked_by }
+import ./promises {
+  all_fit, does_no_harm, is_final, open_is_blocked, right_does_no_harm, truth_is_final, blocks_rule,
+  codes_of, holds, is_right, rules_blocked_by,
+}
 import ./questions { Answer, Card, Question }
 import ./refusal { Refusal }
 import ./rulebook { Rule, Rulebook }
@@ -41,7 +44,7 @@ Source is Equal {
 
 // One call to the helpline.
 pub type Consultation { compiled: Frozen<Compiled>, replies: List<Answer?>, state: State }
-  claim @state.is_valid(@compiled.linked) and @replies.size == @compiled.cards.size
+  claim @state.is_valid(@compiled.linked) and all_fit(@replies, @compiled.source.book)
   claim @state.answers == codes_of(@compiled.source.book, @replies)
   claim every question, reply in @replies {
     @state.ranking.is_retired[question] == (reply is not none)
@@ -112,7 +115,9 @@ pub fn Consultation.reply(edit self, question: Question, answer: Answer) -> igno
       and @compiled.cards[number].kind.accepts(answer))
   claim if fails { identical(self, old self) }
   claim if succeeds { @replies == (old @replies).with_item_at(number, answer) }
-  claim if succeeds { is_right(result, @book(), @replies) }
+  claim if succeeds {
+    is_right(result, @book(), @replies) and does_no_harm(result, @book(), @replies)
+  }
 
   index = @compiled.question_index(question)
   if @replies[index] is not none { fail :already_replied }
@@ -132,7 +137,9 @@ pub fn Consultation.withdraw(edit self, question: Question) -> ignorable Report 
     == (@compiled.questions.get(number) == question and (old @replies)[number] is not none)
   claim if fails { identical(self, old self) }
   claim if succeeds { @replies == (old @replies).with_item_at(number, none) }
-  claim if succeeds { is_right(result, @book(), @replies) }
+  claim if succeeds {
+    is_right(result, @book(), @replies) and does_no_harm(result, @book(), @replies)
+  }
 
   index = @compiled.question_index(question)
   if @replies[index] is none { fail :no_reply }
@@ -143,7 +150,7 @@ pub fn Consultation.withdraw(edit self, question: Question) -> ignorable Report 
 }
 
 pub fn Consultation.report(self) -> Report {
-  claim is_right(result, @book(), @replies)
+  claim is_right(result, @book(), @replies) and does_no_harm(result, @book(), @replies)
 
   linked = @compiled.linked
   concluded = @state.concluded_rules(proof_only(linked))
@@ -162,7 +169,9 @@ pub fn Consultation.report(self) -> Report {
 
   conclusions = select(@compiled.rules, concluded)
   next = @state.next_question(proof_only(linked)).map(number => @compiled.questions[number])
-  Report { conclusions, next }
+  report = Report { conclusions, next }
+  proof right_does_no_harm(report, @book(), @replies)
+  report
 }
 
 // Returns the rules that have these numbers.
@@ -201,27 +210,51 @@ pub fn Consultation.truth(self, rule: Rule) -> Truth fails Refusal {
     result == truth_of(@book(), @book().conditions[rule.number], codes_of(@book(), @replies))
   }
 
+  claim if succeeds { is_final(result, @book(), rule.number, @replies) }
+
   index = @compiled.rule_index(rule)
   proof rule_agrees(@compiled, index, @state.answers)
+  proof truth_is_final(@book(), index, @replies)
   @state.truth(@compiled.linked, index)
 }
 
 // Returns the questions whose missing answers block a rule, in the order in which they were
 // declared. It's empty exactly when the rule is settled.
 pub fn Consultation.blockers(self, rule: Rule) -> List<Question> fails Refusal {
+  spec codes = codes_of(@book(), @replies)
+
   claim succeeds == (@book().rules.get(rule.number) == rule)
   claim if succeeds {
-    (every blocker in result { @book().questions.get(blocker.number) == blocker })
-      and (every later in 1..result.size { result[later - 1].number <= result[later].number })
-      and every question in 0..@replies.size {
-        result.count(blocker => blocker.number == question)
-          == Int(blocks_rule(question, @book(), rule.number, codes_of(@book(), @replies)))
-      }
+    every blocker in result {
+      @book().questions.get(blocker.number) == blocker
+        and blocks_rule(blocker.number, @book(), rule.number, codes)
+    }
+  }
+
+  claim if succeeds {
+    every number, question in @book().questions {
+      if blocks_rule(number, @book(), rule.number, codes) { result.has(question) }
+    }
+  }
+
+  claim if succeeds {
+    every later in 1..result.size { result[later - 1].number < result[later].number }
+  }
+
+  claim if succeeds {
+    result.is_empty() == (truth_of(@book(), @book().conditions[rule.number], codes) != :unknown)
   }
 
   index = @compiled.rule_index(rule)
   proof rule_agrees(@compiled, index, @state.answers)
-  @state.blockers(@compiled.linked, index).map(number => @compiled.questions[number])
+  proof open_is_blocked(@book(), @book().conditions[index].node, @state.answers)
+  numbers = @state.blockers(@compiled.linked, index)
+  prove every number in 0..@replies.size {
+    (any listed in numbers { listed == number }) == blocks_rule(number, @book(), index, codes)
+  }
+
+  prove if numbers.size > 0 { blocks_rule(numbers[0], @book(), index, codes) }
+  numbers.map(number => @compiled.questions[number])
 }
 
 fn Compiled.question_index(self, question: Question) -> u32 fails Refusal {

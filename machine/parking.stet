@@ -132,7 +132,7 @@ internal fn State.blockers(self, linked: Linked, rule: Size) -> List<u32> {
     occurrences(result, question) == Int(is_blocked(linked.program, rule, question, @answers))
   }
 
-  claim every later in 1..result.size { result[later - 1] <= result[later] }
+  claim every later in 1..result.size { result[later - 1] < result[later] }
 
   program = linked.program
   start = Int(program.rule_starts[rule])
@@ -169,6 +169,12 @@ internal fn State.blockers(self, linked: Linked, rule: Size) -> List<u32> {
   }
 
   blockers.sort()
+  prove every later in 1..blockers.size { blockers[later - 1] != blockers[later] } by {
+    prove blockers
+      == blockers[..later - 1] + [blockers[later - 1], blockers[later]] + blockers[later + 1..]
+    prove occurrences(blockers, blockers[later]) <= 1
+  }
+
   blockers
 }
 

@@ -1,10 +1,64 @@
 // What a report promises, in terms of the adviser's rulebook and the caller's replies alone. None
 // of this is compiled.
 
+import ./bytecode { Truth }
 import ./consultation { Report }
-import ./meaning { blocks, code_of, truth_of }
+import ./meaning { are_complete, blocks, code_of, is_node_true, is_true, node_truth, truth_of }
 import ./questions { Answer }
 import ./rulebook { Rulebook }
+
+// The harms that the spec rules out. The first two use no three-valued logic, in case that has a
+// mistake in it.
+internal spec fn does_no_harm(report: Report, book: Rulebook, replies: [Answer?]) -> Bool {
+  (every rule in report.conclusions { is_final(:holds, book, rule.number, replies) })
+    and misses_nothing(report, book, replies)
+    and if report.next is some(next) {
+      replies.get(next.number) is some(none) and any condition in book.conditions {
+        truth_of(book, condition, codes_of(book, replies)) == :unknown
+          and tests(book, condition.node, next.number)
+      }
+    }
+}
+
+// Whether a rule's truth is either unknown, or right whatever the missing answers turn out to be.
+internal spec fn is_final(truth: Truth, book: Rulebook, rule: Int, replies: [Answer?]) -> Bool {
+  condition = book.conditions.get(rule) else return false
+  truth == :unknown or every answers: List<Answer> {
+    if fills_in(answers, book, replies) { is_true(book, condition, answers) == (truth == :holds) }
+  }
+}
+
+// Once everything is answered, every rule that's true is among the conclusions.
+spec fn misses_nothing(report: Report, book: Rulebook, replies: [Answer?]) -> Bool {
+  if any reply in replies { reply is none | some(:unsure) } { return true }
+
+  every answers: List<Answer> {
+    every number, rule in book.rules {
+      if fills_in(answers, book, replies) and is_true(book, book.conditions[number], answers) {
+        report.conclusions.has(rule)
+      }
+    }
+  }
+}
+
+spec fn fills_in(answers: [Answer], book: Rulebook, replies: [Answer?]) -> Bool {
+  are_complete(answers, book.cards) and every question, reply in replies {
+    if reply is some(answer) and answer is not :unsure { answers.get(question) == answer }
+  }
+}
+
+// Whether a node has a test of a question anywhere in it.
+spec fn tests(book: Rulebook, node: Int, question: Int) -> Bool {
+  decreases max(node, 0)
+
+  found = book.nodes.get(node) else return false
+  match found {
+    :test(tested, _) => tested.number == question
+    :all(parts) | :any(parts) => any part in parts {
+      part.node < node and tests(book, part.node, question)
+    }
+  }
+}
 
 // The report is the one that the rules call for.
 internal spec fn is_right(report: Report, book: Rulebook, replies: [Answer?]) -> Bool {
@@ -54,4 +108,110 @@ spec fn ranks_first(book: Rulebook, question: Int, other: Int, codes: [Int?]) ->
   count = rules_blocked_by(question, book, codes)
   other_count = rules_blocked_by(other, book, codes)
   count > other_count or (count == other_count and question <= other)
+}
+
+internal spec fn all_fit(replies: [Answer?], book: Rulebook) -> Bool {
+  replies.size == book.cards.size and every question, reply in replies {
+    if reply is some(answer) { book.cards[question].kind.accepts(answer) }
+  }
+}
+
+internal proof fn right_does_no_harm(report: Report, book: Rulebook, replies: [Answer?]) {
+  require all_fit(replies, book), is_right(report, book, replies)
+
+  claim does_no_harm(report, book, replies)
+
+  codes = codes_of(book, replies)
+  prove every rule in report.conclusions { is_final(:holds, book, rule.number, replies) } by {
+    truth_is_final(book, rule.number, replies)
+  }
+
+  if not any reply in replies { reply is none | some(:unsure) } {
+    prove every question, code in codes { code is not none } by {
+      prove replies[question] is not none
+    }
+
+    prove every number, condition in book.conditions {
+      truth_of(book, condition, codes) != :unknown
+        and is_final(truth_of(book, condition, codes), book, number, replies)
+    } by {
+      truth_is_final(book, number, replies)
+      open_is_blocked(book, condition.node, codes)
+    }
+  }
+
+  if report.next is some(next) {
+    prove every condition in book.conditions {
+      if blocks(next.number, book, condition.node, codes) {
+        tests(book, condition.node, next.number)
+      }
+    } by {
+      blocker_is_tested(book, condition.node, next.number, codes)
+    }
+  }
+}
+
+internal proof fn truth_is_final(book: Rulebook, rule: Int, replies: [Answer?]) {
+  require 0 <= rule < book.conditions.size
+
+  spec condition = book.conditions[rule]
+  spec truth = truth_of(book, condition, codes_of(book, replies))
+
+  claim is_final(truth, book, rule, replies)
+
+  prove every answers: List<Answer> {
+    if truth != :unknown and fills_in(answers, book, replies) {
+      is_true(book, condition, answers) == (truth == :holds)
+    }
+  } by {
+    node_is_final(book, condition.node, replies, answers)
+  }
+}
+
+proof fn node_is_final(book: Rulebook, node: Int, replies: [Answer?], answers: [Answer]) {
+  require 0 <= node < book.nodes.size, fills_in(answers, book, replies)
+  decreases node
+
+  spec codes = codes_of(book, replies)
+
+  claim node_truth(book, node, codes) == :unknown
+    or is_node_true(book, node, answers) == (node_truth(book, node, codes) == :holds)
+
+  if book.nodes[node] is :all(parts) | :any(parts) {
+    prove every part in parts {
+      node_truth(book, part.node, codes) == :unknown
+        or is_node_true(book, part.node, answers) == (node_truth(book, part.node, codes) == :holds)
+    } by {
+      node_is_final(book, part.node, replies, answers)
+    }
+  }
+}
+
+// A node is only unknown if a missing answer blocks it.
+internal proof fn open_is_blocked(book: Rulebook, node: Int, codes: [Int?]) {
+  require 0 <= node < book.nodes.size, codes.size == book.cards.size
+  decreases node
+
+  claim if node_truth(book, node, codes) == :unknown {
+    any question, code in codes { code is none and blocks(question, book, node, codes) }
+  }
+
+  if book.nodes[node] is :all(parts) | :any(parts) {
+    if parts.first_where(part => node_truth(book, part.node, codes) == :unknown) is some(part) {
+      open_is_blocked(book, part.node, codes)
+    }
+  }
+}
+
+proof fn blocker_is_tested(book: Rulebook, node: Int, question: Int, codes: [Int?]) {
+  require blocks(question, book, node, codes)
+  decreases max(node, 0)
+
+  claim tests(book, node, question)
+
+  if book.nodes[node] is :all(parts) | :any(parts) {
+    if parts.first_where(part => blocks(question, book, part.node, codes)) is some(part) {
+      blocker_is_tested(book, part.node, question, codes)
+    }
+  }
 }
