@@ -4,7 +4,7 @@ import bitset { BitSet }
 import ./bytecode { Truth }
 import ./compiler { compile }
 import ./meaning { truth_of }
-import ./parking { Linked, State, blocked_count, is_blocked }
+import ./parking { Linked, State, blocked_count, is_blocked, replies_decide_the_state }
 import ./promises {
   all_fit, does_no_harm, is_final, open_is_blocked, right_does_no_harm, truth_is_final, blocks_rule,
   codes_of, holds, is_right, rules_blocked_by,
@@ -139,6 +139,15 @@ pub fn Consultation.withdraw(edit self, question: Question) -> ignorable Report 
   claim if succeeds { @replies == (old @replies).with_item_at(number, none) }
   claim if succeeds {
     is_right(result, @book(), @replies) and does_no_harm(result, @book(), @replies)
+  }
+
+  // The state is that of any consultation with these replies, such as one that never had this one.
+  claim every other: Consultation {
+    if identical(other.compiled, @compiled) and other.replies == @replies {
+      @state.is_same_as(other.state)
+    }
+  } by {
+    replies_decide_the_state(@state, other.state, @compiled.linked)
   }
 
   index = @compiled.question_index(question)

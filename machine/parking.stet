@@ -6,11 +6,11 @@
 // Nothing is remembered about any other instruction. That makes the whole state depend only on the
 // answers, and not on the order in which they came.
 
-part blocking, counting, resuming
+part blocking, counting, forgetting, resuming
 
 import bitset { BitSet }
 import ./bytecode { Address, Instruction, Program, Truth, compare }
-import ./ranking { Ranking }
+import ./ranking { Ranking, counts_decide_the_keys }
 import ./rows { Rows, occurrences }
 import ./shape { is_sound_at, is_well_formed, rule_of }
 

@@ -96,6 +96,7 @@ fn replay(edit keys: List<u64>, question: u32, new_key: u64) {
 
   var at = keys.size / 2 + question, key = new_key
   while keys[at] != key {
+    invariant at > 0 and keys[0] == 0
     invariant every other in 1..leaves { other == at or keys[other] == winner(keys, other) }
     invariant if at < leaves {
       key == winner(keys, at)
@@ -119,7 +120,9 @@ spec fn Ranking.is_candidate(self, question: Int) -> Bool {
 spec fn winner(keys: [u64], at: Int) -> u64 { max(keys[2 * at], keys[2 * at + 1]) }
 
 spec fn is_tournament(keys: [u64]) -> Bool {
-  keys.size % 2 == 0 and every at in 1..keys.size / 2 { keys[at] == winner(keys, at) }
+  keys.size % 2 == 0
+    and (keys.size == 0 or keys[0] == 0)
+    and every at in 1..keys.size / 2 { keys[at] == winner(keys, at) }
 }
 
 proof fn top_beats(keys: [u64], at: Int) {
@@ -139,4 +142,31 @@ spec fn origin(keys: [u64], at: Int) -> Int {
 
   if at >= keys.size / 2 { return at - keys.size / 2 }
   origin(keys, if keys[at] == keys[2 * at] { 2 * at } else { 2 * at + 1 })
+}
+
+internal proof fn counts_decide_the_keys(first: Ranking, second: Ranking) {
+  require first.counts == second.counts, first.is_retired == second.is_retired
+
+  claim identical(first, second)
+
+  prove every at in 1..first.keys.size { first.keys[at] == second.keys[at] } by {
+    same_key(first, second, at)
+  }
+
+  prove first.keys == second.keys
+}
+
+proof fn same_key(first: Ranking, second: Ranking, at: Int) {
+  require first.counts == second.counts, first.is_retired == second.is_retired
+  require 1 <= at < first.keys.size
+  decreases first.keys.size - at
+
+  claim first.keys[at] == second.keys[at]
+
+  if at < first.counts.size {
+    same_key(first, second, 2 * at)
+    same_key(first, second, 2 * at + 1)
+  } else {
+    prove first.counts[at - first.counts.size] == second.counts[at - first.counts.size]
+  }
 }

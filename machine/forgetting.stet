@@ -1,0 +1,55 @@
+// Why a state depends only on the replies that it has now. None of this is compiled.
+
+part of parking
+
+// Every field is the same. A BitSet may have kept spare room, so only its members are compared.
+internal spec fn State.is_same_as(self, other: State) -> Bool {
+  identical(self, State { ..other, concluded: @concluded })
+    and every rule: Int { @concluded.has(rule) == other.concluded.has(rule) }
+}
+
+internal proof fn replies_decide_the_state(first: State, second: State, linked: Linked) {
+  require first.is_valid(linked), second.is_valid(linked)
+  require first.answers == second.answers, first.ranking.is_retired == second.ranking.is_retired
+
+  claim first.is_same_as(second)
+
+  prove every at in 0..first.slots.size {
+    parked_in(first.slots)[at] == parked_in(second.slots)[at]
+  } by {
+    parked_in_both(first, second, linked, at)
+    parked_in_both(second, first, linked, at)
+  }
+
+  prove parked_in(first.slots) == parked_in(second.slots)
+  prove every at in 0..first.slots.size { first.slots[at] == second.slots[at] } by {
+    prove first.is_right_at(linked, at, none) and second.is_right_at(linked, at, none)
+  }
+
+  prove first.ranking.counts == second.ranking.counts
+
+  counts_decide_the_keys(first.ranking, second.ranking)
+  prove every rule in 0..linked.program.rule_count() {
+    first.concluded.has(rule) == second.concluded.has(rule)
+  } by {
+    end = linked.program.rule_starts[rule + 1] - 1
+    prove first.is_right_at(linked, end, none) and second.is_right_at(linked, end, none)
+  }
+}
+
+proof fn parked_in_both(first: State, second: State, linked: Linked, at: Int) {
+  require first.is_valid(linked), second.is_valid(linked), first.answers == second.answers
+  require 0 <= at < first.slots.size, first.slots[at].waiters > 0
+  decreases first.slots.size - at
+
+  claim second.slots[at].waiters > 0
+
+  parked_is_unknown(first, linked, at)
+  users_follow(linked, at)
+  prove second.is_right_at(linked, at, none)
+  if linked.users.row_or_empty(at).first_where(user => parked_in(first.slots).get(user) == true)
+      is some(user) {
+    parked_in_both(first, second, linked, user)
+    parked_is_unknown(second, linked, user)
+  }
+}
