@@ -27,7 +27,7 @@ type Compiled {
   source: Source,
 }
   claim @questions == @source.book.questions and identical(@cards, @source.book.cards)
-  claim @rules == @source.book.rules and @conclusions.size == @rules.size
+  claim @rules == @source.book.rules and @conclusions == @source.book.conclusions.keys()
   claim @rules.size == @linked.program.rule_count() and translates(@linked.program, @source.book)
   claim @unanswered.is_valid(@linked) and @unanswered.answers.size == @cards.size
   claim every question, answer in @unanswered.answers {
@@ -61,7 +61,7 @@ pub data Report {
 
 // Compiles the rulebook as it is now. Later changes to it don't affect the machine.
 pub fn Machine.new(book: Rulebook) -> Machine fails Refusal {
-  claim if succeeds { identical(result.compiled.source.book, book) }
+  claim if succeeds { identical(result.book(), book) }
 
   linked = Linked.new(compile(book), book.cards.size)
   unanswered = State.new(linked)
@@ -86,10 +86,16 @@ pub fn Machine.rules(self) -> [Rule] { @compiled.rules }
 
 // Returns a question's prompt, and the kind of answer that it takes.
 pub fn Machine.card(self, question: Question) -> read Card fails Refusal {
+  claim succeeds == (@book().questions.get(question.number) == question)
+  claim if succeeds { result == @book().cards[question.number] }
+
   @compiled.cards[@compiled.question_index(question)]
 }
 
 pub fn Machine.conclusion(self, rule: Rule) -> Str fails Refusal {
+  claim succeeds == (@book().rules.get(rule.number) == rule)
+  claim if succeeds { result == @book().conclusions.keys()[rule.number] }
+
   @compiled.conclusions[@compiled.rule_index(rule)]
 }
 
@@ -277,6 +283,8 @@ fn Compiled.rule_index(self, rule: Rule) -> Size fails Refusal {
 }
 
 // The claims above are written in terms of these definitions, which are never compiled.
+
+spec fn Machine.book(self) -> Rulebook { @compiled.source.book }
 
 spec fn Consultation.book(self) -> Rulebook { @compiled.source.book }
 

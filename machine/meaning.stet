@@ -95,6 +95,7 @@ internal spec fn extends(book: Rulebook, earlier: Rulebook) -> Bool {
     and earlier.nodes.is_prefix_of(book.nodes)
     and earlier.node_stamps.is_prefix_of(book.node_stamps)
     and earlier.rules.is_prefix_of(book.rules)
+    and earlier.conclusions.keys().is_prefix_of(book.conclusions.keys())
     and earlier.conditions.is_prefix_of(book.conditions)
 }
 

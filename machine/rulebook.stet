@@ -42,6 +42,9 @@ pub type Rulebook {
   claim every condition in @conditions { condition.node < @nodes.size }
   claim every position, node in @nodes { node.refers_below(position, @cards.size) }
   claim every pub method { extends(self, old self) }
+  claim every pub method {
+    if fails { identical(self, old self) }
+  }
 
 pub fn Rulebook.new() -> Rulebook { Rulebook {} }
 
@@ -205,6 +208,8 @@ pub fn Rulebook.rule(edit self, conclusion: Str, condition: Condition) -> ignora
   claim if succeeds {
     @rules.get(result.number) == result and @conditions[result.number] == condition
   }
+
+  claim if succeeds { @conclusions.keys()[result.number] == conclusion }
 
   @check_conditions([condition])
   if not @conclusions.add(conclusion) { fail :duplicate(conclusion) }
