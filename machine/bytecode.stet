@@ -5,6 +5,7 @@
 
 import ./questions { Range }
 import ./rows { Rows }
+import ./shape { is_sound_at, is_well_formed, rule_of }
 
 pub type Truth = holds | ruled_out | unknown
 
@@ -36,11 +37,17 @@ internal data Program {
 
 internal fn Program.rule_count(self) -> Int { @rule_starts.size - 1 }
 
-internal fn Program.conclude_address(self, rule: Int) -> Address { @rule_starts[rule + 1] - 1 }
+internal inline fn Program.conclude_address(self, rule: Int) -> Address {
+  @rule_starts[rule + 1] - 1
+}
 
 // Runs a rule from its start, and leaves the truth of each of its instructions in `truths`. The
 // last is the rule's own. `answers` has a code for each question that has been answered.
 internal fn Program.run(self, rule: Int, answers: [Int?], edit truths: List<Truth>) {
+  proved require is_well_formed(self, answers.size) and 0 <= rule < @rule_count()
+
+  claim never panics
+
   // Whatever the missing answers turn out to be, nothing that's settled here is overturned.
   claim @are_final(truths, @rule_starts[rule], answers)
   claim if not answers.has(none) { not truths.has(:unknown) }
@@ -49,11 +56,19 @@ internal fn Program.run(self, rule: Int, answers: [Int?], edit truths: List<Trut
 
   start = Int(@rule_starts[rule])
   truths.clear()
-  for at in start..Int(@rule_starts[rule + 1]) { truths.push(@step(at, answers, truths, start)) }
+  for at in start..Int(@rule_starts[rule + 1]) {
+    prove is_sound_at(self, at, answers.size) and rule_of(@rule_starts, at) == rule
+    truths.push(@step(at, answers, truths, start))
+  }
 }
 
 // Returns the truth of one instruction, given those of the instructions from `start` up to it.
 fn Program.step(self, at: Int, answers: [Int?], truths: [Truth], start: Int) -> Truth {
+  proved require @operands.count() == @code.size and is_sound_at(self, at, answers.size)
+  proved require start >= 0
+    and every operand in @operands.row_or_empty(at) { start <= operand < start + truths.size }
+
+  claim never panics
   claim if at == start + truths.size and @are_final(truths, start, answers) {
     @is_final(result, at, answers)
   }
@@ -86,6 +101,9 @@ fn combine(
   decisive: Truth,
   otherwise: Truth,
 ) -> Truth {
+  proved require start >= 0 and every operand in operands { start <= operand < start + truths.size }
+
+  claim never panics
   claim if result == decisive and decisive != otherwise and decisive != :unknown {
     any operand in operands { truths.get(operand - start) == decisive }
   }

@@ -101,6 +101,7 @@ pub fn Machine.conclusion(self, rule: Rule) -> Str fails Refusal {
 
 // Begins a consultation in which nothing has been answered.
 pub fn Machine.start(self) -> Consultation {
+  claim never panics
   claim identical(result.compiled, @compiled) and every reply in result.replies { reply is none }
 
   Consultation {
@@ -115,6 +116,7 @@ pub fn Consultation.reply(edit self, question: Question, answer: Answer) -> igno
     fails Refusal {
   spec number = question.number
 
+  claim never panics
   claim succeeds
     == (@compiled.questions.get(number) == question
       and (old @replies)[number] is none
@@ -139,6 +141,7 @@ pub fn Consultation.reply(edit self, question: Question, answer: Answer) -> igno
 pub fn Consultation.withdraw(edit self, question: Question) -> ignorable Report fails Refusal {
   spec number = question.number
 
+  claim never panics
   claim succeeds
     == (@compiled.questions.get(number) == question and (old @replies)[number] is not none)
   claim if fails { identical(self, old self) }
@@ -165,6 +168,7 @@ pub fn Consultation.withdraw(edit self, question: Question) -> ignorable Report 
 }
 
 pub fn Consultation.report(self) -> Report {
+  claim never panics
   claim is_right(result, @book(), @replies) and does_no_harm(result, @book(), @replies)
 
   linked = @compiled.linked
@@ -213,6 +217,7 @@ fn select(rules: [Rule], numbers: BitSet) -> List<Rule> {
 
 // Returns the reply that a question has had, if any.
 pub fn Consultation.reply_to(self, question: Question) -> Answer? fails Refusal {
+  claim never panics
   claim succeeds == (@book().questions.get(question.number) == question)
   claim if succeeds { result == @replies[question.number] }
 
@@ -220,6 +225,7 @@ pub fn Consultation.reply_to(self, question: Question) -> Answer? fails Refusal 
 }
 
 pub fn Consultation.truth(self, rule: Rule) -> Truth fails Refusal {
+  claim never panics
   claim succeeds == (@book().rules.get(rule.number) == rule)
   claim if succeeds {
     result == truth_of(@book(), @book().conditions[rule.number], codes_of(@book(), @replies))
@@ -238,6 +244,7 @@ pub fn Consultation.truth(self, rule: Rule) -> Truth fails Refusal {
 pub fn Consultation.blockers(self, rule: Rule) -> List<Question> fails Refusal {
   spec codes = codes_of(@book(), @replies)
 
+  claim never panics
   claim succeeds == (@book().rules.get(rule.number) == rule)
   claim if succeeds {
     every blocker in result {

@@ -37,7 +37,7 @@ spec fn parked_in(slots: [Slot]) -> [Bool] {
 spec fn marked(row: [u32], marks: [Bool]) -> Int {
   opaque
 
-  claim result >= 0 and (result > 0) == any item in row { marks.get(item) == true }
+  claim 0 <= result <= row.size and (result > 0) == any item in row { marks.get(item) == true }
 
   row.count(item => marks.get(item) == true)
 }
@@ -88,6 +88,12 @@ proof fn one_more_mark(linked: Linked, more: [Bool], fewer: [Bool], at: Int) {
       == linked.waiters_of(other, fewer) + occurrences(linked.operands_of(at), other)
   } by {
     marks_differ_at(linked.users.row_or_empty(other), more, fewer, at)
+  }
+
+  claim every other in 0..linked.program.code.size {
+    linked.waiters_of(other, more) <= u32.max_value()
+  } by {
+    users_follow(linked, other)
   }
 
   claim every question in 0..linked.asks.count() {

@@ -112,6 +112,7 @@ internal fn State.new(linked: Linked) -> State {
 internal fn State.truth(self, linked: Linked, rule: Size) -> Truth {
   proved require @is_valid(linked) and rule < linked.program.rule_count()
 
+  claim never panics
   claim result == linked.program.truth_at(linked.program.rule_starts[rule + 1] - 1, @answers)
 
   end = linked.program.conclude_address(rule)
@@ -127,6 +128,7 @@ internal fn State.truth(self, linked: Linked, rule: Size) -> Truth {
 internal fn State.blockers(self, linked: Linked, rule: Size) -> List<u32> {
   proved require @is_valid(linked) and rule < linked.program.rule_count()
 
+  claim never panics
   claim every question in result { question < @answers.size }
   claim every question in 0..@answers.size {
     occurrences(result, question) == Int(is_blocked(linked.program, rule, question, @answers))
@@ -228,6 +230,7 @@ internal fn State.next_question(self, linked: ProofOnly<Linked>) -> Int? {
 internal fn State.reply(edit self, linked: Linked, question: u32, answer: Int?) {
   proved require @is_valid(linked) and @answers.get(question) is some(none)
 
+  claim never panics
   claim @is_valid(linked) and @answers == (old @answers).with_item_at(question, answer)
   claim @ranking.is_retired == (old @ranking.is_retired).with_item_at(question, true)
 
@@ -262,6 +265,7 @@ fn State.resume(edit self, linked: Linked, ask: Address, code: Int, question: Pr
     and @answers.get(question) is some(some(answer))
     and answer == code
 
+  claim never panics
   claim @is_resuming(linked, question) and @settled.size == 0 and @has_replies_of(old self)
   claim @slots[ask].waiters == 0 and parks_no_more(@slots, old @slots)
 
@@ -289,7 +293,9 @@ fn State.resume(edit self, linked: Linked, ask: Address, code: Int, question: Pr
 // each of those rules is run again from its start.
 internal fn State.withdraw(edit self, linked: Linked, question: u32) {
   proved require @is_valid(linked)
+  proved require question < @answers.size
 
+  claim never panics
   claim @is_valid(linked) and @answers == (old @answers).with_item_at(question, none)
   claim @ranking.is_retired == (old @ranking.is_retired).with_item_at(question, false)
 
@@ -312,6 +318,7 @@ internal fn State.withdraw(edit self, linked: Linked, question: u32) {
           or any later in done..asks.size { linked.rule_at(asks[later]) == linked.rule_at(other) }
       }
 
+      prove occurrences(asks, at) > 0
       :ask(ask) = linked.program.code[at] else panic("`asks` only has the addresses of asks")
       prove is_sound_at(linked.program, at, linked.asks.count())
       @clear_rule(linked, ask.rule)
@@ -322,12 +329,14 @@ internal fn State.withdraw(edit self, linked: Linked, question: u32) {
   @ranking.set_retired(question, false)
 }
 
-fn State.is_parked(self, at: Address) -> Bool { @slots[at].waiters > 0 }
+inline fn State.is_parked(self, at: Address) -> Bool { @slots[at].waiters > 0 }
 
 // Forgets all that's known about a rule.
 fn State.clear_rule(edit self, linked: Linked, rule: Int) {
   proved require @is_counted(linked)
+  proved require 0 <= rule < linked.program.rule_count()
 
+  claim never panics
   claim @is_counted(linked) and @has_replies_of(old self) and @settled == old @settled
   claim @is_clear(linked, rule) and @keeps_others_right(old self, linked, rule)
   claim every other: Int {
@@ -349,7 +358,9 @@ fn State.clear_rule(edit self, linked: Linked, rule: Int) {
 // Runs a rule of which nothing is parked, and parks what's blocked.
 fn State.park_rule(edit self, linked: Linked, rule: Int, edit truths: List<Truth>) {
   proved require @is_counted(linked) and @is_clear(linked, rule) and not @concluded.has(rule)
+  proved require 0 <= rule < linked.program.rule_count()
 
+  claim never panics
   claim @is_counted(linked) and @has_replies_of(old self) and @settled == old @settled
   claim @differs_in(old self, linked, rule) and @keeps_others_right(old self, linked, rule)
   claim every other: Int {
@@ -402,16 +413,16 @@ fn State.park_rule(edit self, linked: Linked, rule: Int, edit truths: List<Truth
     }
 
     if not @is_parked(u32(at)) { continue }
-    if program.code[at] is :ask(ask) { @ranking.add_blocked_rule(ask.question) }
 
     prove is_sound_at(program, at, linked.asks.count())
     prove every other in 0..@slots.size {
       start <= other < at or occurrences(linked.operands_of(at), other) == 0
     }
 
+    proof one_more_mark(linked, waiting.with_item_at(at, true), waiting, at)
+    if program.code[at] is :ask(ask) { @ranking.add_blocked_rule(ask.question) }
     pending = wait_for(edit @slots, program.operands.row(at), truths, start)
     @slots[at].pending = pending
-    proof one_more_mark(linked, waiting.with_item_at(at, true), waiting, at)
     spec waiting = waiting.with_item_at(at, true)
   }
 
@@ -432,6 +443,18 @@ inline fn wait_for(
   truths: [Truth],
   start: Int,
 ) -> u32 {
+  proved require start >= 0 and operands.size <= u32.max_value()
+  proved require every operand in operands {
+    start <= operand < start + truths.size and operand < slots.size
+  }
+
+  proved require every at, slot in slots {
+    if truths.get(at - start) == Truth.unknown {
+      slot.waiters + occurrences(operands, at) <= u32.max_value()
+    }
+  }
+
+  claim never panics
   claim result == unknown_among(operands, truths, start)
   claim slots.size == old slots.size and every at, slot in slots {
     slot.pending == (old slots)[at].pending
@@ -454,6 +477,10 @@ inline fn wait_for(
             }
     }
 
+    prove occurrences(operands[..done], operand) < occurrences(operands, operand) by {
+      prove operands == operands[..done] + [operand] + operands[done + 1..]
+    }
+
     if truths[Int(operand) - start] == :unknown {
       slots[operand].waiters += 1
       pending += 1
@@ -469,6 +496,7 @@ fn State.settle(edit self, linked: Linked, check: Address, holds: Bool, question
   proved require @is_resuming(linked, question) and @settled.size == 0
   proved require @may_settle(linked, check, holds)
 
+  claim never panics
   claim @is_resuming(linked, question) and @settled.size == 0 and @has_replies_of(old self)
   claim @slots[check].waiters == 0 and parks_no_more(@slots, old @slots)
 
@@ -486,6 +514,7 @@ fn State.settle(edit self, linked: Linked, check: Address, holds: Bool, question
     prove every other in 0..@slots.size { before.is_right_at(linked, other, question) }
     if holds and linked.program.code[at] is :conclude(rule) { @concluded.add(rule) }
 
+    proof users_follow(linked, at)
     tell_users(edit @slots, edit @settled, linked.program.code, linked.users.row(at), holds)
     spec told = @slots
     prove parked_in(told) == parked_in(before.slots)
@@ -510,7 +539,9 @@ inline fn tell_users(
   holds: Bool,
 ) {
   proved require code.size == slots.size
+  proved require every user in users { user < slots.size }
 
+  claim never panics
   claim is_telling(slots, settled, old slots, old settled, code, users, holds)
 
   for done, user in users {
@@ -529,6 +560,7 @@ inline fn tell_users(
 fn State.release(edit self, linked: Linked, first: Address) {
   proved require @is_counted(linked) and first < @slots.size and @slots[first].waiters > 0
 
+  claim never panics
   claim @is_counted(linked) and @has_replies_of(old self)
   claim @settled == old @settled and identical(@concluded, old @concluded)
   claim @differs_in(old self, linked, linked.rule_at(first))
@@ -588,6 +620,9 @@ fn State.release(edit self, linked: Linked, first: Address) {
 
 // Takes a waiter from each operand that's parked, and stacks those that have none left.
 inline fn stop_waiting(edit slots: List<Slot>, edit released: List<Address>, operands: [Address]) {
+  proved require every operand in operands { operand < slots.size }
+
+  claim never panics
   claim slots.size == old slots.size and every at, slot in slots {
     slot.pending == (old slots)[at].pending
       and slot.waiters == max((old slots)[at].waiters - occurrences(operands, at), 0)

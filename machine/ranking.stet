@@ -51,6 +51,9 @@ internal fn Ranking.best(self) -> Int? {
 }
 
 internal fn Ranking.add_blocked_rule(edit self, question: u32) {
+  proved require question < @counts.size and @counts[question] < u32.max_value()
+
+  claim never panics
   claim @is_retired == old @is_retired and @counts.size == old @counts.size
   claim every other, count in @counts { count == (old @counts)[other] + Int(other == question) }
 
@@ -59,6 +62,9 @@ internal fn Ranking.add_blocked_rule(edit self, question: u32) {
 }
 
 internal fn Ranking.remove_blocked_rule(edit self, question: u32) {
+  proved require question < @counts.size and @counts[question] > 0
+
+  claim never panics
   claim @is_retired == old @is_retired and @counts.size == old @counts.size
   claim every other, count in @counts { count == (old @counts)[other] - Int(other == question) }
 
@@ -67,6 +73,9 @@ internal fn Ranking.remove_blocked_rule(edit self, question: u32) {
 }
 
 internal fn Ranking.set_retired(edit self, question: u32, is_retired: Bool) {
+  proved require question < @counts.size
+
+  claim never panics
   claim @counts == old @counts
     and @is_retired == (old @is_retired).with_item_at(question, is_retired)
 

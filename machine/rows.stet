@@ -15,6 +15,9 @@ internal fn Rows.count(self) -> Int { @starts.size - 1 }
 internal fn Rows.item_count(self) -> Size { @items.size }
 
 internal fn Rows.row(self, index: Int) -> [u32] {
+  proved require 0 <= index < @count()
+
+  claim never panics
   claim result == @row_or_empty(index)
 
   @items[@starts[index]..@starts[index + 1]]
@@ -171,6 +174,7 @@ fn place(
 internal spec fn Rows.row_or_empty(self, index: Int) -> [u32] {
   opaque
 
+  claim result.size <= u32.max_value()
   claim if not 0 <= index < @starts.size - 1 { result.size == 0 }
 
   if 0 <= index < @starts.size - 1 { @items[@starts[index]..@starts[index + 1]] } else { [] }
