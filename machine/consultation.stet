@@ -117,6 +117,7 @@ pub fn Consultation.reply(edit self, question: Question, answer: Answer) -> igno
   spec number = question.number
 
   claim never panics
+  claim terminates
   claim succeeds
     == (@compiled.questions.get(number) == question
       and (old @replies)[number] is none
@@ -142,6 +143,7 @@ pub fn Consultation.withdraw(edit self, question: Question) -> ignorable Report 
   spec number = question.number
 
   claim never panics
+  claim terminates
   claim succeeds
     == (@compiled.questions.get(number) == question and (old @replies)[number] is not none)
   claim if fails { identical(self, old self) }
@@ -169,6 +171,7 @@ pub fn Consultation.withdraw(edit self, question: Question) -> ignorable Report 
 
 pub fn Consultation.report(self) -> Report {
   claim never panics
+  claim terminates
   claim is_right(result, @book(), @replies) and does_no_harm(result, @book(), @replies)
 
   linked = @compiled.linked

@@ -497,11 +497,13 @@ fn State.settle(edit self, linked: Linked, check: Address, holds: Bool, question
   proved require @may_settle(linked, check, holds)
 
   claim never panics
+  claim terminates
   claim @is_resuming(linked, question) and @settled.size == 0 and @has_replies_of(old self)
   claim @slots[check].waiters == 0 and parks_no_more(@slots, old @slots)
 
   @settled.push(check)
   while @settled.pop() is some(at) {
+    decreases (@slots.count(slot => slot.waiters > 0), @settled.size)
     invariant @is_resuming(linked, question) and @has_replies_of(old self)
     invariant every other in @settled { @may_settle(linked, other, holds) }
     invariant parks_no_more(@slots, old @slots)
@@ -523,6 +525,7 @@ fn State.settle(edit self, linked: Linked, check: Address, holds: Bool, question
     }
 
     @release(linked, at)
+    proof fewer_are_parked(@slots, before.slots, at)
     prove every other in 0..@slots.size { @is_right_at(linked, other, question) } by {
       settling_is_right(before, told, self, linked, at, holds, question, other)
     }
@@ -561,6 +564,7 @@ fn State.release(edit self, linked: Linked, first: Address) {
   proved require @is_counted(linked) and first < @slots.size and @slots[first].waiters > 0
 
   claim never panics
+  claim terminates
   claim @is_counted(linked) and @has_replies_of(old self)
   claim @settled == old @settled and identical(@concluded, old @concluded)
   claim @differs_in(old self, linked, linked.rule_at(first))
@@ -571,6 +575,7 @@ fn State.release(edit self, linked: Linked, first: Address) {
   @slots[first].waiters = 0
   @released.push(first)
   while @released.pop() is some(at) {
+    decreases waiting.count(is_waiting => is_waiting)
     invariant @slots.size == old @slots.size and waiting.size == @slots.size
     invariant ranks(@ranking, linked, waiting) and @ranking.is_retired == old @ranking.is_retired
     invariant every other in @released { other < @slots.size }

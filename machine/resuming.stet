@@ -194,6 +194,13 @@ proof fn user_is_settled(
   }
 }
 
+proof fn fewer_are_parked(slots: [Slot], earlier: [Slot], at: Int) {
+  require parks_no_more(slots, earlier), 0 <= at < slots.size
+  require slots[at].waiters == 0, earlier[at].waiters > 0
+
+  claim slots.count(slot => slot.waiters > 0) < earlier.count(slot => slot.waiters > 0)
+}
+
 proof fn waits_as_a_user(linked: Linked, marks: [Bool], at: Int, operand: Int) {
   require 0 <= at < linked.program.code.size, marks.get(at) == true
   require occurrences(linked.operands_of(at), operand) > 0
