@@ -27,7 +27,6 @@ proof fn parked_is_unknown(state: State, linked: Linked, at: Int) {
       == (linked.program.truth_at(operand, state.answers) == :unknown)
   }
 
-  prove is_sound_at(linked.program, at, linked.asks.count()) and state.is_right_at(linked, at, none)
   prove every operand in linked.operands_of(at) {
     if state.slots[operand].waiters > 0 {
       linked.program.truth_at(operand, state.answers) == :unknown
@@ -44,9 +43,6 @@ proof fn blocker_is_parked(state: State, linked: Linked, question: Int, at: Int)
 
   claim state.has_parked_ask(linked, linked.rule_at(at), question)
 
-  prove is_sound_at(linked.program, at, linked.asks.count())
-
-  parked_is_unknown(state, linked, at)
   if linked.operands_of(at)
         .first_where(operand => linked.program.waits_for(operand, question, state.answers))
       is some(operand) {
@@ -62,7 +58,6 @@ proof fn parked_is_a_blocker(state: State, linked: Linked, question: Int, at: In
   claim is_blocked(linked.program, linked.rule_at(at), question, state.answers)
 
   users_follow(linked, at)
-  prove is_sound_at(linked.program, at, linked.asks.count())
   if linked.users.row_or_empty(at).first_where(user => parked_in(state.slots).get(user) == true)
       is some(user) {
     parked_is_unknown(state, linked, user)
@@ -87,7 +82,6 @@ proof fn blockers_are_parked_asks(state: State, linked: Linked, rule: Int, quest
       is_blocked(linked.program, linked.rule_at(at), question, state.answers)
     }
   } by {
-    parked_is_unknown(state, linked, at)
     parked_is_a_blocker(state, linked, question, at)
   }
 }
@@ -98,7 +92,6 @@ proof fn counts_are_right(state: State, linked: Linked, question: Int) {
   claim state.ranking.counts[question] == blocked_count(linked.program, question, state.answers)
 
   counts_are_right_below(state, linked, question, linked.program.rule_count())
-  prove parked_in(state.slots)[..state.slots.size] == parked_in(state.slots)
 }
 
 // A rule has at most one `ask` for the question, so each adds 1 to both counts or to neither.
@@ -123,8 +116,6 @@ proof fn counts_are_right_below(state: State, linked: Linked, question: Int, lim
     asks_for(linked.program, at, question)
       and is_sound_at(linked.program, at, linked.asks.count())
       and (linked.rule_at(at) == rule) == (fewer.size <= at < more.size)
-  } by {
-    prove occurrences(asks, at) > 0
   }
 
   if asks.first_where(at => at >= fewer.size and more.get(at) == true) is some(found) {
@@ -133,17 +124,10 @@ proof fn counts_are_right_below(state: State, linked: Linked, question: Int, lim
     }
 
     marks_differ_at(asks, more, fewer, found)
-    prove state.has_parked_ask(linked, rule, question)
   } else {
     marks_agree(asks, more, fewer)
     prove every at in 0..state.slots.size {
       if asks_for(linked.program, at, question) { asks.has(u32(at)) }
-    } by {
-      prove occurrences(asks, at) > 0
     }
-
-    prove not state.has_parked_ask(linked, rule, question)
   }
-
-  prove range_list(0, limit) == range_list(0, rule) + [rule]
 }

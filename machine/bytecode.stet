@@ -5,7 +5,7 @@
 
 import ./questions { Range }
 import ./rows { Rows }
-import ./shape { is_sound_at, is_well_formed, rule_of }
+import ./shape { is_sound_at, is_well_formed }
 
 pub type Truth = holds | ruled_out | unknown
 
@@ -56,10 +56,7 @@ internal fn Program.run(self, rule: Int, answers: [Int?], edit truths: List<Trut
 
   start = Int(@rule_starts[rule])
   truths.clear()
-  for at in start..Int(@rule_starts[rule + 1]) {
-    prove is_sound_at(self, at, answers.size) and rule_of(@rule_starts, at) == rule
-    truths.push(@step(at, answers, truths, start))
-  }
+  for at in start..Int(@rule_starts[rule + 1]) { truths.push(@step(at, answers, truths, start)) }
 }
 
 // Returns the truth of one instruction, given those of the instructions from `start` up to it.

@@ -7,10 +7,8 @@ import ./bytecode { Address, Ask, Instruction, Program, Test }
 import ./questions { Question, Range }
 import ./refusal { Refusal }
 import ./rulebook { Condition, Node, Rulebook }
-import ./shape { grows_from, is_sound_at, is_well_begun, is_well_formed, rule_of, stays_sound }
-import ./translation {
-  comes_from, mirror_translates, mirrors, mirrors_at, stays_mirrored, translates,
-}
+import ./shape { grows_from, is_sound_at, is_well_begun, is_well_formed }
+import ./translation { comes_from, mirror_translates, mirrors, mirrors_at, translates }
 
 const max_count = 0xffff_ffff
 
@@ -43,6 +41,7 @@ internal fn compile(book: Rulebook) -> Program fails Refusal {
   }
 
   for rule, condition in book.conditions {
+    // Each earlier rule is finished, and mirrors its condition.
     invariant compiler.is_valid(book) and compiler.rule_start == compiler.program.code.size
     invariant compiler.program.rule_count() == rule
 
@@ -65,8 +64,6 @@ fn Compiler.emit_condition(edit self, book: Rulebook, root: Condition) -> Addres
 
   var stack: List<Condition> = [root], operands = List<Address>()
   while stack.last() is some(condition) {
-    invariant @is_valid(book) and @follows(old self)
-
     if @address_of(condition) is not none {
       _ = stack.pop()
       continue
@@ -101,7 +98,6 @@ fn Compiler.find_parts(
 
   operands.clear()
   for left, part in reverse parts {
-    invariant operands.size <= parts.size - left
     invariant if operands.size == parts.size - left {
       every at, operand in operands {
         @has_compiled(parts[parts.size - 1 - at].negated_if(is_negated), operand)
@@ -130,7 +126,6 @@ fn Compiler.emit_join(edit self, book: Rulebook, condition: Condition, operands:
 
   is_all = (book.nodes[condition.node] is :all(_)) != condition.is_negated
   at = @emit(proof_only(book), if is_all { :all } else { :any }, operands, proof_only(condition))
-  prove is_sound_at(@program, at, book.cards.size) and mirrors_at(@program, @sources, book, at)
   @condition_addresses[slot_of(condition)] = at
 }
 
@@ -154,7 +149,6 @@ fn Compiler.emit_test(
     [ask],
     proof_only(condition),
   )
-  prove is_sound_at(@program, at, book.cards.size) and mirrors_at(@program, @sources, book, at)
   @condition_addresses[slot_of(condition)] = at
 }
 
@@ -167,16 +161,8 @@ fn Compiler.end_rule(edit self, book: ProofOnly<Rulebook>, root: Address) fails 
   claim if succeeds { @program.rule_count() == (old @program).rule_count() + 1 }
 
   at = @emit(book, :conclude(u32(@program.rule_count())), [root], proof_only(none))
-  prove is_sound_at(@program, at, book.cards.size) and mirrors_at(@program, @sources, book, at)
-  spec unended = @program
   @rule_start = at + 1
   @program.rule_starts.push(@rule_start)
-  prove every earlier in 0..@program.code.size {
-    rule_of(@program.rule_starts, earlier) == rule_of(unended.rule_starts, earlier)
-  }
-
-  proof stays_sound(@program, unended, book.cards.size)
-  proof stays_mirrored(@program, @sources, old @program, old @sources, book)
 }
 
 // Returns the address of this rule's `ask` for a question, and emits it if there's none yet.
@@ -189,12 +175,9 @@ fn Compiler.ask_for(edit self, book: ProofOnly<Rulebook>, question: u32) -> Addr
   if @ask_addresses[question] is some(at) and at >= @rule_start { return at }
 
   instruction = Instruction.ask(Ask { question, rule: u32(@program.rule_count()) })
-  prove every earlier in 0..@program.code.size { @program.code[earlier] != instruction } by {
-    prove is_sound_at(@program, earlier, book.cards.size)
-  }
+  prove every earlier in 0..@program.code.size { @program.code[earlier] != instruction }
 
   at = @emit(book, instruction, [], proof_only(none))
-  prove is_sound_at(@program, at, book.cards.size) and mirrors_at(@program, @sources, book, at)
   @ask_addresses[question] = at
   at
 }
@@ -206,8 +189,6 @@ fn Compiler.position_of(edit self, book: ProofOnly<Rulebook>, range: Range) -> u
 
   position = @range_positions.get_or_insert(range, u32(@program.ranges.size))
   if position == @program.ranges.size { @program.ranges.push(range) }
-  proof stays_sound(@program, old @program, book.cards.size)
-  proof stays_mirrored(@program, @sources, old @program, old @sources, book)
   position
 }
 
@@ -254,8 +235,6 @@ fn Compiler.emit(
   @program.code.push(instruction)
   @program.operands.push(operands)
   @sources = proof_only(@sources + [source])
-  proof stays_sound(@program, old @program, book.cards.size)
-  proof stays_mirrored(@program, @sources, old @program, old @sources, book)
   u32(@program.code.size - 1)
 }
 

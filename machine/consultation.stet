@@ -6,8 +6,8 @@ import ./compiler { compile }
 import ./meaning { truth_of }
 import ./parking { Linked, State, blocked_count, is_blocked, replies_decide_the_state }
 import ./promises {
-  all_fit, does_no_harm, is_final, open_is_blocked, right_does_no_harm, truth_is_final, blocks_rule,
-  codes_of, holds, is_right, rules_blocked_by,
+  all_fit, blocks_rule, codes_of, does_no_harm, holds, is_final, is_right, open_is_blocked,
+  right_does_no_harm, rules_blocked_by, truth_is_final,
 }
 import ./questions { Answer, Card, Question }
 import ./refusal { Refusal }
@@ -305,8 +305,6 @@ proof fn rule_agrees(compiled: Compiled, rule: Int, codes: List<Int?>) {
   spec book = compiled.source.book
 
   claim agrees(program, program.rule_starts[rule + 1] - 1, book, book.conditions[rule], codes)
-
-  unfold translates(program, book)
 }
 
 proof fn counts_agree(compiled: Compiled, question: Size, codes: List<Int?>) {
@@ -317,7 +315,5 @@ proof fn counts_agree(compiled: Compiled, question: Size, codes: List<Int?>) {
 
   prove every rule in 0..compiled.rules.size {
     is_blocked(program, rule, question, codes) == blocks_rule(question, book, rule, codes)
-  } by {
-    rule_agrees(compiled, rule, codes)
   }
 }

@@ -64,18 +64,12 @@ proof fn marks_differ_at(row: [u32], more: [Bool], fewer: [Bool], at: Int) {
   require more.get(at) == true, fewer.get(at) != true
 
   claim marked(row, more) == marked(row, fewer) + occurrences(row, at)
-
-  unfold marked(row, more)
-  unfold marked(row, fewer)
 }
 
 proof fn marks_agree(row: [u32], first: [Bool], second: [Bool]) {
   require every item in row { (first.get(item) == true) == (second.get(item) == true) }
 
   claim marked(row, first) == marked(row, second)
-
-  unfold marked(row, first)
-  unfold marked(row, second)
 }
 
 // What one more mark adds to each count.
@@ -119,8 +113,6 @@ proof fn users_follow(linked: Linked, at: Int) {
       and linked.program.code[at] is not :conclude(_)
   } by {
     prove occurrences(linked.users.row_or_empty(at), user) > 0
-    prove occurrences(linked.operands_of(user), at) > 0
-    prove is_sound_at(linked.program, user, linked.asks.count())
   }
 }
 
@@ -134,7 +126,6 @@ proof fn parked_up_to_the_end(state: State, linked: Linked, at: Int) {
     and slot.waiters > 0
 
   users_follow(linked, at)
-  prove is_sound_at(linked.program, at, linked.asks.count())
   if linked.users.row_or_empty(at).first_where(user => parked_in(state.slots).get(user) == true)
       is some(user) {
     parked_up_to_the_end(state, linked, user)

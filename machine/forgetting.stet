@@ -21,19 +21,9 @@ internal proof fn replies_decide_the_state(first: State, second: State, linked: 
     parked_in_both(second, first, linked, at)
   }
 
-  prove parked_in(first.slots) == parked_in(second.slots)
-  prove every at in 0..first.slots.size { first.slots[at] == second.slots[at] } by {
-    prove first.is_right_at(linked, at, none) and second.is_right_at(linked, at, none)
-  }
-
-  prove first.ranking.counts == second.ranking.counts
-
   counts_decide_the_keys(first.ranking, second.ranking)
   prove every rule in 0..linked.program.rule_count() {
     first.concluded.has(rule) == second.concluded.has(rule)
-  } by {
-    end = linked.program.rule_starts[rule + 1] - 1
-    prove first.is_right_at(linked, end, none) and second.is_right_at(linked, end, none)
   }
 }
 
@@ -46,7 +36,6 @@ proof fn parked_in_both(first: State, second: State, linked: Linked, at: Int) {
 
   parked_is_unknown(first, linked, at)
   users_follow(linked, at)
-  prove second.is_right_at(linked, at, none)
   if linked.users.row_or_empty(at).first_where(user => parked_in(first.slots).get(user) == true)
       is some(user) {
     parked_in_both(first, second, linked, user)

@@ -65,7 +65,6 @@ internal fn Linked.new(take program: Program, question_count: Size) -> Linked {
 
   for done, row in by_question {
     invariant asks.count() == done
-    invariant every question in 0..done { asks.row_or_empty(question) == by_question[question] }
 
     asks.push(row)
   }
@@ -88,9 +87,7 @@ internal fn State.new(linked: Linked) -> State {
   }
 
   var truths = List<Truth>()
-  spec empty = state
   for rule in 0..linked.program.rule_count() {
-    invariant state.is_counted(linked) and state.has_replies_of(empty) and state.settled.size == 0
     invariant every at, slot in state.slots {
       if linked.rule_at(at) < rule {
         state.is_right_at(linked, at, none)
@@ -116,7 +113,6 @@ internal fn State.truth(self, linked: Linked, rule: Size) -> Truth {
   claim result == linked.program.truth_at(linked.program.rule_starts[rule + 1] - 1, @answers)
 
   end = linked.program.conclude_address(rule)
-  prove @is_right_at(linked, end, none)
   if @is_parked(end) {
     proof parked_is_unknown(self, linked, end)
     return :unknown
@@ -147,21 +143,7 @@ internal fn State.blockers(self, linked: Linked, rule: Size) -> List<u32> {
       })
     }
 
-    prove every earlier in start..at + 1 {
-      is_sound_at(program, earlier, @answers.size) and linked.rule_at(earlier) == rule
-    }
-
-    if program.code[at] is :ask(ask) and @is_parked(u32(at)) {
-      prove every earlier in start..at { not asks_for(program, earlier, ask.question) } by {
-        prove program.code[earlier] != program.code[at]
-      }
-
-      blockers.push(ask.question)
-    }
-  }
-
-  prove every at in 0..@slots.size {
-    (linked.rule_at(at) == rule) == (start <= at < program.rule_starts[rule + 1])
+    if program.code[at] is :ask(ask) and @is_parked(u32(at)) { blockers.push(ask.question) }
   }
 
   prove every question in 0..@answers.size {
@@ -172,8 +154,6 @@ internal fn State.blockers(self, linked: Linked, rule: Size) -> List<u32> {
 
   blockers.sort()
   prove every later in 1..blockers.size { blockers[later - 1] != blockers[later] } by {
-    prove blockers
-      == blockers[..later - 1] + [blockers[later - 1], blockers[later]] + blockers[later + 1..]
     prove occurrences(blockers, blockers[later]) <= 1
   }
 
@@ -192,7 +172,6 @@ internal fn State.concluded_rules(self, linked: ProofOnly<Linked>) -> read BitSe
       == (linked.program.truth_at(linked.program.rule_starts[rule + 1] - 1, @answers) == :holds)
   } by {
     end = linked.program.rule_starts[rule + 1] - 1
-    prove @is_right_at(linked, end, none)
     if @slots[end].waiters > 0 { parked_is_unknown(self, linked, end) }
   }
 
@@ -235,26 +214,20 @@ internal fn State.reply(edit self, linked: Linked, question: u32, answer: Int?) 
   claim @ranking.is_retired == (old @ranking.is_retired).with_item_at(question, true)
 
   @ranking.set_retired(question, true)
-  prove every at in 0..@slots.size { @is_right_at(linked, at, none) }
   code = answer else return
   @answers[question] = code
   proof answering_is_right(self, old self, linked, question)
 
-  spec answered = self
   asks = linked.asks.row(question)
   for done, ask in asks {
-    invariant @is_resuming(linked, question) and @settled.size == 0 and @has_replies_of(answered)
+    // All that's wrong is that some of this question's `ask`s are still parked.
+    invariant @is_resuming(linked, question) and @settled.size == 0
     invariant every earlier in 0..done {
       @slots.get(asks[earlier]) is some(slot) and slot.waiters == 0
     }
 
     prove occurrences(asks, ask) > 0
     if @is_parked(ask) { @resume(linked, ask, code, proof_only(question)) }
-  }
-
-  prove every at in 0..@slots.size { @is_right_at(linked, at, none) } by {
-    prove occurrences(asks, at) == Int(asks_for(linked.program, at, question))
-    prove @is_right_at(linked, at, question)
   }
 }
 
@@ -273,7 +246,6 @@ fn State.resume(edit self, linked: Linked, ask: Address, code: Int, question: Pr
   proof users_follow(linked, ask)
   for done, at in checks {
     invariant @is_resuming(linked, question) and @settled.size == 0 and @has_replies_of(old self)
-    invariant parks_no_more(@slots, old @slots)
     invariant every earlier in 0..done { @slots[checks[earlier]].waiters == 0 }
 
     if not @is_parked(at) { continue }
@@ -320,7 +292,6 @@ internal fn State.withdraw(edit self, linked: Linked, question: u32) {
 
       prove occurrences(asks, at) > 0
       :ask(ask) = linked.program.code[at] else panic("`asks` only has the addresses of asks")
-      prove is_sound_at(linked.program, at, linked.asks.count())
       @clear_rule(linked, ask.rule)
       @park_rule(linked, ask.rule, edit truths)
     }
@@ -391,7 +362,6 @@ fn State.park_rule(edit self, linked: Linked, rule: Int, edit truths: List<Truth
 
   // An instruction comes before all that use it, so its waiters are known by the time it's reached.
   for at in reverse start..end {
-    invariant @differs_in(old self, linked, rule) and waiting.size == @slots.size
     invariant ranks(@ranking, linked, waiting) and @ranking.is_retired == old @ranking.is_retired
     invariant every other, slot in @slots {
       waiting[other] == (slot.waiters > 0 and not start <= other < at)
@@ -465,7 +435,6 @@ inline fn wait_for(
 
   var pending: u32 = 0
   for done, operand in operands {
-    invariant pending == unknown_among(operands[..done], truths, start)
     invariant slots.size == old slots.size and every at, slot in slots {
       slot.pending == (old slots)[at].pending
         and slot.waiters
@@ -475,10 +444,6 @@ inline fn wait_for(
             } else {
               0
             }
-    }
-
-    prove occurrences(operands[..done], operand) < occurrences(operands, operand) by {
-      prove operands == operands[..done] + [operand] + operands[done + 1..]
     }
 
     if truths[Int(operand) - start] == :unknown {
@@ -506,7 +471,6 @@ fn State.settle(edit self, linked: Linked, check: Address, holds: Bool, question
     decreases (@slots.count(slot => slot.waiters > 0), @settled.size)
     invariant @is_resuming(linked, question) and @has_replies_of(old self)
     invariant every other in @settled { @may_settle(linked, other, holds) }
-    invariant parks_no_more(@slots, old @slots)
     invariant @slots[check].waiters == 0 or occurrences(@settled, check) > 0
 
     // All that were waiting for it may have been settled while it was on the stack.
@@ -547,9 +511,7 @@ inline fn tell_users(
   claim never panics
   claim is_telling(slots, settled, old slots, old settled, code, users, holds)
 
-  for done, user in users {
-    invariant is_telling(slots, settled, old slots, old settled, code, users[..done], holds)
-
+  for user in users {
     edit slot = slots[user]
     if slot.pending == 0 { continue }
 
@@ -576,7 +538,6 @@ fn State.release(edit self, linked: Linked, first: Address) {
   @released.push(first)
   while @released.pop() is some(at) {
     decreases waiting.count(is_waiting => is_waiting)
-    invariant @slots.size == old @slots.size and waiting.size == @slots.size
     invariant ranks(@ranking, linked, waiting) and @ranking.is_retired == old @ranking.is_retired
     invariant every other in @released { other < @slots.size }
     invariant every other, slot in @slots {
@@ -601,10 +562,6 @@ fn State.release(edit self, linked: Linked, first: Address) {
     }
 
     invariant @differs_in(old self, linked, linked.rule_at(first))
-    invariant every other in 0..@slots.size {
-      linked.rule_at(other) == linked.rule_at(first)
-        or waiting[other] == ((old @slots)[other].waiters > 0)
-    }
 
     prove waiting[at] and @slots[at].waiters == 0
     prove is_sound_at(linked.program, at, linked.asks.count())
@@ -639,14 +596,7 @@ inline fn stop_waiting(edit slots: List<Slot>, edit released: List<Address>, ope
     every at in released { at < slots.size }
   }
 
-  for done, operand in operands {
-    invariant slots.size == old slots.size and every at, slot in slots {
-      slot.pending == (old slots)[at].pending
-        and slot.waiters == max((old slots)[at].waiters - occurrences(operands[..done], at), 0)
-        and occurrences(released, at)
-          == occurrences(old released, at) + Int(slot.waiters == 0 and (old slots)[at].waiters > 0)
-    }
-
+  for operand in operands {
     edit slot = slots[operand]
     if slot.waiters == 0 { continue }
 

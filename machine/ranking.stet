@@ -105,7 +105,6 @@ fn replay(edit keys: List<u64>, question: u32, new_key: u64) {
 
   var at = keys.size / 2 + question, key = new_key
   while keys[at] != key {
-    invariant at > 0 and keys[0] == 0
     invariant every other in 1..leaves { other == at or keys[other] == winner(keys, other) }
     invariant if at < leaves {
       key == winner(keys, at)
@@ -161,8 +160,6 @@ internal proof fn counts_decide_the_keys(first: Ranking, second: Ranking) {
   prove every at in 1..first.keys.size { first.keys[at] == second.keys[at] } by {
     same_key(first, second, at)
   }
-
-  prove first.keys == second.keys
 }
 
 proof fn same_key(first: Ranking, second: Ranking, at: Int) {
@@ -175,7 +172,5 @@ proof fn same_key(first: Ranking, second: Ranking, at: Int) {
   if at < first.counts.size {
     same_key(first, second, 2 * at)
     same_key(first, second, 2 * at + 1)
-  } else {
-    prove first.counts[at - first.counts.size] == second.counts[at - first.counts.size]
   }
 }

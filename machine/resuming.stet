@@ -183,15 +183,6 @@ proof fn user_is_settled(
   ) == 0
 
   claim state.may_settle(linked, at, holds)
-
-  prove is_sound_at(linked.program, at, linked.asks.count())
-
-  parked = parked_in(state.slots)
-  others = parked.with_item_at(first, false)
-  marks_differ_at(linked.operands_of(at), parked, others, first)
-  if (linked.program.code[at] is :any) != holds {
-    prove every operand in linked.operands_of(at) { others.get(operand) != true }
-  }
 }
 
 proof fn fewer_are_parked(slots: [Slot], earlier: [Slot], at: Int) {
@@ -206,9 +197,6 @@ proof fn waits_as_a_user(linked: Linked, marks: [Bool], at: Int, operand: Int) {
   require occurrences(linked.operands_of(at), operand) > 0
 
   claim linked.waiters_of(operand, marks) > 0
-
-  prove is_sound_at(linked.program, at, linked.asks.count())
-  prove occurrences(linked.users.row_or_empty(operand), at) > 0
 }
 
 // A change to one rule leaves the others right.
@@ -242,7 +230,6 @@ proof fn answering_is_right(state: State, earlier: State, linked: Linked, questi
 
   claim every at in 0..state.slots.size { state.is_right_at(linked, at, question) } by {
     prove earlier.is_right_at(linked, at, none)
-    known_stays_known(linked.program, state.answers, earlier.answers, at)
     prove every operand in linked.operands_of(at) {
       linked.program.truth_at(operand, earlier.answers) == :unknown
         or linked.program.truth_at(operand, state.answers)
@@ -290,7 +277,6 @@ proof fn unasked_is_ignored(
 
   claim linked.program.truth_at(at, answers) == linked.program.truth_at(at, earlier)
 
-  prove is_sound_at(linked.program, at, linked.asks.count())
   prove every operand in linked.operands_of(at) {
     linked.program.truth_at(operand, answers) == linked.program.truth_at(operand, earlier)
   } by {
@@ -314,12 +300,8 @@ proof fn unasked_stays_right(state: State, earlier: State, linked: Linked, quest
 
   prove every ask in 0..linked.program.code.size {
     if asks_for(linked.program, ask, question) { linked.rule_at(ask) != linked.rule_at(at) }
-  } by {
-    prove occurrences(linked.asks.row_or_empty(question), ask) > 0
   }
 
-  unasked_is_ignored(linked, state.answers, earlier.answers, question, at)
-  prove is_sound_at(linked.program, at, linked.asks.count())
   prove every operand in linked.operands_of(at) {
     linked.program.truth_at(operand, state.answers)
       == linked.program.truth_at(operand, earlier.answers)
@@ -350,18 +332,12 @@ proof fn parking_is_right(state: State, linked: Linked, truths: [Truth], start: 
 
   claim state.is_right_at(linked, at, none)
 
-  prove is_sound_at(linked.program, at, linked.asks.count())
-
   if state.slots[at].waiters > 0 {
     parked = parked_in(state.slots)
     prove every operand in linked.operands_of(at) {
       (parked.get(operand) == true) == (truths.get(operand - start) == Truth.unknown)
     } by {
       waits_as_a_user(linked, parked, at, operand)
-    }
-
-    prove state.slots[at].pending == marked(linked.operands_of(at), parked) by {
-      unfold marked(linked.operands_of(at), parked)
     }
   }
 }

@@ -41,12 +41,10 @@ internal fn Rows.reversed(self) -> Rows {
   starts = starts_by_item(@items, @count())
   var items = List.filled(@items.size, u32(0)), next = copy starts
   for index in 0..@count() {
-    invariant items.size == @items.size and next.size == starts.size
     invariant every target in 0..@count() {
       next[target] == starts[target] + occurrences(@items[..@starts[index]], target)
     }
 
-    invariant are_partly_filled(starts, next)
     invariant every target in 0..@count() {
       every source: Int {
         occurrences(items[starts[target]..next[target]], source)
@@ -55,17 +53,7 @@ internal fn Rows.reversed(self) -> Rows {
     }
 
     row = @row(index)
-    prove every target in 0..@count() {
-      occurrences(@items[..@starts[index + 1]], target)
-          == occurrences(@items[..@starts[index]], target) + occurrences(row, target)
-        and occurrences(@items[..@starts[index + 1]], target) <= occurrences(@items, target)
-    } by {
-      unfold @row_or_empty(index)
-      prove @items[..@starts[index + 1]] == @items[..@starts[index]] + row
-      prove @items == @items[..@starts[index + 1]] + @items[@starts[index + 1]..]
-    }
 
-    prove every target in row { target < @count() } by { unfold @row_or_empty(index) }
     spec (was, was_next) = (items, next)
     place(edit items, edit next, proof_only(starts), row, u32(index))
     prove every target in 0..@count() {
@@ -79,8 +67,6 @@ internal fn Rows.reversed(self) -> Rows {
     }
   }
 
-  prove @items[..@starts[@count()]] == @items
-  prove every target in 0..@count() { next[target] == starts[target + 1] }
   reversed = Rows { starts, items }
   prove every target in 0..@count() {
     reversed.row_or_empty(target) == reversed.items[reversed.starts[target]..next[target]]
@@ -101,25 +87,15 @@ fn starts_by_item(items: [u32], count: Size) -> List<u32> {
   for done, item in items {
     invariant starts.size == count + 1 and starts[0] == 0
     invariant every at in 0..done { items[at] < count }
-    invariant every at in 1..count + 1 { starts[at] == occurrences(items[..done], at - 1) }
 
     starts[Int(item) + 1] += 1
   }
 
   for index in 1..starts.size {
-    invariant starts.size == count + 1
     invariant every at in 0..index { starts[at] == count_below(items, at) }
     invariant every at in index..count + 1 { starts[at] == occurrences(items, at - 1) }
-    invariant every later in 0..index {
-      every earlier in 0..later { starts[earlier] <= starts[later] }
-    }
 
-    proof count_below_next(items, index - 1)
     starts[index] += starts[index - 1]
-  }
-
-  prove every item in 0..count { starts[item + 1] == starts[item] + occurrences(items, item) } by {
-    count_below_next(items, item)
   }
 
   starts
@@ -148,20 +124,11 @@ fn place(
   }
 
   for done, target in targets {
-    invariant items.size == old items.size and are_partly_filled(starts, next)
     invariant every row in 0..starts.size - 1 {
       next[row] == (old next)[row] + occurrences(targets[..done], row)
     }
 
-    invariant every row in 0..starts.size - 1 {
-      every at in Int(starts[row])..Int(next[row]) {
-        items[at] == if at < (old next)[row] { (old items)[at] } else { source }
-      }
-    }
-
-    prove occurrences(targets[..done], target) < occurrences(targets, target) by {
-      prove targets == targets[..done] + [target] + targets[done + 1..]
-    }
+    prove occurrences(targets[..done], target) < occurrences(targets, target)
 
     items[next[target]] = source
     next[target] += 1
@@ -206,10 +173,6 @@ spec fn are_partly_filled(starts: [u32], next: [u32]) -> Bool {
 
 spec fn count_below(items: [u32], limit: Int) -> Int { items.count(item => item < limit) }
 
-proof fn count_below_next(items: [u32], limit: Int) {
-  claim count_below(items, limit + 1) == count_below(items, limit) + occurrences(items, limit)
-}
-
 proof fn padded(short: [u32], long: [u32], padding: Int) {
   require short.size <= long.size
   require every at, item in long {
@@ -220,6 +183,4 @@ proof fn padded(short: [u32], long: [u32], padding: Int) {
     occurrences(long, number)
       == occurrences(short, number) + if number == padding { long.size - short.size } else { 0 }
   }
-
-  prove long == short + long[short.size..]
 }

@@ -1,6 +1,6 @@
 // The calls by which advisers declare questions, build conditions and state rules.
 
-import ./meaning { are_complete, extends, is_node_true, is_true, meaning_is_kept }
+import ./meaning { are_complete, extends, is_true }
 import ./questions { Answer, Card, Question, Range, yes_code }
 import ./refusal { Refusal }
 import ./stamps { Stamp }
@@ -134,11 +134,6 @@ pub fn Rulebook.is_one_of(edit self, question: Question, options: [Str]) -> Cond
   }
 
   ranges = ranges_covering(codes)
-  prove every chosen: Text {
-    if offered.find(chosen) is some(code) {
-      covers(ranges, code) == any option in options { option == chosen }
-    }
-  }
 
   @add_tests(question, ranges)
 }
@@ -275,14 +270,6 @@ fn Rulebook.add_tests(edit self, question: Question, ranges: [Range]) -> Conditi
   var tests = List<Condition>()
   for done, range in ranges {
     invariant extends(self, old self) and tests.size == done
-    invariant every check in tests { @has_condition(check) }
-    invariant every answers: List<Answer> {
-      every at, check in tests {
-        if are_complete(answers, @cards) {
-          is_true(self, check, answers) == @is_within(answers, question, ranges[at])
-        }
-      }
-    }
 
     tests.push(@add_test(question, range))
   }

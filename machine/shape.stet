@@ -98,10 +98,3 @@ internal spec fn grows_from(program: Program, earlier: Program) -> Bool {
       rule_of(program.rule_starts, at) == rule_of(earlier.rule_starts, at)
     }
 }
-
-internal proof fn stays_sound(program: Program, earlier: Program, question_count: Int) {
-  require grows_from(program, earlier)
-  require every at in 0..earlier.code.size { is_sound_at(earlier, at, question_count) }
-
-  claim every at in 0..earlier.code.size { is_sound_at(program, at, question_count) }
-}

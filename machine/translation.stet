@@ -6,7 +6,7 @@
 import ./bytecode { Program }
 import ./meaning { blocks, truth_of }
 import ./rulebook { Condition, Rulebook }
-import ./shape { grows_from, is_sound_at, is_well_formed }
+import ./shape { is_sound_at, is_well_formed }
 
 // Whatever is answered, each rule's code has the truth and the blockers of its condition.
 internal spec fn translates(program: Program, book: Rulebook) -> Bool {
@@ -71,19 +71,6 @@ internal spec fn comes_from(sources: [Condition?], at: Int, node: Int, is_negate
   sources.get(at) is some(some(source)) and source.node == node and source.is_negated == is_negated
 }
 
-internal proof fn stays_mirrored(
-  program: Program,
-  sources: [Condition?],
-  earlier: Program,
-  earlier_sources: [Condition?],
-  book: Rulebook,
-) {
-  require grows_from(program, earlier), earlier_sources.is_prefix_of(sources)
-  require mirrors(earlier, earlier_sources, book)
-
-  claim every at in 0..earlier_sources.size { mirrors_at(program, sources, book, at) }
-}
-
 internal proof fn mirror_translates(program: Program, sources: [Condition?], book: Rulebook) {
   require is_well_formed(program, book.cards.size), mirrors(program, sources, book)
   require program.rule_count() == book.conditions.size
@@ -96,11 +83,8 @@ internal proof fn mirror_translates(program: Program, sources: [Condition?], boo
     }
   } by {
     end = program.rule_starts[rule + 1] - 1
-    prove is_sound_at(program, end, book.cards.size)
     mirror_agrees(program, sources, book, program.operands.row_or_empty(end)[0], codes)
   }
-
-  unfold translates(program, book)
 }
 
 proof fn mirror_agrees(
