@@ -58,26 +58,51 @@ That's told by a hash of what it says (64 bits, or 32 for a Rule), which catches
 deliberate forgery.
 
 ## What's proved
-These hold for every call that returns or is refused. Freedom from panics is only tested.
-- A reply is accepted exactly when its question exists and has no reply yet, and the answer fits. A
-  withdrawal is accepted exactly when there's a reply. If either is refused, nothing changes.
-- When a rule's bytecode is run from its start, no missing answer could overturn what it settles, and
-  it always settles if no answer is missing. That's how a rule is run before the first reply and after
-  a withdrawal. Resuming it after a reply is only tested.
-- Of the questions that are still in the running, the ranking picks the first with the highest count
-  of blocked rules, and picks none only if all their counts are 0. That it's given the right counts, and
-  told which questions have had a reply, is only tested.
+These hold for every rulebook, and after any series of replies and withdrawals. They're claimed of what
+`reply`, `withdraw` and `report` return, in terms of the adviser's conditions, so they cover the
+compiler, parking, resuming and the ranking. machine/promises.stet and machine/meaning.stet have the
+exact words.
+- **No missing answer could overturn a conclusion,** or a rule that `truth` calls ruled out.
+- The conclusions are exactly the rules that hold in three-valued logic, in the order in which they were
+  stated. Once every question has an answer, no true rule is left out.
+- **The next question has had no reply, and an open rule tests it.** Of the questions with no reply, it's
+  the first that blocks the most rules, and it's none only if none of them blocks any.
+- **After a withdrawal, the state is that of any consultation of the same machine with the remaining
+  replies,** in whatever order they came.
+- `reply` and `withdraw` change that question's reply, and leave the others as they were.
+- A reply is accepted exactly when its question's number and hash are the machine's, it has no reply
+  yet, and the answer fits. A withdrawal is accepted exactly when there's a reply. If either is refused,
+  nothing changes.
+- `truth`, `blockers` and `reply_to` give exactly a rule's truth, its blockers and the reply. `card` and
+  `conclusion` give the adviser's words.
+- `start` and a consultation's methods never panic, unless memory runs out. `reply`, `withdraw` and
+  `report` always finish.
+
+These hold for each call on a rulebook that returns or is refused:
+- A condition from `is_yes`, `is_no`, `is_one_of`, `is_between`, `all`, `any` or `negated` is true of just
+  the answers that its name says, and later calls don't change that.
+- A refused call changes nothing.
 
 ## What's only tested
-Random rulebooks, replies and withdrawals are run through both the package and a plain model
-(tests/model.tests). That covers the compiler, parking and resuming, and checks that:
+- That a question, a condition or a rule from another rulebook gets a different hash
+  (tests/handles.tests). That one with a different hash is refused is proved.
+- That a valid question, test or rulebook is accepted, which ones are refused, and which `Refusal` any
+  call gives. The refusal of a rulebook that's too large isn't tested either.
+- That a test which every answer passes is true from the start.
+- That building and compiling a rulebook finish without a panic. There, the indexes and arithmetic that
+  the compiler couldn't prove safe are checked at run time.
+- The demo. Speed is only measured, by the benchmark.
+
+The proofs could share a mistake with the code, so random rulebooks, replies and withdrawals are also
+run through a plain model (tests/model.tests). They have up to 40 questions, 70 options and 150 rules,
+and numbers up to the ends of Int. The tests check that:
 - the truths, blockers, conclusions and next question are the model's after every step
-- no way of filling in the missing answers overturns a conclusion
+- no way of filling in the missing answers overturns a conclusion (every way in a tiny rulebook, and a
+  sample in a larger one)
 - no question is asked twice, or when it blocks no open rule
 - after a withdrawal, the whole state equals that of a consultation which never had the answer
 
 test/large.stet runs rulebooks that are 300,000 conditions deep, 300,000 wide and 300,000 rules long.
-Indexes and arithmetic that the compiler couldn't prove safe are checked at run time.
 
 ## Speed
 An instruction is resumed or dropped at most once, so all of a call's replies together do work in
