@@ -179,14 +179,14 @@ pub fn Consultation.report(self) -> Report {
   prove every rule in 0..@compiled.rules.size {
     concluded.has(rule) == holds(@book(), rule, @state.answers)
   } by {
-    rule_agrees(@compiled, rule, @state.answers)
+    rule_agrees(@compiled, rule, @state)
   }
 
   prove every question in 0..@replies.size {
     blocked_count(linked.program, question, @state.answers)
       == rules_blocked_by(question, @book(), @state.answers)
   } by {
-    counts_agree(@compiled, question, @state.answers)
+    counts_agree(@compiled, question, @state)
   }
 
   conclusions = select(@compiled.rules, concluded)
@@ -237,7 +237,7 @@ pub fn Consultation.truth(self, rule: Rule) -> Truth fails Refusal {
   claim if succeeds { is_final(result, @book(), rule.number, @replies) }
 
   index = @compiled.rule_index(rule)
-  proof rule_agrees(@compiled, index, @state.answers)
+  proof rule_agrees(@compiled, index, @state)
   proof truth_is_final(@book(), index, @replies)
   @state.truth(@compiled.linked, index)
 }
@@ -271,7 +271,7 @@ pub fn Consultation.blockers(self, rule: Rule) -> List<Question> fails Refusal {
   }
 
   index = @compiled.rule_index(rule)
-  proof rule_agrees(@compiled, index, @state.answers)
+  proof rule_agrees(@compiled, index, @state)
   proof open_is_blocked(@book(), @book().conditions[index].node, @state.answers)
   numbers = @state.blockers(@compiled.linked, index)
   prove every number in 0..@replies.size {
@@ -298,22 +298,30 @@ spec fn Machine.book(self) -> Rulebook { @compiled.source.book }
 
 spec fn Consultation.book(self) -> Rulebook { @compiled.source.book }
 
-proof fn rule_agrees(compiled: Compiled, rule: Int, codes: List<Int?>) {
+proof fn rule_agrees(compiled: Compiled, rule: Int, state: State) {
   require 0 <= rule < compiled.rules.size
 
+  spec codes = state.answers
   spec program = compiled.linked.program
   spec book = compiled.source.book
 
   claim agrees(program, program.rule_starts[rule + 1] - 1, book, book.conditions[rule], codes)
+
+  // The prover only looks inside this after a long search.
+  unfold translates(program, book)
 }
 
-proof fn counts_agree(compiled: Compiled, question: Size, codes: List<Int?>) {
+proof fn counts_agree(compiled: Compiled, question: Size, state: State) {
+  spec codes = state.answers
   spec program = compiled.linked.program
   spec book = compiled.source.book
 
   claim blocked_count(program, question, codes) == rules_blocked_by(question, book, codes)
 
+  // Both count the same rules.
   prove every rule in 0..compiled.rules.size {
     is_blocked(program, rule, question, codes) == blocks_rule(question, book, rule, codes)
+  } by {
+    rule_agrees(compiled, rule, state)
   }
 }
