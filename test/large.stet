@@ -66,8 +66,27 @@ fn many_rules() {
   confirm(call == machine.start(), "the withdrawal reopens every rule")
 }
 
+// Each option of one choice has a rule of its own.
+fn many_options() {
+  start = Clock.monotonic()
+  var book = Rulebook.new()
+  names = List.filled_by(size, number => "Plant {number.zero_pad(6)}")
+  plant = book.choice("Which plant is it?", names.map(name => name[..]))
+  for name in names {
+    book.rule("Leaflet for {name}", book.is_one_of(plant, [name]))
+  }
+
+  machine = Machine.new(book)
+  var call = machine.start()
+  report = call.reply(plant, :choice(names[size - 1]))
+  confirm(report.conclusions == [machine.rules()[size - 1]], "only that plant's rule holds")
+  taken = Clock.monotonic() - start
+  confirm(taken < 20s, "many options take under 20s, and not {taken}")
+}
+
 fn main() {
   deep_rule()
   wide_rule()
   many_rules()
+  many_options()
 }
