@@ -1,8 +1,11 @@
 // Runs rulebooks whose shapes would exhaust the stack or take quadratic time in a careless machine.
 
-import helpline { Condition, Machine, Rulebook }
+import helpline { Condition, Machine, Refusal, Rulebook }
 
 const size = 300_000
+
+// Each shape needs about a second. One that took quadratic time would need a minute or more.
+const time_limit = 20s
 
 fn confirm(is_so: Bool, what: Str) {
   if not is_so { panic("expected that {what}") }
@@ -66,11 +69,12 @@ fn many_rules() {
   confirm(call == machine.start(), "the withdrawal reopens every rule")
 }
 
+fn plant_names() -> List<Text> { List.filled_by(size, number => "Plant {number.zero_pad(6)}") }
+
 // Each option of one choice has a rule of its own.
 fn many_options() {
-  start = Clock.monotonic()
   var book = Rulebook.new()
-  names = List.filled_by(size, number => "Plant {number.zero_pad(6)}")
+  names = plant_names()
   plant = book.choice("Which plant is it?", names.map(name => name[..]))
   for name in names {
     book.rule("Leaflet for {name}", book.is_one_of(plant, [name]))
@@ -80,13 +84,76 @@ fn many_options() {
   var call = machine.start()
   report = call.reply(plant, :choice(names[size - 1]))
   confirm(report.conclusions == [machine.rules()[size - 1]], "only that plant's rule holds")
+}
+
+// One test lists every second option, so that no two of them share a range.
+fn long_test() {
+  var book = Rulebook.new()
+  names = plant_names()
+  plant = book.choice("Which plant is it?", names.map(name => name[..]))
+  hardy = List.filled_by(size / 2, number => names[2 * number][..])
+  rule = book.rule("Hardy", book.is_one_of(plant, hardy))
+
+  var call = Machine.new(book).start()
+  confirm(
+    call.reply(plant, :choice(names[size - 2])).conclusions == [rule],
+    "a listed plant passes",
+  )
+  call.withdraw(plant)
+  call.reply(plant, :choice(names[size - 1]))
+  confirm(call.truth(rule) == :ruled_out, "any other plant fails")
+}
+
+// Each answer to one number question has a rule of its own.
+fn many_ranges() {
+  var book = Rulebook.new()
+  seeds = book.number("How many seeds came up?", 0, size - 1)
+  for count in 0..size {
+    book.rule("Just {count}", book.is_between(seeds, count, count))
+  }
+
+  machine = Machine.new(book)
+  var call = machine.start()
+  report = call.reply(seeds, :number(size - 1))
+  confirm(report.conclusions == [machine.rules()[size - 1]], "only that number's rule holds")
+}
+
+// Each level uses the one below both plain and negated. It holds if an even number of answers are
+// no.
+fn shared_parts() {
+  var book = Rulebook.new()
+  var is_even = book.all([])
+  for symptom in symptoms(edit book) {
+    stays_even = book.all([is_even, symptom])
+    is_even = book.any([stays_even, book.all([is_even.negated(), symptom.negated()])])
+  }
+
+  rule = book.rule("Even", is_even)
+  machine = Machine.new(book)
+  var call = machine.start()
+  for question in machine.questions() { call.reply(question, :no) }
+  confirm(call.report().conclusions == [rule], "an even number of answers are no")
+}
+
+// Returns whether a shape was built, compiled and consulted within the time limit.
+fn is_quick(name: Str, shape: fn() fails Refusal) -> Bool {
+  start = Clock.monotonic()
+  shape()
   taken = Clock.monotonic() - start
-  confirm(taken < 20s, "many options take under 20s, and not {taken}")
+  Console.print("{name}: {taken}")
+  taken < time_limit
 }
 
 fn main() {
-  deep_rule()
-  wide_rule()
-  many_rules()
-  many_options()
+  verdicts = [
+    is_quick("a deep rule", deep_rule),
+    is_quick("a wide rule", wide_rule),
+    is_quick("many rules", many_rules),
+    is_quick("many options", many_options),
+    is_quick("a long test", long_test),
+    is_quick("many ranges", many_ranges),
+    is_quick("shared parts", shared_parts),
+  ]
+
+  confirm(not verdicts.has(false), "each shape takes under {time_limit}")
 }
