@@ -102,7 +102,8 @@ and numbers up to the ends of Int. The tests check that:
 - no question is asked twice, or when it blocks no open rule
 - after a withdrawal, the whole state equals that of a consultation which never had the answer
 
-test/large.stet runs rulebooks that are 300,000 conditions deep, 300,000 wide and 300,000 rules long.
+test/large.stet runs rulebooks that are 300,000 conditions deep, 300,000 wide and 300,000 rules long, and
+a choice with 300,000 options. It gives each a time limit.
 
 ## Speed
 An instruction is resumed or dropped at most once, so all of a call's replies together do work in

@@ -27,6 +27,8 @@ pub type Rulebook {
   internal readonly questions: List<Question> = [],
   internal readonly cards: List<Card> = [],
   prompts: Set<Text> = Set(),
+  // A choice's options, so that a test can find one without a search. It's empty for other kinds.
+  options: List<Set<Text>> = [],
   // These have an item for each node.
   internal readonly nodes: List<Node> = [],
   internal readonly node_stamps: List<Stamp> = [],
@@ -38,6 +40,9 @@ pub type Rulebook {
   claim @cards.size == @questions.size and @node_stamps.size == @nodes.size
   claim @conditions.size == @rules.size and @conclusions.size == @rules.size
   claim every number, question in @questions { question.number == number }
+  claim @options.size == @cards.size and every number, card in @cards {
+    if card.kind is :choice(offered) { @options[number].keys() == offered }
+  }
   claim every number, rule in @rules { rule.number == number }
   claim every condition in @conditions { condition.node < @nodes.size }
   claim every position, node in @nodes { node.refers_below(position, @cards.size) }
@@ -75,7 +80,7 @@ pub fn Rulebook.choice(edit self, prompt: Str, options: [Str]) -> Question fails
     if not distinct_options.add(option) { fail :duplicate(option) }
   }
 
-  @add_card(Card { prompt, kind: :choice(distinct_options.keys()) })
+  @add_card(Card { prompt, kind: :choice(distinct_options.keys()) }, distinct_options)
 }
 
 // Declares a question that's answered by a whole number from low to high, both included.
@@ -123,14 +128,16 @@ pub fn Rulebook.is_one_of(edit self, question: Question, options: [Str]) -> Cond
     }
   }
 
-  :choice(offered) = @card(question).kind else fail :wrong_kind
+  if @card(question).kind is not :choice(_) { fail :wrong_kind }
   if options.is_empty() { fail :no_possible_answer }
 
+  offered = @options[question.number]
   var codes = List<Int>()
   for done, option in options {
-    invariant codes.size == done and every at, code in codes { offered.find(options[at]) == code }
+    invariant codes.size == done
+      and every at, code in codes { offered.keys().find(options[at]) == code }
 
-    codes.push(offered.find(option) else fail :unknown_option(option))
+    codes.push(offered.position(option) else fail :unknown_option(option))
   }
 
   ranges = ranges_covering(codes)
@@ -230,12 +237,16 @@ fn Rulebook.check_conditions(self, conditions: [Condition]) fails Refusal {
 }
 
 // Two questions with one prompt would sound to the caller like one question asked twice.
-fn Rulebook.add_card(edit self, take card: Card) -> Question fails Refusal {
+fn Rulebook.add_card(edit self, take card: Card, take options: Set<Text> = Set()) -> Question
+    fails Refusal {
+  proved require if card.kind is :choice(offered) { options.keys() == offered }
+
   if not @prompts.add(card.prompt) { fail :duplicate(card.prompt) }
 
   question = Question.new(@questions.size, card)
   @questions.push(question)
   @cards.push(card)
+  @options.push(options)
   question
 }
 
