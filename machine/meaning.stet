@@ -88,6 +88,36 @@ internal spec fn blocks(question: Int, book: Rulebook, node: Int, codes: [Int?])
   }
 }
 
+// Whether no other question ever blocks a condition, so that none is asked or awaited for its sake.
+internal spec fn only_waits_for(book: Rulebook, condition: Condition, question: Int) -> Bool {
+  every codes: List<Int?> {
+    every other: Int {
+      if blocks(other, book, condition.node, codes) { other == question }
+    }
+  }
+}
+
+// Whether a condition joins these parts and nothing else, whichever answers are missing. One
+// `decisive` part settles it, and while it's open, it's blocked by just what blocks its parts.
+internal spec fn is_join(
+  book: Rulebook,
+  whole: Condition,
+  parts: [Condition],
+  decisive: Truth,
+) -> Bool {
+  every codes: List<Int?> {
+    truth = truth_of(book, whole, codes)
+    is_decided = any part in parts { truth_of(book, part, codes) == decisive }
+    is_open = any part in parts { truth_of(book, part, codes) == :unknown }
+    (truth == decisive) == is_decided
+      and (truth == :unknown) == (is_open and not is_decided)
+      and every question: Int {
+        blocks(question, book, whole.node, codes)
+          == (truth == :unknown and any part in parts { blocks(question, book, part.node, codes) })
+      }
+  }
+}
+
 // Whether a rulebook has all that an earlier one had, in the same positions.
 internal spec fn extends(book: Rulebook, earlier: Rulebook) -> Bool {
   earlier.questions.is_prefix_of(book.questions)

@@ -1,6 +1,6 @@
 // The calls by which advisers declare questions, build conditions and state rules.
 
-import ./meaning { are_complete, extends, is_true }
+import ./meaning { are_complete, extends, is_join, is_true, only_waits_for }
 import ./questions { Answer, Card, Question, Range, yes_code }
 import ./refusal { Refusal }
 import ./stamps { Stamp }
@@ -95,6 +95,7 @@ pub fn Rulebook.number(edit self, prompt: Str, low: Int, high: Int) -> Question 
 
 pub fn Rulebook.is_yes(edit self, question: Question) -> Condition fails Refusal {
   claim if succeeds { @has_question(question) and @has_condition(result) }
+  claim if succeeds { only_waits_for(self, result, question.number) }
   claim every answers: List<Answer> {
     if succeeds and are_complete(answers, @cards) {
       is_true(self, result, answers) == (answers[question.number] is :yes)
@@ -107,6 +108,7 @@ pub fn Rulebook.is_yes(edit self, question: Question) -> Condition fails Refusal
 
 pub fn Rulebook.is_no(edit self, question: Question) -> Condition fails Refusal {
   claim if succeeds { @has_question(question) and @has_condition(result) }
+  claim if succeeds { only_waits_for(self, result, question.number) }
   claim every answers: List<Answer> {
     if succeeds and are_complete(answers, @cards) {
       is_true(self, result, answers) == (answers[question.number] is :no)
@@ -120,6 +122,7 @@ pub fn Rulebook.is_no(edit self, question: Question) -> Condition fails Refusal 
 pub fn Rulebook.is_one_of(edit self, question: Question, options: [Str]) -> Condition
     fails Refusal {
   claim if succeeds { @has_question(question) and @has_condition(result) }
+  claim if succeeds { only_waits_for(self, result, question.number) }
   claim every answers: List<Answer> {
     if succeeds and are_complete(answers, @cards) {
       is_true(self, result, answers)
@@ -150,6 +153,7 @@ pub fn Rulebook.is_one_of(edit self, question: Question, options: [Str]) -> Cond
 pub fn Rulebook.is_between(edit self, question: Question, low: Int, high: Int) -> Condition
     fails Refusal {
   claim if succeeds { @has_question(question) and @has_condition(result) }
+  claim if succeeds { only_waits_for(self, result, question.number) }
   claim every answers: List<Answer> {
     if succeeds and are_complete(answers, @cards) {
       is_true(self, result, answers)
@@ -167,6 +171,7 @@ pub fn Rulebook.is_between(edit self, question: Question, low: Int, high: Int) -
 pub fn Rulebook.all(edit self, parts: [Condition]) -> Condition fails Refusal {
   claim succeeds == every part in parts { (old self).has_condition(part) }
   claim if succeeds { @has_condition(result) }
+  claim if succeeds { is_join(self, result, parts, :ruled_out) }
   claim every answers: List<Answer> {
     if succeeds {
       is_true(self, result, answers) == every part in parts { is_true(self, part, answers) }
@@ -181,6 +186,7 @@ pub fn Rulebook.all(edit self, parts: [Condition]) -> Condition fails Refusal {
 pub fn Rulebook.any(edit self, parts: [Condition]) -> Condition fails Refusal {
   claim succeeds == every part in parts { (old self).has_condition(part) }
   claim if succeeds { @has_condition(result) }
+  claim if succeeds { is_join(self, result, parts, :holds) }
   claim every answers: List<Answer> {
     if succeeds {
       is_true(self, result, answers) == any part in parts { is_true(self, part, answers) }
@@ -255,6 +261,7 @@ fn Rulebook.add_test(edit self, question: Question, range: Range) -> Condition {
   proved require question.number < @cards.size
 
   claim extends(self, old self) and @has_condition(result)
+  claim @nodes[result.node].is_test_of(question)
   claim every answers: List<Answer> {
     if are_complete(answers, @cards) {
       is_true(self, result, answers) == @is_within(answers, question, range)
@@ -270,6 +277,7 @@ fn Rulebook.add_tests(edit self, question: Question, ranges: [Range]) -> Conditi
   proved require question.number < @cards.size
 
   claim succeeds and extends(self, old self) and @has_condition(result)
+  claim if succeeds { only_waits_for(self, result, question.number) }
   claim every answers: List<Answer> {
     if succeeds and are_complete(answers, @cards) {
       is_true(self, result, answers)
@@ -281,6 +289,9 @@ fn Rulebook.add_tests(edit self, question: Question, ranges: [Range]) -> Conditi
   var tests = List<Condition>()
   for done, range in ranges {
     invariant extends(self, old self) and tests.size == done
+    invariant every made in tests {
+      @has_condition(made) and @nodes[made.node].is_test_of(question)
+    }
 
     tests.push(@add_test(question, range))
   }
@@ -341,6 +352,15 @@ internal spec fn Node.refers_below(self, position: Int, question_count: Int) -> 
   match self {
     :test(question, _) => question.number < question_count
     :all(parts) | :any(parts) => every part in parts { part.node < position }
+  }
+}
+
+// What `add_test` makes. A test that every answer passes is an `all` with no parts.
+spec fn Node.is_test_of(self, question: Question) -> Bool {
+  match self {
+    :test(tested, _) => tested == question
+    :all(parts) => parts.is_empty()
+    :any(_) => false
   }
 }
 
