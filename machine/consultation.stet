@@ -322,6 +322,7 @@ proof fn counts_agree(compiled: Compiled, question: Size, state: State) {
   prove every rule in 0..compiled.rules.size {
     is_blocked(program, rule, question, codes) == blocks_rule(question, book, rule, codes)
   } by {
+    // A rule's bytecode is blocked by just what blocks its condition.
     rule_agrees(compiled, rule, state)
   }
 }

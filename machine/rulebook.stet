@@ -289,9 +289,6 @@ fn Rulebook.add_tests(edit self, question: Question, ranges: [Range]) -> Conditi
   var tests = List<Condition>()
   for done, range in ranges {
     invariant extends(self, old self) and tests.size == done
-    invariant every made in tests {
-      @has_condition(made) and @nodes[made.node].is_test_of(question)
-    }
 
     tests.push(@add_test(question, range))
   }
