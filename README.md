@@ -58,15 +58,16 @@ That's told by a hash of what it says (64 bits, or 32 for a Rule), which catches
 deliberate forgery.
 
 ## What's proved
-These hold for every rulebook, and after any series of replies and withdrawals. They're claimed of what
-`reply`, `withdraw` and `report` return, in terms of the adviser's conditions, so they cover the
-compiler, parking, resuming and the ranking. machine/promises.stet and machine/meaning.stet have the
-exact words.
+These hold for every rulebook that compiles, after any series of replies and withdrawals. They're about
+what `reply`, `withdraw` and `report` return, so they cover the compiler, parking, resuming and the
+ranking. machine/promises.stet and machine/meaning.stet have the exact words.
 - **No missing answer could overturn a conclusion,** or a rule that `truth` calls ruled out.
 - The conclusions are exactly the rules that hold in three-valued logic, in the order in which they were
-  stated. Once every question has an answer, no true rule is left out.
+  stated. That logic can wait for an answer that makes no difference, as in "sticky or not sticky". Once
+  every question has an answer other than `:unsure`, no true rule is left out.
 - **The next question has had no reply, and an open rule tests it.** Of the questions with no reply, it's
-  the first that blocks the most rules, and it's none only if none of them blocks any.
+  the first that blocks the most rules, and it's none only if none of them blocks any. A reply that was
+  withdrawn doesn't count.
 - **After a withdrawal, the state is that of any consultation of the same machine with the remaining
   replies,** in whatever order they came.
 - `reply` and `withdraw` change that question's reply, and leave the others as they were.
@@ -81,17 +82,21 @@ exact words.
 These hold for each call on a rulebook that returns or is refused:
 - A condition from `is_yes`, `is_no`, `is_one_of`, `is_between`, `all`, `any` or `negated` is true of just
   the answers that its name says, and later calls don't change that.
+- A test of one answer waits for no other question. `all` and `any` follow three-valued logic, and while
+  they're open, they wait for just what their parts do.
 - A refused call changes nothing.
 
 ## What's only tested
 - That a question, a condition or a rule from another rulebook gets a different hash
   (tests/handles.tests). That one with a different hash is refused is proved.
 - That a valid question, test or rulebook is accepted, which ones are refused, and which `Refusal` any
-  call gives. The refusal of a rulebook that's too large isn't tested either.
+  call gives. That includes refusing two questions with one prompt. The refusal of a rulebook that's too
+  large has no test, since reaching it takes 16 GB.
+- That `questions` and `rules` list everything, in order.
 - That a test which every answer passes is true from the start.
 - That building and compiling a rulebook finish without a panic. There, the indexes and arithmetic that
   the compiler couldn't prove safe are checked at run time.
-- The demo. Speed is only measured, by the benchmark.
+- The demo, and speed.
 
 The proofs could share a mistake with the code, so random rulebooks, replies and withdrawals are also
 run through a plain model (tests/model.tests). They have up to 40 questions, 70 options and 150 rules,
@@ -107,9 +112,13 @@ a choice with 300,000 options. It gives each a time limit.
 
 ## Speed
 An instruction is resumed or dropped at most once, so all of a call's replies together do work in
-proportion to the bytecode, apart from ranking the questions and listing the conclusions. A withdrawal
-runs each rule that uses its question again. A condition that several rules share is compiled once for
-each of them, and a rulebook is refused if it needs 2^32 instructions or operands.
+proportion to the bytecode, apart from finding each chosen option, ranking the questions and listing the
+conclusions. A withdrawal runs each rule that uses its question again.
+
+A condition that several rules share is compiled once for each of them. So if each rule builds on the one
+before, memory grows with the square of their number: a chain of 1,000 rules takes 65 MB, and one of
+10,000 takes 6 GB. A rulebook is refused if it needs 2^32 instructions or operands, but memory will
+usually run out first.
 
 bench/main.stet measured these on one core, with eight tests in each rule:
 
