@@ -1,46 +1,69 @@
 # Notes
 
 ## Open questions about the spec
-- **Is a withdrawn question asked again?** The spec says that no question is asked twice, and also
-  that a withdrawal leaves the state as if the answer had never been given. The second wins: the
-  question can come up again.
-- **When is a rule settled?** When three-valued logic makes it true or false, one operator at a
-  time. The machine does no algebra, so "sticky or not sticky" stays open until that question is
-  answered. A conclusion can therefore come later than a logician would draw it, but never earlier.
-  With "indoors and wilting, or outdoors and wilting", a caller who says that it's wilting is still
-  asked where it grows, and is never told the conclusion if they're unsure. A rule that can't hold,
-  such as "0 to 3 days and 5 to 9 days", is accepted, and its question is asked. The alternative is to
-  try every way of filling in the answers, which can take exponential time.
-- **What if the caller doesn't know?** The spec has no such reply, but without one the same question
-  would be offered forever. The reply `unsure` leaves the answer missing, and retires the question.
-- **Is a question worth asking if it can only rule things out?** After `unsure`, a rule such as "sticky
-  and insects" can't be concluded, but it's still open, so its other questions are asked. A caller who
-  is unsure of everything hears all 14 of the demo's. The alternative is to count only the rules that
-  could still be concluded, which would shorten such calls and leave those rules unknown.
-- **Will advisers build long chains of rules, each on the one before?** Each rule has its own copy of
-  what it shares, so several thousand such rules take gigabytes, and more can exhaust memory without a
-  refusal. The alternatives are a size limit that the caller chooses, or sharing code between rules,
-  which makes it harder to count the rules that a question blocks.
-- **Are "Wilting?" and "wilting? " one question?** They count as two, so a caller could hear both. The
-  alternative is to ignore case and spaces when looking for duplicates.
-- **Is a 32-bit hash enough for a Rule?** About one in four billion rules from another rulebook is taken
-  for the rule in its position. A 64-bit one, as questions have, makes long reports a fifth slower.
+None.
 
 ## Rules that must always hold
 1. I'm never told a conclusion that a missing answer could overturn.
 2. I'm told a conclusion as soon as my answers make its rule true in three-valued logic.
-3. I'm never asked a question that I've already replied to, unless I withdraw that reply.
-4. I'm only asked a question that blocks an open rule, and no other that I could be asked blocks
-   more.
-5. When I withdraw an answer, everything is exactly as if I had never given it.
+3. My next question is never one that I've already replied to, even by `unsure`, unless I withdraw that
+   reply. What I was unsure of only comes back on the list to check.
+4. My next question always blocks an open rule, and no other that I could be asked blocks more.
+5. When I withdraw an answer, everything is exactly as if I had never given it. An `unsure` that it
+   replaced counts as never said, so the question is left with no reply.
 6. A reply that's refused changes nothing.
 7. A question, a condition or a rule from another rulebook is never taken for a different one, unless
    their hashes collide.
+8. A call taken up from my note is exactly the call that its kept replies would give if entered afresh.
+   No saved reply lands on another question or becomes another answer.
+9. No answers to the questions with no reply can conclude a rule that's called stuck.
 
 ## Other rules
-- Withdrawing an answer keeps every other reply, even one that was only asked for because of it.
+### Rules and questions
+- A rule is settled when three-valued logic makes it true or false, one operator at a time. The machine
+  does no algebra, so "sticky or not sticky" stays open until that question is answered. With "indoors
+  and wilting, or outdoors and wilting", a caller is still asked where it grows.
+- A rule that can't hold, such as "0 to 3 days and 5 to 9 days", is accepted, and its question is asked.
 - A test that every answer passes, such as `is_one_of` with all the options, is true from the start.
 - `all` of no conditions is true, and `any` of none is false.
-- Prompts, options and conclusions are compared exactly, including case and spaces.
+- Prompts, options and conclusions are compared exactly, including case and spaces. "Wilting?" and
+  "wilting? " are two questions.
+- Each rule has its own copy of the conditions that it shares, and there's no limit on the memory that
+  this takes.
+- A Rule's hash has 32 bits, so about one in four billion rules from another rulebook is taken for the
+  rule in its position.
+
+### Replies
+- `unsure` leaves the answer missing, and retires the question. An answer that fits can replace it. Any
+  other second reply is refused, and a late answer that doesn't fit is refused as a first one would be.
+- A withdrawn question can be asked again.
+- Withdrawing an answer keeps every other reply, even one that was only asked for because of it.
+- A question that can only rule things out is still asked, since it shortens the list to check.
 - A question that no rule uses is never suggested, but a reply to it is accepted.
-- The demo ends as soon as nothing is left to ask, so its final reply can't be undone.
+
+### The follow-up
+- An open rule is within reach if it would hold were every test of a question with no reply to go its
+  way, while tests left unknown by `unsure` stay unknown. Otherwise it's stuck. Each use of a test is
+  taken separately, so "0 to 3 days and 5 to 9 days" is within reach until the days have a reply.
+- A test that every answer passes is already true, so its opposite brings no rule within reach.
+- The list to check has each unsure question that blocks an open rule. The one that blocks most comes
+  first, and a tie goes to the first declared.
+
+### The note
+- A note is one line, and holds every reply. On one machine, the same replies give the same note.
+- A saved reply goes to the question with exactly the same prompt, and a choice goes by the option's
+  words. It's kept if it fits, as `unsure` always does. The others are listed as dropped, in the old
+  rulebook's order. Conclusions come from today's rules alone.
+- Spaces and line breaks around a note are ignored. One that's cut short, has a character changed or
+  isn't a note is refused whole, and so is one with a line break inside it.
+
+### The demo
+- `stop`, or the end of the input, ends a call at any question. If a rule is open, the conclusions are
+  followed by both lists and the note.
+- It says once in a call that going on can only rule things out, and not while there are things left to
+  check, since checking one could still conclude a rule.
+- Given a note, it goes through the things to check, once each, in the order that they had when the note
+  was taken up. It skips any that no longer blocks a rule.
+- `undo` goes back to the last question of this call, even one to check. It can't reach a note's replies.
+- It ends as soon as nothing is left to ask, so its final reply can't be undone.
+- A refused note, or more than one argument, ends it with a message and a failing status.
