@@ -47,7 +47,7 @@ demo/ takes a whole call at the terminal. To try it, run
 | `machine.questions()`, `machine.rules()` | Lists them all. Each is at the position that's its `number`, so a saved number can be looked up. |
 | `machine.card(question)`, `machine.conclusion(rule)` | Gives the words to read out. |
 | `call.report()` | Returns `conclusions`, in the rules' order, and `next`, which is none when nothing is worth asking. A tie goes to the question that was declared first. |
-| `call.reply(question, answer)` | Records `:yes`, `:no`, `:choice(option)`, `:number(n)` or `:unsure`, and returns the report. Questions can be answered in any order. To change a reply, withdraw it first. |
+| `call.reply(question, answer)` | Records `:yes`, `:no`, `:choice(option)`, `:number(n)` or `:unsure`, and returns the report. Questions can be answered in any order. An answer that fits replaces `:unsure`. To change any other reply, withdraw it first. |
 | `call.withdraw(question)` | Takes a reply back, and returns the report. |
 | `call.truth(rule)`, `call.blockers(rule)`, `call.reply_to(question)` | Says whether a rule holds, which missing answers block it, and what was replied. |
 
@@ -71,9 +71,9 @@ ranking. machine/promises.stet and machine/meaning.stet have the exact words.
 - **After a withdrawal, the state is that of any consultation of the same machine with the remaining
   replies,** in whatever order they came.
 - `reply` and `withdraw` change that question's reply, and leave the others as they were.
-- A reply is accepted exactly when its question's number and hash are the machine's, it has no reply
-  yet, and the answer fits. A withdrawal is accepted exactly when there's a reply. If either is refused,
-  nothing changes.
+- A reply is accepted exactly when its question's number and hash are the machine's, it fits, and
+  it's either the first reply or an answer that replaces `:unsure`. A withdrawal is accepted exactly when
+  there's a reply. If either is refused, nothing changes.
 - `truth`, `blockers` and `reply_to` give exactly a rule's truth, its blockers and the reply. `card` and
   `conclusion` give the adviser's words.
 - `start` and a consultation's methods never panic, unless memory runs out. `reply`, `withdraw` and

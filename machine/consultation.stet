@@ -111,7 +111,8 @@ pub fn Machine.start(self) -> Consultation {
   }
 }
 
-// Records a reply to any question that has none yet, whether or not it was the one suggested.
+// Records a reply to any question that has none yet, whether or not it was the one suggested. An
+// answer can also replace `:unsure`, which is then forgotten.
 pub fn Consultation.reply(edit self, question: Question, answer: Answer) -> ignorable Report
     fails Refusal {
   spec number = question.number
@@ -120,7 +121,8 @@ pub fn Consultation.reply(edit self, question: Question, answer: Answer) -> igno
   claim terminates
   claim succeeds
     == (@compiled.questions.get(number) == question
-      and (old @replies)[number] is none
+      and ((old @replies)[number] is none
+        or ((old @replies)[number] is some(:unsure) and answer is not :unsure))
       and @compiled.cards[number].kind.accepts(answer))
   claim if fails { identical(self, old self) }
   claim if succeeds { @replies == (old @replies).with_item_at(number, answer) }
@@ -129,7 +131,8 @@ pub fn Consultation.reply(edit self, question: Question, answer: Answer) -> igno
   }
 
   index = @compiled.question_index(question)
-  if @replies[index] is not none { fail :already_replied }
+  is_late_answer = @replies[index] is some(:unsure) and answer is not :unsure
+  if @replies[index] is not none and not is_late_answer { fail :already_replied }
   code = @compiled.cards[index].kind.encode(answer)
 
   @replies[index] = answer

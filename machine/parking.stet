@@ -204,8 +204,8 @@ internal fn State.next_question(self, linked: ProofOnly<Linked>) -> Int? {
   @ranking.best()
 }
 
-// Records the reply to a question that had none. If it's an answer, this resumes the tests that the
-// question was blocking.
+// Records the reply to a question that had no answer. If it's an answer, this resumes the tests
+// that the question was blocking.
 internal fn State.reply(edit self, linked: Linked, question: u32, answer: Int?) {
   proved require @is_valid(linked) and @answers.get(question) is some(none)
 

@@ -17,7 +17,8 @@ pub type Kind = yes_no | choice(List<Text>) | number(Range)
 // What a volunteer needs in order to ask a question.
 pub data Card { prompt: Text, kind: Kind }
 
-// `unsure` fits any question. It leaves the answer missing, but the question isn't asked again.
+// `unsure` fits any question. It leaves the answer missing until a later one replaces it, but the
+// question isn't asked again.
 pub type Answer = yes | no | choice(Text) | number(Int) | unsure
 
 const no_code = 0

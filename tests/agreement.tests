@@ -14,6 +14,17 @@ fn random_answer(edit rng: random.Rng, model: Model, question: Int) -> Answer {
   if rng.below(6) == 0 { :unsure } else { answers[rng.below(answers.size)] }
 }
 
+// About a third of the questions have no reply, and a third have `unsure`.
+fn random_replies(edit rng: random.Rng, model: Model) -> List<Answer?> {
+  model.answers.map(answers => {
+    match rng.below(3) {
+      0 => none
+      1 => some(Answer.unsure)
+      else => some(answers[rng.below(answers.size)])
+    }
+  })
+}
+
 fn shuffled_questions(edit rng: random.Rng, model: Model) -> List<Int> {
   var questions = List.filled_by(model.answers.size, question => question)
   rng.shuffle(edit questions)
@@ -133,6 +144,24 @@ test "a withdrawal leaves the state that the other replies would have made" (see
       var replayed = built.machine.start()
       for (asked, answer) in history { replayed.reply(built.questions[asked], answer) }
       expect call == replayed
+      expect_agreement(call, model, built, replies)
+    }
+  }
+}
+
+test "a late answer leaves the state that it would have made as the first reply" (seed: u32) {
+  var rng = random.new(seed)
+  for scale in scales.last_items(7) {
+    model = Model.random(edit rng, scale)
+    built = model.build()
+    var replies = random_replies(edit rng, model)
+    var call = built.call_with(replies)
+    for question in shuffled_questions(edit rng, model) {
+      if replies[question] is not some(:unsure) { continue }
+      answer = model.answers[question][rng.below(model.answers[question].size)]
+      replies[question] = answer
+      expect call.reply(built.questions[question], answer) == call.report()
+      expect call == built.call_with(replies)
       expect_agreement(call, model, built, replies)
     }
   }

@@ -56,6 +56,27 @@ test "an answer that the caller is unsure of still blocks its rules" {
   expect call.blockers(aphids) == [sticky] and call.reply_to(sticky) == Answer.unsure
 }
 
+test "a late answer replaces unsure, and withdrawing it leaves no reply" {
+  var call = garden().start()
+  call.reply(color, :choice("yellow"))
+  var never_unsure = copy call
+  call.reply(sticky, :unsure)
+  expect call.reply(sticky, :yes) == never_unsure.reply(sticky, :yes) and call == never_unsure
+  expect call.report().conclusions == [aphids]
+  expect call.withdraw(sticky) == never_unsure.withdraw(sticky) and call == never_unsure
+  expect call.reply_to(sticky) is none
+}
+
+test "only an answer that fits can replace unsure" {
+  var call = garden().start()
+  call.reply(waterings, :unsure)
+  before = copy call
+  expect call.reply(waterings, :unsure) fails :already_replied
+  expect call.reply(waterings, :yes) fails :wrong_kind
+  expect call.reply(waterings, :number(15)) fails :out_of_range(0, 14)
+  expect call == before
+}
+
 test "a refused reply changes nothing" {
   var call = garden().start()
   call.reply(sticky, :yes)

@@ -1,7 +1,7 @@
 // A slow, plain version of the machine, written from the spec. It works every formula out afresh
 // whenever it's asked anything, and uses none of the package's logic.
 
-import helpline { Answer, Condition, Machine, Question, Rule, Rulebook, Truth }
+import helpline { Answer, Condition, Consultation, Machine, Question, Rule, Rulebook, Truth }
 import random
 
 // The most that a drawn rulebook has of each thing. A tiny one has so few answers that a test can
@@ -153,6 +153,16 @@ pub fn Model.build(self) -> Built {
 
   rules = List.filled_by(@rules.size, rule => book.rule("Problem {rule}", built[@rules[rule]]))
   Built { machine: Machine.new(book), questions, rules }
+}
+
+// Returns a new consultation that has had these replies.
+pub fn Built.call_with(self, replies: [Answer?]) -> Consultation {
+  var call = @machine.start()
+  for question, reply in replies {
+    if reply is some(answer) { call.reply(@questions[question], answer) }
+  }
+
+  call
 }
 
 fn Formula.question(self) -> Int? {
