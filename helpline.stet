@@ -26,4 +26,9 @@ pub type Consultation = consultation.Consultation
 pub type Report = consultation.Report
 pub type Truth = bytecode.Truth
 
+pub type FollowUp = consultation.FollowUp
+pub type OpenRule = consultation.OpenRule
+pub type Reach = consultation.Reach
+pub type Check = consultation.Check
+
 pub type Refusal = refusal.Refusal

@@ -129,6 +129,43 @@ fn combine(
   combined
 }
 
+// Returns whether a rule would hold if each test of a question with no reply went its way. With no
+// `not` in the code, that's if each of them held, and an unknown test is no better than a false
+// one. `outcomes` is only passed for its memory.
+internal fn Program.run_at_best(
+  self,
+  rule: Int,
+  answers: [Int?],
+  has_reply: [Bool],
+  edit outcomes: List<Bool>,
+) -> Bool {
+  start = Int(@rule_starts[rule])
+  outcomes.clear()
+  for at in start..Int(@rule_starts[rule + 1]) {
+    outcomes.push(@step_at_best(at, answers, has_reply, outcomes, start))
+  }
+
+  outcomes[outcomes.size - 1]
+}
+
+fn Program.step_at_best(
+  self,
+  at: Int,
+  answers: [Int?],
+  has_reply: [Bool],
+  outcomes: [Bool],
+  start: Int,
+) -> Bool {
+  instruction = @code[at]
+  match instruction {
+    :ask(_) => true
+    :within(check) | :outside(check) => not has_reply[check.question]
+      or compare(answers[check.question], @ranges[check.range], instruction is :within(_)) == :holds
+    :all | :conclude(_) => @operands.row(at).all(operand => outcomes[Int(operand) - start])
+    :any => @operands.row(at).any(operand => outcomes[Int(operand) - start])
+  }
+}
+
 // The claims above are written in terms of these definitions, which are never compiled.
 
 // What an instruction means in three-valued logic.

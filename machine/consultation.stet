@@ -1,5 +1,7 @@
 // A compiled rulebook, and one caller's way through it.
 
+part follow_up
+
 import bitset { BitSet }
 import ./bytecode { Truth }
 import ./compiler { compile }

@@ -1,8 +1,8 @@
 // Runs random rulebooks and replies through both the package and the plain model.
 
-import helpline { Answer, Consultation, Rule, Truth }
+import helpline { Answer, Check, Consultation, OpenRule, Rule, Truth }
 import random
-import ./model { Built, Model, Scale, next_question }
+import ./model { Built, Model, Scale, next_question, to_check }
 
 // The rulebooks that a test draws from one seed. Most are tiny, since those are the quickest.
 const scales: List<Scale> = List.filled(10, Scale.tiny) + [:medium, :medium, :large]
@@ -33,17 +33,25 @@ fn shuffled_questions(edit rng: random.Rng, model: Model) -> List<Int> {
 
 fn expect_agreement(call: Consultation, model: Model, built: Built, replies: [Answer?]) {
   verdicts = model.verdicts(replies)
-  var conclusions = List<Rule>()
+  reaches = model.reaches(replies)
+  var conclusions = List<Rule>(), open = List<OpenRule>()
   for number, rule in built.rules {
     verdict = verdicts[number]
     expect call.truth(rule) == verdict.truth
     expect call.blockers(rule) == verdict.blockers.map(question => built.questions[question])
     if verdict.truth == :holds { conclusions.push(rule) }
+    if verdict.truth == :unknown { open.push(OpenRule { rule, reach: reaches[number] }) }
   }
 
   expect built.questions.map(question => call.reply_to(question)) == replies
   expect call.report().conclusions == conclusions
   expect call.report().next == next_question(verdicts, replies).map(next => built.questions[next])
+
+  follow_up = call.follow_up()
+  expect follow_up.still_possible == open
+  expect follow_up.to_check == to_check(verdicts, replies).map(((question, rules)) => {
+    Check { question: built.questions[question], rules: rules.map(rule => built.rules[rule]) }
+  })
 }
 
 test "the machine agrees with the model after every reply" (seed: u32) {
@@ -163,6 +171,26 @@ test "a late answer leaves the state that it would have made as the first reply"
       expect call.reply(built.questions[question], answer) == call.report()
       expect call == built.call_with(replies)
       expect_agreement(call, model, built, replies)
+    }
+  }
+}
+
+// This one doesn't use the model's idea of reach, in case the machine shares a mistake in it.
+test "no answers to the questions with no reply conclude a stuck rule" (seed: u32) {
+  var rng = random.new(seed)
+  for scale in scales {
+    model = Model.random(edit rng, scale)
+    built = model.build()
+    replies = random_replies(edit rng, model)
+    call = built.call_with(replies)
+    stuck = call.follow_up().still_possible.filter(open => open.reach == :stuck)
+    for answers in completions_to_try(edit rng, model, scale, replies) {
+      var later = copy call
+      for question, reply in replies {
+        if reply is none { later.reply(built.questions[question], answers[question]) }
+      }
+
+      expect stuck.all(open => later.truth(open.rule) != :holds)
     }
   }
 }

@@ -1,7 +1,7 @@
 // A slow, plain version of the machine, written from the spec. It works every formula out afresh
 // whenever it's asked anything, and uses none of the package's logic.
 
-import helpline { Answer, Condition, Consultation, Machine, Question, Rule, Rulebook, Truth }
+import helpline { Answer, Condition, Consultation, Machine, Question, Reach, Rule, Rulebook, Truth }
 import random
 
 // The most that a drawn rulebook has of each thing. A tiny one has so few answers that a test can
@@ -264,4 +264,63 @@ pub fn next_question(verdicts: [Verdict], replies: [Answer?]) -> Int? {
   }
 
   best
+}
+
+// Returns each rule's reach, which only means something if it's open.
+pub fn Model.reaches(self, replies: [Answer?]) -> List<Reach> {
+  // Each formula's truth if its tests go the way that's wanted, where that's true and where it's
+  // false.
+  var if_wanted = List<Verdict>(), if_unwanted = List<Verdict>()
+  for formula in @formulas {
+    hoped = @hoped_verdict(formula, replies, :holds, if_wanted, if_unwanted)
+    if_unwanted.push(@hoped_verdict(formula, replies, :ruled_out, if_unwanted, if_wanted))
+    if_wanted.push(hoped)
+  }
+
+  @rules.map(formula => if if_wanted[formula].truth == :holds {
+    Reach.within_reach
+  } else {
+    :stuck
+  })
+}
+
+// `same` has the earlier formulas' verdicts under this hope, and `other` under the opposite one.
+fn Model.hoped_verdict(
+  self,
+  formula: Formula,
+  replies: [Answer?],
+  hope: Truth,
+  same: [Verdict],
+  other: [Verdict],
+) -> Verdict {
+  match formula {
+    :opposite(part) => opposite(other[part])
+    :all(parts) => all_of(parts.map(part => same[part]))
+    :any(parts) => opposite(all_of(parts.map(part => opposite(same[part]))))
+    else => {
+      verdict = @test_verdict(formula, replies)
+      is_unasked = verdict.blockers.any(question => replies[question] is none)
+      if is_unasked { Verdict { truth: hope } } else { verdict }
+    }
+  }
+}
+
+// Returns each question to check, with the rules that it blocks.
+pub fn to_check(verdicts: [Verdict], replies: [Answer?]) -> List<(Int, List<Int>)> {
+  numbers = List.filled_by(verdicts.size, rule => rule)
+  blocked = List.filled_by(
+    replies.size,
+    question => numbers.filter(rule => verdicts[rule].blockers.has(question)),
+  )
+
+  var found = List<(Int, List<Int>)>()
+  for count in reverse 1..=verdicts.size {
+    for question, rules in blocked {
+      if replies[question] is some(:unsure) and rules.size == count {
+        found.push((question, rules))
+      }
+    }
+  }
+
+  found
 }
