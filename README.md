@@ -50,6 +50,7 @@ demo/ takes a whole call at the terminal. To try it, run
 | `call.reply(question, answer)` | Records `:yes`, `:no`, `:choice(option)`, `:number(n)` or `:unsure`, and returns the report. Questions can be answered in any order. An answer that fits replaces `:unsure`. To change any other reply, withdraw it first. |
 | `call.withdraw(question)` | Takes a reply back, and returns the report. |
 | `call.follow_up()` | Returns `still_possible`, the open rules in order, each `:within_reach` or `:stuck`, and `to_check`, the unsure questions that block a rule, each with those rules. The one that blocks most comes first. |
+| `call.note()` | Returns one line of text that holds every reply, for the helpline's log. It has no spaces or quotes. |
 | `call.truth(rule)`, `call.blockers(rule)`, `call.reply_to(question)` | Says whether a rule holds, which missing answers block it, and what was replied. |
 
 A method fails with a `Refusal` if an answer or a test doesn't fit its question, if no answer could pass

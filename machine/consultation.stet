@@ -1,11 +1,12 @@
 // A compiled rulebook, and one caller's way through it.
 
-part follow_up
+part follow_up, ring_back
 
 import bitset { BitSet }
 import ./bytecode { Truth }
 import ./compiler { compile }
 import ./meaning { truth_of }
+import ./note { Saved, write_note }
 import ./parking { Linked, State, blocked_count, is_blocked, replies_decide_the_state }
 import ./promises {
   all_fit, blocks_rule, codes_of, does_no_harm, holds, is_final, is_right, open_is_blocked,

@@ -90,4 +90,19 @@ test "a late answer concludes a rule, and leaves no trace of unsure" {
 
   call.withdraw(insects)
   expect call.reply_to(insects) is none and call.follow_up().to_check.is_empty()
+  expect call.note() == call_after([(sticky, :yes)]).note()
+}
+
+const first_replies: List<(Question, Answer)> = [
+  (leaves, :choice("yellow")),
+  (waterings, :number(3)),
+  (soggy, :unsure),
+  (sticky, :yes),
+  (insects, :no),
+]
+
+fn first_note() -> Text { call_after(first_replies).note() }
+
+test "the order of the replies makes no difference to the note" {
+  expect call_after(first_replies.reversed()).note() == first_note()
 }

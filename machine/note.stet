@@ -1,0 +1,37 @@
+// A consultation's replies as one line of text:
+//
+//     helpline1/Leaves%3F=choice:pale+green/Waterings%3F=number:3/Soggy%3F=unsure@a4acd21b
+//
+// A reply is saved by its words and never by a position, so it can outlive its rulebook. Words are
+// percent-encoded, which leaves nothing for a log to wrap or a shell to interpret. Notes stay in
+// the log, so a new format needs a new heading, and this one still has to be read.
+
+import codec
+import crc
+import ./questions { Answer }
+
+internal data Saved { prompt: Text, answer: Answer }
+
+const heading = "helpline1"
+
+// The only `@` is followed by exactly eight digits, so a note that's cut short is never another
+// note. Nor is one with a changed character, which a CRC always shows.
+internal fn write_note(replies: [Saved]) -> Text {
+  var body = Text(heading)
+  for reply in replies { body.add("/{write_reply(reply)}") }
+  "{body}@{codec.hex(crc.crc32(0, body).be_bytes())}"
+}
+
+fn write_reply(reply: Saved) -> Text { "{escape(reply.prompt)}={write_answer(reply.answer)}" }
+
+fn write_answer(answer: Answer) -> Text {
+  match answer {
+    :yes => "yes"
+    :no => "no"
+    :unsure => "unsure"
+    :choice(option) => "choice:{escape(option)}"
+    :number(number) => "number:{number}"
+  }
+}
+
+fn escape(words: Str) -> Text { words.percent_encode(space_is_plus: true) }
