@@ -8,6 +8,7 @@
 
 import codec
 import crc
+import unicode
 import ./questions { Answer }
 
 internal data Saved { prompt: Text, answer: Answer }
@@ -35,3 +36,37 @@ fn write_answer(answer: Answer) -> Text {
 }
 
 fn escape(words: Str) -> Text { words.percent_encode(space_is_plus: true) }
+
+// Returns none unless the text is a whole note, with nothing but spaces and line breaks around it.
+internal fn read_note(text: Str) -> List<Saved>? {
+  line = unicode.trim(text)
+  fields = line.cut('@').0.split('/').list()
+  var replies = List<Saved>(), prompts = Set<Text>()
+  for field in fields[1..] {
+    reply = try read_reply(field)
+    if not prompts.add(reply.prompt) { return none }
+    replies.push(reply)
+  }
+
+  // This checks the heading, the checksum and the spelling of all that's between them.
+  if write_note(replies) == line { replies } else { none }
+}
+
+fn read_reply(field: Str) -> Saved? {
+  (prompt, answer) = field.cut('=')
+  Saved { prompt: try unescape(prompt), answer: try read_answer(try answer) }
+}
+
+fn read_answer(text: Str) -> Answer? {
+  if text.strip_prefix("choice:") is some(option) { return :choice(try unescape(option)) }
+  if text.strip_prefix("number:") is some(digits) { return :number(try digits.to_int()) }
+
+  match text {
+    "yes" => :yes
+    "no" => :no
+    "unsure" => :unsure
+    else => none
+  }
+}
+
+fn unescape(text: Str) -> Text? { text.percent_decode(plus_is_space: true) }

@@ -18,3 +18,43 @@ test "a note has nothing that a log would wrap or a shell interpret" (replies: L
   expect write_note(replies).bytes
     .all(byte => byte.is_letter() or byte.is_digit() or "%+-./:=@_~".has(byte))
 }
+
+test "a note reads back, whatever spaces and line breaks are around it" {
+  space = each("", " ", "\r\n", "\t \n", "\u{a0}", "\u{2028}")
+  expect read_note("{space}{sample}") == sample_replies
+  expect read_note("{sample}{space}") == sample_replies
+}
+
+test "any replies read back, unless two have one prompt" (replies: List<Saved>) {
+  is_repeated = Set.of(replies.map(reply => reply.prompt)).size < replies.size
+  expect read_note(write_note(replies)) == if is_repeated { none } else { some(replies) }
+}
+
+test "a note that's cut short, or has a character changed, added or lost, is refused" {
+  for at in 0..sample.size {
+    (before, after) = (sample[..at], sample[at + 1..])
+    expect read_note(before) is none and read_note(before + after) is none
+    for code in 0..256 {
+      char = Char(u8(code))
+      if code != sample[at] { expect read_note("{before}{char}{after}") is none }
+      if at > 0 { expect read_note("{before}{char}{sample[at..]}") is none }
+    }
+  }
+}
+
+test "a right checksum doesn't make a note of what was never written" {
+  body = each(
+    "",
+    "helpline2/Wet=yes",
+    "helpline1/",
+    "helpline1/Wet",
+    "helpline1/Wet=maybe",
+    "helpline1/Wet=yes/Wet=no",
+    "helpline1/Wet=yes/%57et=no",
+    "helpline1/%FF=yes",
+    "helpline1/Wet%=yes",
+    "helpline1/Days=number:9223372036854775808",
+  )
+
+  expect read_note("{body}@{Int(crc.crc32(0, body)).hex(8)}") is none
+}
