@@ -51,6 +51,7 @@ demo/ takes a whole call at the terminal. To try it, run
 | `call.withdraw(question)` | Takes a reply back, and returns the report. |
 | `call.follow_up()` | Returns `still_possible`, the open rules in order, each `:within_reach` or `:stuck`, and `to_check`, the unsure questions that block a rule, each with those rules. The one that blocks most comes first. |
 | `call.note()` | Returns one line of text that holds every reply, for the helpline's log. It has no spaces or quotes. |
+| `machine.take_up(note)` | Returns the `call` that a note's replies give under today's rulebook, and the replies that were `dropped`. Each has its `prompt`, its `answer` and a `reason`: `:question_gone`, `:other_kind` or `:no_longer_allowed`. |
 | `call.truth(rule)`, `call.blockers(rule)`, `call.reply_to(question)` | Says whether a rule holds, which missing answers block it, and what was replied. |
 
 A method fails with a `Refusal` if an answer or a test doesn't fit its question, if no answer could pass

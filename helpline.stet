@@ -31,4 +31,8 @@ pub type OpenRule = consultation.OpenRule
 pub type Reach = consultation.Reach
 pub type Check = consultation.Check
 
+pub type TakenUp = consultation.TakenUp
+pub type Dropped = consultation.Dropped
+pub type DropReason = consultation.DropReason
+
 pub type Refusal = refusal.Refusal

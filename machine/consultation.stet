@@ -6,7 +6,7 @@ import bitset { BitSet }
 import ./bytecode { Truth }
 import ./compiler { compile }
 import ./meaning { truth_of }
-import ./note { Saved, write_note }
+import ./note { Saved, read_note, write_note }
 import ./parking { Linked, State, blocked_count, is_blocked, replies_decide_the_state }
 import ./promises {
   all_fit, blocks_rule, codes_of, does_no_harm, holds, is_final, is_right, open_is_blocked,
@@ -23,6 +23,7 @@ pub type Machine { compiled: Frozen<Compiled> }
 type Compiled {
   questions: List<Question>,
   cards: List<Card>,
+  prompts: Set<Text>,
   rules: List<Rule>,
   conclusions: List<Text>,
   linked: Linked,
@@ -71,6 +72,7 @@ pub fn Machine.new(book: Rulebook) -> Machine fails Refusal {
   compiled = Compiled {
     questions: book.questions,
     cards: book.cards,
+    prompts: book.prompts,
     rules: book.rules,
     conclusions: book.conclusions.keys(),
     linked,

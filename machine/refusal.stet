@@ -14,6 +14,7 @@ pub type Refusal =
   // Holds a prompt, an option or a conclusion that was given twice.
   | duplicate(Text)
   | too_large
+  | bad_note
 
 pub Refusal is Shown {
   fn text(self) -> Text {
@@ -29,6 +30,7 @@ pub Refusal is Shown {
       :no_possible_answer => "no answer could fit that"
       :duplicate(text) => "\"{text}\" was given twice"
       :too_large => "the rulebook doesn't fit in bytecode with 32-bit addresses"
+      :bad_note => "that isn't a note, or it has been cut short or changed"
     }
   }
 }

@@ -26,7 +26,7 @@ pub type Rulebook {
   // These have an item for each question.
   internal readonly questions: List<Question> = [],
   internal readonly cards: List<Card> = [],
-  prompts: Set<Text> = Set(),
+  internal readonly prompts: Set<Text> = Set(),
   // A choice's options, so that a test can find one without a search. It's empty for other kinds.
   options: List<Set<Text>> = [],
   // These have an item for each node.

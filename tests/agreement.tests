@@ -194,3 +194,19 @@ test "no answers to the questions with no reply conclude a stuck rule" (seed: u3
     }
   }
 }
+
+test "a call that's taken up is the one that its kept replies would give" (seed: u32) {
+  var rng = random.new(seed)
+  for scale in scales.last_items(7) {
+    earlier = Model.random(edit rng, scale)
+    replies = random_replies(edit rng, earlier)
+    note = earlier.build().call_with(replies).note()
+    for model in [earlier, Model.random(edit rng, scale)] {
+      built = model.build()
+      (kept, dropped) = model.carried_over(earlier, replies)
+      taken = built.machine.take_up(note)
+      expect taken.call == built.call_with(kept) and taken.dropped == dropped
+      expect_agreement(taken.call, model, built, kept)
+    }
+  }
+}

@@ -1,7 +1,10 @@
 // A slow, plain version of the machine, written from the spec. It works every formula out afresh
 // whenever it's asked anything, and uses none of the package's logic.
 
-import helpline { Answer, Condition, Consultation, Machine, Question, Reach, Rule, Rulebook, Truth }
+import helpline {
+  Answer, Condition, Consultation, DropReason, Dropped, Machine, Question, Reach, Rule, Rulebook,
+  Truth,
+}
 import random
 
 // The most that a drawn rulebook has of each thing. A tiny one has so few answers that a test can
@@ -26,6 +29,7 @@ type Formula =
   | any(List<Int>)
 
 pub type Model {
+  prompts: List<Text>,
   topics: List<Topic>,
   formulas: List<Formula>,
   pub rules: List<Int>,
@@ -50,13 +54,22 @@ pub fn Model.random(edit rng: random.Rng, scale: Scale) -> Model {
 
   rules = List.filled_by(rng.between(0, scale.rules), _ => rng.below(formulas.size))
   answers = List.filled_by(topics.size, question => telling_answers(topics, formulas, question))
-  Model { topics, formulas, rules, answers }
+
+  // Two rulebooks share most of their prompts, but seldom in the same positions.
+  var prompts = List.filled_by(topics.size + 1, number => "Question {number}?")
+  rng.shuffle(edit prompts)
+  prompts.truncate(topics.size)
+  Model { prompts, topics, formulas, rules, answers }
 }
 
 fn random_topic(edit rng: random.Rng, scale: Scale) -> Topic {
   match rng.below(4) {
     0 | 1 => :yes_no
-    2 => :choice(List.filled_by(rng.between(1, scale.options), option => "Option {option}"))
+    2 => {
+      var options = List.filled_by(rng.between(1, scale.options), option => "Option {option}")
+      rng.shuffle(edit options)
+      :choice(options)
+    }
     else => {
       first = random_number(edit rng)
       second = if scale == :tiny { nudged(first, rng.below(4)) } else { random_number(edit rng) }
@@ -129,7 +142,7 @@ fn telling_answers(topics: [Topic], formulas: [Formula], question: Int) -> List<
 pub fn Model.build(self) -> Built {
   var book = Rulebook.new(), questions = List<Question>(), built = List<Condition>()
   for number, topic in @topics {
-    prompt = "Question {number}?"
+    prompt = @prompts[number]
     questions.push(match topic {
       :yes_no => book.yes_no(prompt)
       :choice(options) => book.choice(prompt, options.map(option => option[..]))
@@ -323,4 +336,41 @@ pub fn to_check(verdicts: [Verdict], replies: [Answer?]) -> List<(Int, List<Int>
   }
 
   found
+}
+
+// Returns the replies that are kept from a call under an earlier rulebook, and those that are
+// dropped.
+pub fn Model.carried_over(
+  self,
+  earlier: Model,
+  replies: [Answer?],
+) -> (List<Answer?>, List<Dropped>) {
+  var kept = List<Answer?>.filled(@topics.size, none), dropped = List<Dropped>()
+  for position, reply in replies {
+    answer = reply else continue
+    prompt = earlier.prompts[position]
+    question = @prompts.find(prompt) else {
+      dropped.push(Dropped { prompt, answer, reason: :question_gone })
+      continue
+    }
+
+    if misfit(@topics[question], answer) is some(reason) {
+      dropped.push(Dropped { prompt, answer, reason })
+    } else {
+      kept[question] = answer
+    }
+  }
+
+  (kept, dropped)
+}
+
+fn misfit(topic: Topic, answer: Answer) -> DropReason? {
+  is_allowed = match (topic, answer) {
+    (_, :unsure) | (:yes_no, :yes | :no) => true
+    (:choice(options), :choice(option)) => options.has(option)
+    (:number(low, high), :number(number)) => low <= number <= high
+    else => return :other_kind
+  }
+
+  if is_allowed { none } else { :no_longer_allowed }
 }
