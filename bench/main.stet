@@ -1,6 +1,6 @@
 // Times the machine on random rulebooks, from a helpline's size to one far larger.
 
-import helpline { Answer, Condition, Kind, Machine, Question, Rulebook }
+import helpline { Answer, Condition, Kind, Machine, Question, Refusal, Rulebook }
 import random
 
 fn random_test(edit book: Rulebook, edit rng: random.Rng, questions: [Question]) -> Condition {
@@ -72,6 +72,35 @@ fn measure(question_count: Int, rule_count: Int, call_count: Int) {
   Console.print("  a whole call {micros_each(replying, call_count)}")
   Console.print("  a reply      {micros_each(replying, replies)}")
   Console.print("  a withdrawal {micros_each(withdrawing, replies)}")
+  measure_ring_back(edit rng, machine, call_count)
+}
+
+// Each call has a reply to every question. Gives the slowest, from no unsure replies to nothing
+// else.
+fn measure_ring_back(edit rng: random.Rng, machine: Machine, call_count: Int) {
+  var following = 0s, writing = 0s, taking = 0s
+  for unsure_quarters in 0..=4 {
+    var call = machine.start()
+    for question in machine.questions() {
+      answer = random_answer(edit rng, machine.card(question).kind)
+      call.reply(question, if rng.below(4) < unsure_quarters { :unsure } else { answer })
+    }
+
+    note = call.note()
+    following = max(following, time_of(call_count, () => _ = call.follow_up()))
+    writing = max(writing, time_of(call_count, () => _ = call.note()))
+    taking = max(taking, time_of(call_count, () => _ = machine.take_up(note)))
+  }
+
+  Console.print("  a follow-up  {micros_each(following, call_count)}")
+  Console.print("  a note       {micros_each(writing, call_count)}")
+  Console.print("  taking it up {micros_each(taking, call_count)}")
+}
+
+fn time_of(count: Int, work: fn() fails Refusal) -> Duration {
+  start = Clock.monotonic()
+  for _ in 0..count { work() }
+  Clock.monotonic() - start
 }
 
 fn micros_each(total: Duration, count: Int) -> Text {

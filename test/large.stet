@@ -27,6 +27,7 @@ fn deep_rule() {
   machine = Machine.new(book)
   var call = machine.start()
   confirm(call.blockers(rule).size == size, "every question blocks the deep rule")
+  confirm(call.follow_up().still_possible[0].reach == :within_reach, "it's within reach")
   confirm(call.reply(machine.questions()[0], :no).next is none, "one answer ends the call")
   confirm(call.truth(rule) == :ruled_out, "the deep rule is ruled out")
   call.withdraw(machine.questions()[0])
@@ -131,8 +132,45 @@ fn shared_parts() {
   rule = book.rule("Even", is_even)
   machine = Machine.new(book)
   var call = machine.start()
+  confirm(call.follow_up().still_possible[0].reach == :within_reach, "it's within reach")
   for question in machine.questions() { call.reply(question, :no) }
   confirm(call.report().conclusions == [rule], "an even number of answers are no")
+}
+
+// Every reply is to be checked, and then goes through a note.
+fn long_follow_up() {
+  var book = Rulebook.new()
+  all_symptoms = symptoms(edit book)
+  for number, symptom in all_symptoms { book.rule("Problem {number}", symptom) }
+  book.rule("Everything", book.all(all_symptoms))
+
+  machine = Machine.new(book)
+  var call = machine.start()
+  for question in machine.questions() { call.reply(question, :unsure) }
+  follow_up = call.follow_up()
+  confirm(
+    follow_up.still_possible.count(open => open.reach == :stuck) == size + 1,
+    "every rule is stuck",
+  )
+  confirm(
+    follow_up.to_check.map(check => check.question) == machine.questions(),
+    "every question is to be checked",
+  )
+  confirm(machine.take_up(call.note()).call == call, "the note gives the same call")
+}
+
+// Since the note was written, the questions have been reversed, and each concludes a rule.
+fn long_note() {
+  var earlier = Rulebook.new(), book = Rulebook.new()
+  questions = List.filled_by(size, number => earlier.yes_no("Symptom {size - 1 - number}?"))
+  var call = Machine.new(earlier).start()
+  for question in questions { call.reply(question, :yes) }
+  note = call.note()
+  confirm(Machine.new(book).take_up(note).dropped.size == size, "an empty rulebook keeps nothing")
+
+  for number, symptom in symptoms(edit book) { book.rule("Problem {number}", symptom) }
+  machine = Machine.new(book)
+  confirm(machine.take_up(note).call.report().conclusions == machine.rules(), "every rule holds")
 }
 
 // Returns whether a shape was built, compiled and consulted within the time limit.
@@ -153,6 +191,8 @@ fn main() {
     is_quick("a long test", long_test),
     is_quick("many ranges", many_ranges),
     is_quick("shared parts", shared_parts),
+    is_quick("a long follow-up", long_follow_up),
+    is_quick("a long note", long_note),
   ]
 
   confirm(not verdicts.has(false), "each shape takes under {time_limit}")
