@@ -43,15 +43,49 @@ fn print_summary(machine: Machine, call: Consultation, reply_count: Int) {
   for rule in conclusions { Console.print("  {machine.conclusion(rule)}") }
 }
 
+fn print_follow_up(machine: Machine, call: Consultation) {
+  follow_up = call.follow_up()
+  if follow_up.still_possible.is_empty() { return }
+
+  Console.print("Still possible:")
+  for open in follow_up.still_possible {
+    reach = if open.reach == :stuck { "stuck" } else { "within reach" }
+    Console.print("  {machine.conclusion(open.rule)} ({reach})")
+  }
+
+  Console.print("To check:")
+  if follow_up.to_check.is_empty() { Console.print("  Nothing.") }
+  for check in follow_up.to_check {
+    Console.print("  {machine.card(check.question).prompt}")
+    for rule in check.rules { Console.print("    {machine.conclusion(rule)}") }
+  }
+
+  Console.print("Note for the log:")
+  Console.print(call.note())
+}
+
+fn is_all_stuck(call: Consultation) -> Bool {
+  call.follow_up().still_possible.all(open => open.reach == :stuck)
+}
+
 fn main() {
   machine = Machine.new(garden.rulebook())
   var call = machine.start(), report = call.report(), replied = List<Question>()
-  Console.print("Type ? if the caller isn't sure, or undo to take back the last reply.")
+  var has_warned = false
+  Console.print(
+    "Type ? if the caller isn't sure, undo to take back the last reply, or stop to end."
+  )
   while report.next is some(question) {
+    if not has_warned and is_all_stuck(call) {
+      Console.print("  Going on can only rule things out.")
+      has_warned = true
+    }
+
     card = machine.card(question)
     Console.print("{card.prompt} ({hint(card.kind)})")
     line = io.read_stdin_line(system.no_limit) else break
     word = line.utf8_lossy().trim().lower_ascii()
+    if word == "stop" { break }
 
     before = copy report.conclusions
     if word == "undo" {
@@ -70,4 +104,5 @@ fn main() {
   }
 
   print_summary(machine, call, replied.size)
+  print_follow_up(machine, call)
 }
