@@ -64,6 +64,7 @@ None.
   check, since checking one could still conclude a rule.
 - Given a note, it goes through the things to check, once each, in the order that they had when the note
   was taken up. It skips any that no longer blocks a rule.
-- `undo` goes back to the last question of this call, even one to check. It can't reach a note's replies.
+- `undo` goes back to the last question of this call, even one to check. Undoing a late answer leaves no
+  reply, and undoing a `?` to a check leaves it unsure. It can't reach a note's other replies.
 - It ends as soon as nothing is left to ask, so its final reply can't be undone.
 - A refused note, or more than one argument, ends it with a message and a failing status.

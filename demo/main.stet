@@ -1,4 +1,4 @@
-// Takes one helpline call at the terminal.
+// Takes one helpline call at the terminal. Given a note as its argument, it takes that call up.
 
 import helpline { Answer, Card, Consultation, Kind, Machine, Question, Rule }
 import io
@@ -26,6 +26,16 @@ fn parse_answer(word: Str, card: Card) -> Answer {
   }
 }
 
+fn describe(answer: Answer) -> Text {
+  match answer {
+    :yes => "yes"
+    :no => "no"
+    :unsure => "unsure"
+    :choice(option) => option
+    :number(number) => "{number}"
+  }
+}
+
 fn print_changes(machine: Machine, before: [Rule], after: [Rule]) {
   for rule in before {
     if not after.has(rule) { Console.print("  Taken back: {machine.conclusion(rule)}") }
@@ -36,9 +46,9 @@ fn print_changes(machine: Machine, before: [Rule], after: [Rule]) {
   }
 }
 
-fn print_summary(machine: Machine, call: Consultation, reply_count: Int) {
+fn print_conclusions(machine: Machine, call: Consultation, heading: Str) {
   conclusions = call.report().conclusions
-  Console.print("After {reply_count.with_noun("reply", "replies")}:")
+  Console.print(heading)
   if conclusions.is_empty() { Console.print("  Nothing was found.") }
   for rule in conclusions { Console.print("  {machine.conclusion(rule)}") }
 }
@@ -68,41 +78,85 @@ fn is_all_stuck(call: Consultation) -> Bool {
   call.follow_up().still_possible.all(open => open.reach == :stuck)
 }
 
-fn main() {
-  machine = Machine.new(garden.rulebook())
-  var call = machine.start(), report = call.report(), replied = List<Question>()
-  var has_warned = false
+fn blocks_a_rule(question: Question, call: Consultation) -> Bool {
+  call.follow_up().still_possible.any(open => call.blockers(open.rule).has(question))
+}
+
+// A question that `undo` can go back to. Leaving one unsure records nothing.
+data Turn { question: Question, is_recorded: Bool }
+
+// Goes through what the call has to check, and then asks what the machine suggests.
+fn ask_questions(machine: Machine, edit call: Consultation) {
+  checks = call.follow_up().to_check.map(check => check.question)
+  var turns = List<Turn>(), has_warned = false
   Console.print(
     "Type ? if the caller isn't sure, undo to take back the last reply, or stop to end."
   )
-  while report.next is some(question) {
-    if not has_warned and is_all_stuck(call) {
+  loop {
+    before = call.report()
+    next_check = checks.first_where(check => {
+      not turns.any(turn => turn.question == check) and blocks_a_rule(check, call)
+    })
+
+    question = (next_check else before.next) else return
+    if next_check is none and not has_warned and is_all_stuck(call) {
       Console.print("  Going on can only rule things out.")
       has_warned = true
     }
 
     card = machine.card(question)
     Console.print("{card.prompt} ({hint(card.kind)})")
-    line = io.read_stdin_line(system.no_limit) else break
+    line = io.read_stdin_line(system.no_limit) else return
     word = line.utf8_lossy().trim().lower_ascii()
-    if word == "stop" { break }
+    if word == "stop" { return }
 
-    before = copy report.conclusions
     if word == "undo" {
-      last = replied.pop() else continue
-      report = call.withdraw(last)
+      last = turns.pop() else continue
+      if last.is_recorded { call.withdraw(last.question) }
+    } else if word == "?" and call.reply_to(question) is some(:unsure) {
+      turns.push(Turn { question, is_recorded: false })
     } else {
-      report = call.reply(question, parse_answer(word, card)) catch refusal {
+      _ = call.reply(question, parse_answer(word, card)) catch refusal {
         Console.print("  Sorry, {refusal}.")
         continue
       }
 
-      replied.push(question)
+      turns.push(Turn { question, is_recorded: true })
     }
 
-    print_changes(machine, before, report.conclusions)
+    print_changes(machine, before.conclusions, call.report().conclusions)
+  }
+}
+
+fn take_up(machine: Machine, note: Str) -> Consultation {
+  taken = machine.take_up(note)
+  Console.print("Dropped from the note:")
+  if taken.dropped.is_empty() { Console.print("  Nothing.") }
+  for dropped in taken.dropped {
+    Console.print("  {dropped.prompt} ({describe(dropped.answer)}): {dropped.reason}.")
   }
 
-  print_summary(machine, call, replied.size)
+  print_conclusions(machine, taken.call, "Found so far:")
+  taken.call
+}
+
+fn main() -> u8 {
+  machine = Machine.new(garden.rulebook())
+  var call = match Env.args() {
+    [] => machine.start()
+    [note] => take_up(machine, note) catch :bad_note {
+      Log.line("Sorry, that isn't a note, or it has been cut short or changed.")
+      return 1
+    }
+    else => {
+      Log.line("Give one note to take up a call, or nothing to start one.")
+      return 2
+    }
+  }
+
+  ask_questions(machine, edit call)
+  reply_count = machine.questions().count(question => call.reply_to(question) is not none)
+  print_conclusions(machine, call, "After {reply_count.with_noun("reply", "replies")}:")
   print_follow_up(machine, call)
+  0
 }

@@ -1,10 +1,24 @@
-import system { FakeLog, FakeStdin, FakeStdout }
+import helpline { Rulebook }
+import system { FakeEnv, FakeLog, FakeStdin, FakeStdout }
 
-fn transcript(typed: Str) -> List<Text> {
-  var stdout = FakeStdout.new()
-  code = with Console = edit stdout, Stdin = FakeStdin.new(typed), Log = FakeLog.new() { main() }
-  expect code == 0
-  stdout.out.utf8_lossy().lines().map(line => Text(line))
+data Run { code: u8, lines: List<Text>, logged: List<Text> }
+
+fn run(typed: Str, arguments: List<Text>) -> Run {
+  var stdout = FakeStdout.new(), log = FakeLog.new()
+  code = with Console = edit stdout,
+      Stdin = FakeStdin.new(typed),
+      Log = edit log,
+      Env = FakeEnv { arguments } {
+    main()
+  }
+
+  Run { code, lines: stdout.out.utf8_lossy().lines().map(line => Text(line)), logged: log.lines }
+}
+
+fn transcript(typed: Str, arguments: List<Text> = []) -> List<Text> {
+  ran = run(typed, arguments)
+  expect ran.code == 0
+  ran.lines
 }
 
 test "aphids are found in six of the fourteen questions" {
@@ -75,4 +89,89 @@ test "the warning is given once, and only while there's something left to ask" {
   expect transcript("?\n".repeat(14)).count(line => line == warning) == 1
   expect transcript("{unsure_of_sticky}maybe\nundo\n?\n").count(line => line == warning) == 1
   expect not transcript("green\nindoors\n3\n8\nyes\n?\n").has(warning)
+}
+
+fn note_after(typed: Str, arguments: List<Text> = []) -> Text {
+  transcript(typed, arguments).last() else panic("the demo always prints something")
+}
+
+test "a caller who rings back is first asked what they went to check" {
+  lines = transcript("yes\nyes\n", [note_after("{unsure_of_sticky}stop\n")])
+  expect lines[..4]
+    == ["Dropped from the note:", "  Nothing.", "Found so far:", "  Nothing was found."]
+  expect lines[5..] == [
+    "Are the leaves sticky? (yes, no)",
+    "Are there small insects on the new shoots? (yes, no)",
+    "  Found: Aphids: wash them off.",
+    "After 6 replies:",
+    "  Aphids: wash them off.",
+  ]
+}
+
+test "a check that's left unsure isn't asked again" {
+  note = note_after(unsure_of_sticky)
+  lines = transcript("maybe\n?\nstop\n", [note])
+  expect lines[5..11] == [
+    "Are the leaves sticky? (yes, no)",
+    "  Sorry, that question takes another kind of answer.",
+    "Are the leaves sticky? (yes, no)",
+    warning,
+    "Are there small insects on the new shoots? (yes, no)",
+    "After 5 replies:",
+  ]
+
+  expect lines.last() == note and note_after("stop\n", [note]) == note
+}
+
+test "a check is skipped once it no longer blocks a rule" {
+  expect transcript("no\nyes\n", [note_after("{unsure_of_sticky}?\n")])[5..]
+    == ["Are the leaves sticky? (yes, no)", "After 6 replies:", "  Nothing was found."]
+}
+
+test "undo goes back to a check, but not into the note" {
+  note = note_after("{unsure_of_sticky}?\n")
+  (sticky, insects) =
+    ("Are the leaves sticky? (yes, no)", "Are there small insects on the new shoots? (yes, no)")
+  lines = transcript("{each("?", "yes")}\nundo\nundo\n?\n", [note])
+  expect lines[5..11] == [sticky, insects, sticky, sticky, insects, "After 6 replies:"]
+  expect lines.last() == note and note_after("?\nundo\n", [note]) == note
+
+  // A late answer that's taken back leaves no reply.
+  expect transcript("yes\nundo\n", [note])[8] == "After 5 replies:"
+}
+
+test "a note from an earlier rulebook says what was dropped, and what's found so far" {
+  var book = Rulebook.new()
+  replies: List<(Question, Answer)> = [
+    (book.yes_no("Is it a cactus?"), :unsure),
+    (book.choice("How do the leaves look?", ["dusty"]), :choice("dusty")),
+    (book.choice("Is it wilting?", ["a bit"]), :choice("a bit")),
+    (book.number("How many times a week is it watered?", 0, 99), :number(30)),
+  ]
+
+  var call = Machine.new(book).start()
+  for (question, answer) in replies { call.reply(question, answer) }
+  expect transcript("", [call.note()])[..6] == [
+    "Dropped from the note:",
+    "  Is it a cactus? (unsure): the question is gone.",
+    "  Is it wilting? (a bit): the question is of another kind now.",
+    "  How many times a week is it watered? (30): the question no longer allows that answer.",
+    "Found so far:",
+    "  Mildew: thin it out, to let air in.",
+  ]
+}
+
+test "a refused note ends the demo with a message and a failing status" {
+  note = note_after(unsure_of_sticky)
+  expect run("yes\n", [each("", "hello", note[..note.size - 1])]) == Run {
+    code: 1,
+    lines: [],
+    logged: ["Sorry, that isn't a note, or it has been cut short or changed."],
+  }
+
+  expect run("yes\n", [note, note]) == Run {
+    code: 2,
+    lines: [],
+    logged: ["Give one note to take up a call, or nothing to start one."],
+  }
 }
