@@ -139,9 +139,20 @@ internal fn Program.run_at_best(
   has_reply: [Bool],
   edit outcomes: List<Bool>,
 ) -> Bool {
+  proved require is_well_formed(self, answers.size) and 0 <= rule < @rule_count()
+  proved require has_reply.size == answers.size
+
+  claim never panics
+  claim result == @could_hold(@rule_starts[rule + 1] - 1, answers, has_reply)
+
   start = Int(@rule_starts[rule])
   outcomes.clear()
   for at in start..Int(@rule_starts[rule + 1]) {
+    invariant outcomes.size == at - start
+    invariant every offset, outcome in outcomes {
+      outcome == @could_hold(start + offset, answers, has_reply)
+    }
+
     outcomes.push(@step_at_best(at, answers, has_reply, outcomes, start))
   }
 
@@ -156,6 +167,16 @@ fn Program.step_at_best(
   outcomes: [Bool],
   start: Int,
 ) -> Bool {
+  proved require @operands.count() == @code.size and is_sound_at(self, at, answers.size)
+  proved require has_reply.size == answers.size and start >= 0 and at == start + outcomes.size
+  proved require every operand in @operands.row_or_empty(at) { operand >= start }
+  proved require every offset, outcome in outcomes {
+    outcome == @could_hold(start + offset, answers, has_reply)
+  }
+
+  claim never panics
+  claim result == @could_hold(at, answers, has_reply)
+
   instruction = @code[at]
   match instruction {
     :ask(_) => true
@@ -206,6 +227,24 @@ internal spec fn Program.waits_for(self, at: Int, question: Int, answers: [Int?]
   if @code.get(at) is some(:ask(ask)) { return ask.question == question }
   any operand in @operands.row_or_empty(at) {
     operand < at and @waits_for(operand, question, answers)
+  }
+}
+
+// Whether an instruction would hold if each test of a question with no reply did.
+internal spec fn Program.could_hold(self, at: Int, answers: [Int?], has_reply: [Bool]) -> Bool {
+  decreases max(at, 0)
+
+  instruction = @code.get(at) else return false
+  match instruction {
+    :ask(_) => true
+    :within(check) | :outside(check) =>
+      has_reply.get(check.question) == false or @truth_at(at, answers) == :holds
+    :all | :conclude(_) => every operand in @operands.row_or_empty(at) {
+      operand < at and @could_hold(operand, answers, has_reply)
+    }
+    :any => any operand in @operands.row_or_empty(at) {
+      operand < at and @could_hold(operand, answers, has_reply)
+    }
   }
 }
 

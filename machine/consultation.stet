@@ -9,13 +9,15 @@ import ./meaning { truth_of }
 import ./note { Saved, read_note, write_note }
 import ./parking { Linked, State, blocked_count, is_blocked, replies_decide_the_state }
 import ./promises {
-  all_fit, blocks_rule, codes_of, does_no_harm, holds, is_final, is_right, open_is_blocked,
-  right_does_no_harm, rules_blocked_by, truth_is_final,
+  all_fit, blocks_rule, codes_of, does_no_harm, holds, is_final, is_open, is_right, is_within_reach,
+  replied, stays_unconcluded, stuck_stays_unconcluded, open_is_blocked, right_does_no_harm,
+  rules_blocked_by, truth_is_final,
 }
 import ./questions { Answer, Card, Question }
 import ./refusal { Refusal }
+import ./rows { occurrences }
 import ./rulebook { Rule, Rulebook }
-import ./translation { agrees, translates }
+import ./translation { agrees, keeps_reach, translates }
 
 // A compiled rulebook. It never changes, and any number of consultations can share it.
 pub type Machine { compiled: Frozen<Compiled> }
@@ -33,6 +35,7 @@ type Compiled {
   claim @questions == @source.book.questions and identical(@cards, @source.book.cards)
   claim @rules == @source.book.rules and @conclusions == @source.book.conclusions.keys()
   claim @rules.size == @linked.program.rule_count() and translates(@linked.program, @source.book)
+  claim keeps_reach(@linked.program, @source.book)
   claim @unanswered.is_valid(@linked) and @unanswered.answers.size == @cards.size
   claim every question, answer in @unanswered.answers {
     answer is none and not @unanswered.ranking.is_retired[question]

@@ -88,6 +88,33 @@ internal spec fn blocks(question: Int, book: Rulebook, node: Int, codes: [Int?])
   }
 }
 
+// Whether a node would come out as `wanted`, were every test of a question with no reply to go its
+// way. A test that `unsure` left unknown comes out neither way.
+internal spec fn could_be(
+  wanted: Bool,
+  book: Rulebook,
+  node: Int,
+  codes: [Int?],
+  has_reply: [Bool],
+) -> Bool {
+  decreases max(node, 0)
+
+  found = book.nodes.get(node) else return false
+  match found {
+    :test(question, _) => has_reply.get(question.number) == false
+      or node_truth(book, node, codes) == negated_if(:holds, not wanted)
+    :all(parts) | :any(parts) => if (found is :all(_)) == wanted {
+      every part in parts {
+        part.node < node and could_be(wanted != part.is_negated, book, part.node, codes, has_reply)
+      }
+    } else {
+      any part in parts {
+        part.node < node and could_be(wanted != part.is_negated, book, part.node, codes, has_reply)
+      }
+    }
+  }
+}
+
 // Whether no other question ever blocks a condition, so that none is asked or awaited for its sake.
 internal spec fn only_waits_for(book: Rulebook, condition: Condition, question: Int) -> Bool {
   every codes: List<Int?> {

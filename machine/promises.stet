@@ -3,7 +3,9 @@
 
 import ./bytecode { Truth }
 import ./consultation { Report }
-import ./meaning { are_complete, blocks, code_of, is_node_true, is_true, node_truth, truth_of }
+import ./meaning {
+  are_complete, blocks, code_of, could_be, is_node_true, is_true, node_truth, truth_of,
+}
 import ./questions { Answer }
 import ./rulebook { Rulebook }
 
@@ -110,6 +112,43 @@ spec fn ranks_first(book: Rulebook, question: Int, other: Int, codes: [Int?]) ->
   count > other_count or (count == other_count and question <= other)
 }
 
+internal spec fn is_open(book: Rulebook, rule: Int, codes: [Int?]) -> Bool {
+  book.conditions.get(rule) is some(condition) and truth_of(book, condition, codes) == :unknown
+}
+
+internal spec fn is_within_reach(book: Rulebook, rule: Int, replies: [Answer?]) -> Bool {
+  book.conditions.get(rule) is some(condition)
+    and could_be(
+      not condition.is_negated,
+      book,
+      condition.node,
+      codes_of(book, replies),
+      replied(replies),
+    )
+}
+
+internal spec fn replied(replies: [Answer?]) -> [Bool] {
+  opaque
+
+  claim result.size == replies.size
+    and every question, reply in replies { result[question] == (reply is not none) }
+
+  replies.map(reply => reply is not none)
+}
+
+// Whether no replies to the questions that have none could conclude a rule. This doesn't use the
+// definition of reach, in case that has a mistake in it.
+internal spec fn stays_unconcluded(book: Rulebook, rule: Int, replies: [Answer?]) -> Bool {
+  every later: List<Answer?> {
+    if adds_to(later, replies) { not holds(book, rule, codes_of(book, later)) }
+  }
+}
+
+spec fn adds_to(later: [Answer?], replies: [Answer?]) -> Bool {
+  later.size == replies.size
+    and every question, reply in replies { reply is none or later[question] == reply }
+}
+
 internal spec fn all_fit(replies: [Answer?], book: Rulebook) -> Bool {
   replies.size == book.cards.size and every question, reply in replies {
     if reply is some(answer) { book.cards[question].kind.accepts(answer) }
@@ -212,6 +251,45 @@ proof fn blocker_is_tested(book: Rulebook, node: Int, question: Int, codes: [Int
   if book.nodes[node] is :all(parts) | :any(parts) {
     if parts.first_where(part => blocks(question, book, part.node, codes)) is some(part) {
       blocker_is_tested(book, part.node, question, codes)
+    }
+  }
+}
+
+internal proof fn stuck_stays_unconcluded(book: Rulebook, rule: Int, replies: [Answer?]) {
+  require 0 <= rule < book.conditions.size, replies.size == book.cards.size
+
+  claim is_within_reach(book, rule, replies) or stays_unconcluded(book, rule, replies)
+
+  prove every later: List<Answer?> {
+    if adds_to(later, replies) and holds(book, rule, codes_of(book, later)) {
+      is_within_reach(book, rule, replies)
+    }
+  } by {
+    outcome_was_in_reach(book, book.conditions[rule].node, replies, later)
+  }
+}
+
+proof fn outcome_was_in_reach(book: Rulebook, node: Int, replies: [Answer?], later: [Answer?]) {
+  require 0 <= node < book.nodes.size, replies.size == book.cards.size, adds_to(later, replies)
+  decreases node
+
+  spec (codes, later_codes) = (codes_of(book, replies), codes_of(book, later))
+
+  claim node_truth(book, node, later_codes) == :unknown
+    or could_be(node_truth(book, node, later_codes) == :holds, book, node, codes, replied(replies))
+
+  if book.nodes[node] is :all(parts) | :any(parts) {
+    prove every part in parts {
+      node_truth(book, part.node, later_codes) == :unknown
+        or could_be(
+          node_truth(book, part.node, later_codes) == :holds,
+          book,
+          part.node,
+          codes,
+          replied(replies),
+        )
+    } by {
+      outcome_was_in_reach(book, part.node, replies, later)
     }
   }
 }

@@ -4,7 +4,7 @@
 // The rest follows by induction.
 
 import ./bytecode { Program }
-import ./meaning { blocks, truth_of }
+import ./meaning { blocks, could_be, truth_of }
 import ./rulebook { Condition, Rulebook }
 import ./shape { is_sound_at, is_well_formed }
 
@@ -15,6 +15,20 @@ internal spec fn translates(program: Program, book: Rulebook) -> Bool {
   program.rule_count() == book.conditions.size and every rule in 0..book.conditions.size {
     every codes: List<Int?> {
       agrees(program, program.rule_starts[rule + 1] - 1, book, book.conditions[rule], codes)
+    }
+  }
+}
+
+// Whatever is replied, each rule's code is within reach just when its condition is.
+internal spec fn keeps_reach(program: Program, book: Rulebook) -> Bool {
+  opaque
+
+  program.rule_count() == book.conditions.size and every rule, condition in book.conditions {
+    every codes: List<Int?> {
+      every has_reply: List<Bool> {
+        program.could_hold(program.rule_starts[rule + 1] - 1, codes, has_reply)
+          == could_be(not condition.is_negated, book, condition.node, codes, has_reply)
+      }
     }
   }
 }
@@ -117,5 +131,63 @@ proof fn mirror_agrees(
     }
 
     prove program.truth_at(at, codes) == truth_of(book, source, codes)
+  }
+}
+
+internal proof fn mirror_keeps_reach(program: Program, sources: [Condition?], book: Rulebook) {
+  require is_well_formed(program, book.cards.size), mirrors(program, sources, book)
+  require program.rule_count() == book.conditions.size
+
+  claim keeps_reach(program, book)
+
+  prove every rule, condition in book.conditions {
+    every codes: List<Int?> {
+      every has_reply: List<Bool> {
+        program.could_hold(program.rule_starts[rule + 1] - 1, codes, has_reply)
+          == could_be(not condition.is_negated, book, condition.node, codes, has_reply)
+      }
+    }
+  } by {
+    end = program.rule_starts[rule + 1] - 1
+    mirror_reaches(program, sources, book, program.operands.row_or_empty(end)[0], codes, has_reply)
+  }
+}
+
+proof fn mirror_reaches(
+  program: Program,
+  sources: [Condition?],
+  book: Rulebook,
+  at: Int,
+  codes: [Int?],
+  has_reply: [Bool],
+) {
+  require is_well_formed(program, book.cards.size), mirrors(program, sources, book)
+  require 0 <= at < sources.size
+  decreases at
+
+  claim if sources[at] is some(source) {
+    program.could_hold(at, codes, has_reply)
+      == could_be(not source.is_negated, book, source.node, codes, has_reply)
+  }
+
+  prove is_sound_at(program, at, book.cards.size) and mirrors_at(program, sources, book, at)
+
+  operands = program.operands.row_or_empty(at)
+  prove every operand in operands {
+    if sources[operand] is some(part) {
+      program.could_hold(operand, codes, has_reply)
+        == could_be(not part.is_negated, book, part.node, codes, has_reply)
+    }
+  } by {
+    mirror_reaches(program, sources, book, operand, codes, has_reply)
+  }
+
+  if sources[at] is some(source) {
+    if book.nodes[source.node] is :all(parts) | :any(parts) {
+      prove every position, part in parts {
+        program.could_hold(operands[position], codes, has_reply)
+          == could_be(part.is_negated == source.is_negated, book, part.node, codes, has_reply)
+      }
+    }
   }
 }
