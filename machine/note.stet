@@ -6,6 +6,8 @@
 // percent-encoded, which leaves nothing for a log to wrap or a shell to interpret. Notes stay in
 // the log, so a new format needs a new heading, and this one still has to be read.
 
+part spelling
+
 import codec
 import crc
 import unicode
@@ -15,17 +17,33 @@ internal data Saved { prompt: Text, answer: Answer }
 
 const heading = "helpline1"
 
+const unescaped =
+  ascii_set_where(byte => byte is 'a'..='z' | 'A'..='Z' | '0'..='9' | '-' | '.' | '_' | '~')
+
 // The only `@` is followed by exactly eight digits, so a note that's cut short is never another
 // note. Nor is one with a changed character, which a CRC always shows.
 internal fn write_note(replies: [Saved]) -> Text {
+  claim result == note_of(replies)
+
   var body = Text(heading)
-  for reply in replies { body.add("/{write_reply(reply)}") }
+  for done, reply in replies {
+    invariant body == body_of(replies[..done])
+
+    body.add("/{write_reply(reply)}")
+  }
+
   "{body}@{codec.hex(crc.crc32(0, body).be_bytes())}"
 }
 
-fn write_reply(reply: Saved) -> Text { "{escape(reply.prompt)}={write_answer(reply.answer)}" }
+fn write_reply(reply: Saved) -> Text {
+  claim result == field_of(reply)
+
+  "{escape(reply.prompt)}={write_answer(reply.answer)}"
+}
 
 fn write_answer(answer: Answer) -> Text {
+  claim result == spelled(answer)
+
   match answer {
     :yes => "yes"
     :no => "no"
@@ -35,14 +53,48 @@ fn write_answer(answer: Answer) -> Text {
   }
 }
 
-fn escape(words: Str) -> Text { words.percent_encode(space_is_plus: true) }
+fn escape(words: Str) -> Text { words.percent_encode(unescaped, space_is_plus: true) }
 
 // Returns none unless the text is a whole note, with nothing but spaces and line breaks around it.
 internal fn read_note(text: Str) -> List<Saved>? {
-  line = unicode.trim(text)
+  claim if result is some(replies) {
+    are_distinct(replies) and unicode.trim(text) == note_of(replies)
+  }
+
+  claim every replies: List<Saved> {
+    if are_distinct(replies) and text == note_of(replies) { result == replies }
+  } by {
+    note_is_plain(replies)
+  }
+
+  read_line(unicode.trim(text))
+}
+
+fn read_line(line: Str) -> List<Saved>? {
+  claim if result is some(replies) { are_distinct(replies) and line == note_of(replies) }
+  claim every written: List<Saved> {
+    if are_distinct(written) and line == note_of(written) { result == written }
+  }
+
   fields = line.cut('@').0.split('/').list()
+  prove every written: List<Saved> {
+    if line == note_of(written) {
+      fields.size == written.size + 1
+        and every at, reply in written { fields[at + 1] == field_of(reply) }
+    }
+  } by {
+    note_splits(written)
+  }
+
   var replies = List<Saved>(), prompts = Set<Text>()
-  for field in fields[1..] {
+  for done, field in fields[1..] {
+    invariant replies.size == done and prompts.size == done
+    invariant every at, prompt in prompts.keys() { prompt == replies[at].prompt }
+    invariant are_distinct(replies)
+    invariant every written: List<Saved> {
+      if line == note_of(written) { replies == written[..done] }
+    }
+
     reply = try read_reply(field)
     if not prompts.add(reply.prompt) { return none }
     replies.push(reply)
@@ -53,11 +105,23 @@ internal fn read_note(text: Str) -> List<Saved>? {
 }
 
 fn read_reply(field: Str) -> Saved? {
+  claim every reply: Saved {
+    if field == field_of(reply) { result == reply }
+  } by {
+    cut_join(escaped(reply.prompt), '=', spelled(reply.answer))
+  }
+
   (prompt, answer) = field.cut('=')
   Saved { prompt: try unescape(prompt), answer: try read_answer(try answer) }
 }
 
 fn read_answer(text: Str) -> Answer? {
+  claim every answer: Answer {
+    if text == spelled(answer) { result == answer }
+  } by {
+    if answer is :number(number) { int_reads_back(number, 0) }
+  }
+
   if text.strip_prefix("choice:") is some(option) { return :choice(try unescape(option)) }
   if text.strip_prefix("number:") is some(digits) { return :number(try digits.to_int()) }
 
