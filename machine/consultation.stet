@@ -3,10 +3,11 @@
 part follow_up, ring_back
 
 import bitset { BitSet }
+import unicode
 import ./bytecode { Truth }
 import ./compiler { compile }
 import ./meaning { truth_of }
-import ./note { Saved, read_note, write_note }
+import ./note { Saved, are_distinct, note_is_plain, note_of, read_note, write_note }
 import ./parking { Linked, State, blocked_count, is_blocked, replies_decide_the_state }
 import ./promises {
   all_fit, blocks_rule, codes_of, does_no_harm, holds, is_final, is_open, is_right, is_within_reach,
@@ -33,6 +34,7 @@ type Compiled {
   source: Source,
 }
   claim @questions == @source.book.questions and identical(@cards, @source.book.cards)
+  claim identical(@prompts, @source.book.prompts)
   claim @rules == @source.book.rules and @conclusions == @source.book.conclusions.keys()
   claim @rules.size == @linked.program.rule_count() and translates(@linked.program, @source.book)
   claim keeps_reach(@linked.program, @source.book)

@@ -40,6 +40,8 @@ pub type Rulebook {
   claim @cards.size == @questions.size and @node_stamps.size == @nodes.size
   claim @conditions.size == @rules.size and @conclusions.size == @rules.size
   claim every number, question in @questions { question.number == number }
+  claim @prompts.size == @cards.size
+    and every number, card in @cards { @prompts.keys()[number] == card.prompt }
   claim @options.size == @cards.size and every number, card in @cards {
     if card.kind is :choice(offered) { @options[number].keys() == offered }
   }
