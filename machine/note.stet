@@ -67,6 +67,13 @@ internal fn read_note(text: Str) -> List<Saved>? {
     note_is_plain(replies)
   }
 
+  claim every replies: List<Saved> {
+    if is_damaged(text, note_of(replies)) { result is none }
+  } by {
+    note_is_plain(replies)
+    if result is some(found) { damage_shows(replies, found) }
+  }
+
   read_line(unicode.trim(text))
 }
 

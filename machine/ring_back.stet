@@ -25,6 +25,7 @@ pub DropReason is Shown {
 // Returns one line of text that holds every reply, to paste into the helpline's log. It has no
 // spaces or quotes, and doesn't depend on the order in which the replies came.
 pub fn Consultation.note(self) -> Text {
+  claim never panics
   claim result == note_of(saved_from(@book().cards, @replies))
   claim every byte in result { '!' <= byte <= '~' } by {
     note_is_plain(saved_from(@book().cards, @replies))
@@ -51,6 +52,8 @@ fn Consultation.saved_replies(self) -> List<Saved> {
 // Makes a consultation from a note, which may have been written under another rulebook. Each reply
 // goes to the question with exactly the same prompt, and is dropped unless it fits.
 pub fn Machine.take_up(self, note: Str) -> TakenUp fails Refusal {
+  claim never panics
+
   // Every note is accepted, and nothing else is.
   claim every saved: List<Saved> {
     if are_distinct(saved) and note == note_of(saved) {
@@ -62,6 +65,10 @@ pub fn Machine.take_up(self, note: Str) -> TakenUp fails Refusal {
     any saved: List<Saved> {
       unicode.trim(note) == note_of(saved) and carries_over(result, saved, @book().cards)
     }
+  }
+
+  claim every saved: List<Saved> {
+    if is_damaged(note, note_of(saved)) { fails :bad_note }
   }
 
   // The call is the one that any other way of entering the kept replies would give.

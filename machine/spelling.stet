@@ -51,6 +51,17 @@ internal spec fn are_distinct(replies: [Saved]) -> Bool {
   }
 }
 
+// Whether a text is a note that's cut short, or has one character changed to another that's visible
+// ASCII.
+internal spec fn is_damaged(text: [u8], whole: [u8]) -> Bool {
+  (text.size < whole.size and text.is_prefix_of(whole)) or any at, byte in text {
+    at < whole.size
+      and byte != whole[at]
+      and '!' <= byte <= '~'
+      and text == whole.with_item_at(at, byte)
+  }
+}
+
 // A note has no space or line break in it.
 internal proof fn note_is_plain(replies: [Saved]) {
   claim every byte in note_of(replies) { '!' <= byte <= '~' }
@@ -81,5 +92,42 @@ proof fn body_splits(replies: [Saved]) {
     parts_join(body_of(replies[..replies.size - 1]), '/', field_of(last))
   } else {
     parts_one(heading.bytes, '/')
+  }
+}
+
+// No note is a damaged copy of another.
+proof fn damage_shows(first: [Saved], second: [Saved]) {
+  claim not is_damaged(note_of(second), note_of(first))
+
+  (whole, text) = (note_of(first), note_of(second))
+  prove text.size == body_of(second).size + 9 and text[body_of(second).size] == '@'
+  prove whole.size == body_of(first).size + 9
+  prove not (text.size < whole.size and text.is_prefix_of(whole))
+  prove every at, byte in text {
+    if at < whole.size and text == whole.with_item_at(at, byte) { byte == whole[at] }
+  } by {
+    change_shows(body_of(first), body_of(second), at, byte)
+  }
+}
+
+proof fn change_shows(first: [u8], second: [u8], at: Int, byte: u8) {
+  spec whole = first + "@" + checksum_of(first)
+
+  require 0 <= at < whole.size, second + "@" + checksum_of(second) == whole.with_item_at(at, byte)
+
+  claim byte == whole[at]
+
+  text = second + "@" + checksum_of(second)
+  prove first.size == second.size
+  prove second == text[..first.size] and checksum_of(second) == text[first.size + 1..]
+  if at < first.size {
+    prove second == first.with_item_at(at, byte)
+    prove checksum_of(second) == checksum_of(first)
+    codec.hex_round_trip(big_endian_bytes(Int(crc.crc32_of(0, first)), 4))
+    codec.hex_round_trip(big_endian_bytes(Int(crc.crc32_of(0, second)), 4))
+    prove crc.crc32_of(0, first) == crc.crc32_of(0, second)
+    crc.crc32_shows_change(0, first, at, byte)
+  } else {
+    prove second == first
   }
 }
