@@ -148,11 +148,6 @@ internal fn Program.run_at_best(
   start = Int(@rule_starts[rule])
   outcomes.clear()
   for at in start..Int(@rule_starts[rule + 1]) {
-    invariant outcomes.size == at - start
-    invariant every offset, outcome in outcomes {
-      outcome == @could_hold(start + offset, answers, has_reply)
-    }
-
     outcomes.push(@step_at_best(at, answers, has_reply, outcomes, start))
   }
 

@@ -156,5 +156,4 @@ proof fn reach_agrees(call: Consultation, rule: Int) {
   ) == is_within_reach(call.book(), rule, call.replies)
 
   prove call.state.ranking.is_retired == replied(call.replies)
-  unfold keeps_reach(program, call.book())
 }

@@ -70,7 +70,6 @@ internal fn read_note(text: Str) -> List<Saved>? {
   claim every replies: List<Saved> {
     if is_damaged(text, note_of(replies)) { result is none }
   } by {
-    note_is_plain(replies)
     if result is some(found) { damage_shows(replies, found) }
   }
 
@@ -97,7 +96,6 @@ fn read_line(line: Str) -> List<Saved>? {
   for done, field in fields[1..] {
     invariant replies.size == done and prompts.size == done
     invariant every at, prompt in prompts.keys() { prompt == replies[at].prompt }
-    invariant are_distinct(replies)
     invariant every written: List<Saved> {
       if line == note_of(written) { replies == written[..done] }
     }
@@ -114,8 +112,6 @@ fn read_line(line: Str) -> List<Saved>? {
 fn read_reply(field: Str) -> Saved? {
   claim every reply: Saved {
     if field == field_of(reply) { result == reply }
-  } by {
-    cut_join(escaped(reply.prompt), '=', spelled(reply.answer))
   }
 
   (prompt, answer) = field.cut('=')
@@ -125,8 +121,6 @@ fn read_reply(field: Str) -> Saved? {
 fn read_answer(text: Str) -> Answer? {
   claim every answer: Answer {
     if text == spelled(answer) { result == answer }
-  } by {
-    if answer is :number(number) { int_reads_back(number, 0) }
   }
 
   if text.strip_prefix("choice:") is some(option) { return :choice(try unescape(option)) }

@@ -39,8 +39,6 @@ fn Consultation.saved_replies(self) -> List<Saved> {
 
   var saved = List<Saved>()
   for number, reply in @replies {
-    invariant saved == saved_from(@book().cards, @replies[..number])
-
     if reply is some(answer) {
       saved.push(Saved { prompt: @compiled.cards[number].prompt, answer })
     }

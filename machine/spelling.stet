@@ -65,8 +65,6 @@ internal spec fn is_damaged(text: [u8], whole: [u8]) -> Bool {
 // A note has no space or line break in it.
 internal proof fn note_is_plain(replies: [Saved]) {
   claim every byte in note_of(replies) { '!' <= byte <= '~' }
-
-  codec.hex_digits_match_bytes(big_endian_bytes(Int(crc.crc32_of(0, body_of(replies))), 4))
 }
 
 proof fn note_splits(replies: [Saved]) {
@@ -75,7 +73,6 @@ proof fn note_splits(replies: [Saved]) {
   claim fields.size == replies.size + 1
     and every at, reply in replies { fields[at + 1] == field_of(reply) }
 
-  cut_join(body_of(replies), '@', checksum_of(body_of(replies)))
   body_splits(replies)
 }
 
@@ -87,12 +84,7 @@ proof fn body_splits(replies: [Saved]) {
   claim fields.size == replies.size + 1
     and every at, reply in replies { fields[at + 1] == field_of(reply) }
 
-  if replies.last() is some(last) {
-    body_splits(replies[..replies.size - 1])
-    parts_join(body_of(replies[..replies.size - 1]), '/', field_of(last))
-  } else {
-    parts_one(heading.bytes, '/')
-  }
+  if replies.last() is some(last) { body_splits(replies[..replies.size - 1]) }
 }
 
 // No note is a damaged copy of another.
@@ -100,9 +92,10 @@ proof fn damage_shows(first: [Saved], second: [Saved]) {
   claim not is_damaged(note_of(second), note_of(first))
 
   (whole, text) = (note_of(first), note_of(second))
-  prove text.size == body_of(second).size + 9 and text[body_of(second).size] == '@'
-  prove whole.size == body_of(first).size + 9
+
+  // A note's only `@` is nine bytes from its end, so a shorter one would have it too early.
   prove not (text.size < whole.size and text.is_prefix_of(whole))
+
   prove every at, byte in text {
     if at < whole.size and text == whole.with_item_at(at, byte) { byte == whole[at] }
   } by {
@@ -117,17 +110,11 @@ proof fn change_shows(first: [u8], second: [u8], at: Int, byte: u8) {
 
   claim byte == whole[at]
 
-  text = second + "@" + checksum_of(second)
-  prove first.size == second.size
-  prove second == text[..first.size] and checksum_of(second) == text[first.size + 1..]
   if at < first.size {
     prove second == first.with_item_at(at, byte)
-    prove checksum_of(second) == checksum_of(first)
-    codec.hex_round_trip(big_endian_bytes(Int(crc.crc32_of(0, first)), 4))
     codec.hex_round_trip(big_endian_bytes(Int(crc.crc32_of(0, second)), 4))
-    prove crc.crc32_of(0, first) == crc.crc32_of(0, second)
+
+    // The two checksums are the same, which a changed byte never leaves them.
     crc.crc32_shows_change(0, first, at, byte)
-  } else {
-    prove second == first
   }
 }

@@ -170,8 +170,6 @@ proof fn mirror_reaches(
       == could_be(not source.is_negated, book, source.node, codes, has_reply)
   }
 
-  prove is_sound_at(program, at, book.cards.size) and mirrors_at(program, sources, book, at)
-
   operands = program.operands.row_or_empty(at)
   prove every operand in operands {
     if sources[operand] is some(part) {
@@ -180,14 +178,5 @@ proof fn mirror_reaches(
     }
   } by {
     mirror_reaches(program, sources, book, operand, codes, has_reply)
-  }
-
-  if sources[at] is some(source) {
-    if book.nodes[source.node] is :all(parts) | :any(parts) {
-      prove every position, part in parts {
-        program.could_hold(operands[position], codes, has_reply)
-          == could_be(part.is_negated == source.is_negated, book, part.node, codes, has_reply)
-      }
-    }
   }
 }
