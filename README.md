@@ -34,8 +34,50 @@ fn main() {
 }
 ```
 
+### A ring-back
+A caller who's unsure can go and look. The follow-up says what to look at, and the note keeps their
+replies until they ring back, even if the rulebook is revised meanwhile.
+
+```stet
+import garden/helpline { Machine, Rulebook }
+
+fn main() {
+  var book = Rulebook.new()
+  sticky = book.yes_no("Sticky?")
+  insects = book.yes_no("Insects?")
+  book.rule("Aphids", book.all([book.is_yes(sticky), book.is_yes(insects)]))
+  machine = Machine.new(book)
+
+  var call = machine.start()
+  call.reply(sticky, :unsure)
+  call.reply(insects, :yes)
+  follow_up = call.follow_up()
+  for open in follow_up.still_possible {
+    Console.print("{machine.conclusion(open.rule)}: {open.reach}")  // Aphids: stuck
+  }
+
+  for check in follow_up.to_check { Console.print(machine.card(check.question).prompt) }  // Sticky?
+  note = call.note()
+  Console.print(note)  // helpline1/Sticky%3F=unsure/Insects%3F=yes@c313b01b
+
+  // The caller has looked, and rings back.
+  var taken = machine.take_up(note)
+  for dropped in taken.dropped { Console.print("{dropped.prompt} {dropped.reason}") }  // None were.
+  report = taken.call.reply(sticky, :yes)
+  for rule in report.conclusions { Console.print(machine.conclusion(rule)) }  // Aphids
+}
+```
+
+A rule is *within reach* if it would hold were every test of a question with no reply to go its way,
+taking each use of a test separately. Otherwise it's *stuck* until the caller has checked something.
+
+### The demo
 demo/ takes a whole call at the terminal. To try it, run
-`stet build demo/main.stet -o tmp/demo && tmp/demo`.
+`stet build demo/main.stet -o tmp/demo && tmp/demo`. Type `?` if the caller is unsure, `undo` to go back,
+or `stop` to end the call. If a rule is still open, it ends with both lists and the note, and
+`tmp/demo NOTE` takes the call up again, beginning with the things to check.
+
+### The calls
 
 | Call | What it does |
 |-|-|
@@ -60,6 +102,9 @@ from another rulebook is refused too, unless this one has just the same thing in
 That's told by a hash of what it says (64 bits, or 32 for a Rule), which catches mistakes but not a
 deliberate forgery.
 
+`take_up` ignores spaces and line breaks around a note, and fails with `:bad_note` if it's cut short, has
+a character changed, or isn't a note. A note's checksum catches accidents too, and not forgery.
+
 ## What's proved
 These hold for every rulebook that compiles, after any series of replies and withdrawals. They're about
 what `reply`, `withdraw` and `report` return, so they cover the compiler, parking, resuming and the
@@ -82,6 +127,22 @@ ranking. machine/promises.stet and machine/meaning.stet have the exact words.
 - `start` and a consultation's methods never panic, unless memory runs out. `reply`, `withdraw` and
   `report` always finish.
 
+These hold for every follow-up and note. machine/follow_up.stet, machine/ring_back.stet and
+machine/note.stet have the exact words.
+- **No answers to the questions with no reply can conclude a rule that's called stuck.**
+- `still_possible` is exactly the open rules, in order, each within reach or stuck as defined above.
+  `to_check` is exactly the unsure questions that block a rule, each with just those rules, and both are
+  in the promised order.
+- A note is one line of visible ASCII, and depends only on the prompts and the replies. Every machine
+  accepts every consultation's note.
+- **A call that's taken up has a reply to a question exactly if the earlier call had that same reply to
+  the same prompt, and it still fits.** Its state is that of any consultation of the same machine with
+  those replies.
+- The other replies are listed as dropped, in the old rulebook's order, each with the right reason.
+- A text is only accepted if, once trimmed, it's spelled just as a note is written. A note that's cut
+  short is refused, and so is one with a character changed to any other visible ASCII one.
+- `take_up` never panics, unless memory runs out.
+
 These hold for each call on a rulebook that returns or is refused:
 - A condition from `is_yes`, `is_no`, `is_one_of`, `is_between`, `all`, `any` or `negated` is true of just
   the answers that its name says, and later calls don't change that.
@@ -92,31 +153,38 @@ These hold for each call on a rulebook that returns or is refused:
 ## What's only tested
 - That a question, a condition or a rule from another rulebook gets a different hash
   (tests/handles.tests). That one with a different hash is refused is proved.
-- That a valid question, test or rulebook is accepted, which ones are refused, and which `Refusal` any
-  call gives. That includes refusing two questions with one prompt. The refusal of a rulebook that's too
+- That a valid question, test or rulebook is accepted, which ones are refused, and which `Refusal` most
+  calls give. That includes refusing two questions with one prompt. The refusal of a rulebook that's too
   large has no test, since reaching it takes 16 GB.
 - That `questions` and `rules` list everything, in order.
 - That a test which every answer passes is true from the start.
 - That building and compiling a rulebook finish without a panic. There, the indexes and arithmetic that
   the compiler couldn't prove safe are checked at run time.
+- That a note is accepted with spaces and line breaks around it, and refused with a character changed to
+  a space, a control character or one that isn't ASCII.
+- That a note has nothing that a shell would interpret, and that its format stays the same.
 - The demo, and speed.
 
 The proofs could share a mistake with the code, so random rulebooks, replies and withdrawals are also
 run through a plain model (tests/model.tests). They have up to 40 questions, 70 options and 150 rules,
 and numbers up to the ends of Int. The tests check that:
-- the truths, blockers, conclusions and next question are the model's after every step
+- the truths, blockers, conclusions, next question and follow-up are the model's after every step
 - no way of filling in the missing answers overturns a conclusion (every way in a tiny rulebook, and a
   sample in a larger one)
 - no question is asked twice, or when it blocks no open rule
-- after a withdrawal, the whole state equals that of a consultation which never had the answer
+- after a withdrawal, the whole state equals that of a consultation which never had the answer, and
+  after a late answer, that of one which never had the `:unsure`
+- no way of answering the questions with no reply concludes a stuck rule (every way, or a sample)
+- a note that's taken up under another random rulebook keeps and drops what the model does
 
-test/large.stet runs rulebooks that are 300,000 conditions deep, 300,000 wide and 300,000 rules long, and
-a choice with 300,000 options. It gives each a time limit.
+test/large.stet runs rulebooks that are 300,000 conditions deep, 300,000 wide and 300,000 rules long, a
+choice with 300,000 options, and notes with 300,000 replies. It gives each a time limit.
 
 ## Speed
 An instruction is resumed or dropped at most once, so all of a call's replies together do work in
 proportion to the bytecode, apart from finding each chosen option, ranking the questions and listing the
-conclusions. A withdrawal runs each rule that uses its question again.
+conclusions. A withdrawal runs each rule that uses its question again. A follow-up goes through all the
+bytecode, and taking up a note does the work of its replies without their reports.
 
 A condition that several rules share is compiled once for each of them. So if each rule builds on the one
 before, memory grows with the square of their number: a chain of 1,000 rules takes 65 MB, and one of
@@ -130,3 +198,11 @@ bench/main.stet measured these on one core, with eight tests in each rule:
 | 50 | 100 | 0.2 ms | 1.4 µs | 8 µs |
 | 1,000 | 10,000 | 16 ms | 22 µs | 57 µs |
 | 10,000 | 200,000 | 0.3 s | 110 µs | 260 µs |
+
+These are the slowest that it found, with a reply to every question and any share of them unsure:
+
+| Questions | Rules | A follow-up | Writing a note | Taking it up |
+|-:|-:|-:|-:|-:|
+| 50 | 100 | 20 µs | 4 µs | 40 µs |
+| 1,000 | 10,000 | 4 ms | 0.1 ms | 11 ms |
+| 10,000 | 200,000 | 0.1 s | 1 ms | 0.7 s |
