@@ -1,10 +1,14 @@
 # Notes
 
 ## Open questions about the spec
-None.
+1. **What should a caller hear when `unsure` leaves a rule open, and there's nothing more to ask?** The
+   all-clear's ticket announces it whenever there's no next question and no rule has been concluded. But
+   after Leaves green, Sticky unsure and Insects yes, a late Sticky yes would turn "All well" into Aphids,
+   which rule 1 and SPEC.md forbid. So there the report announces nothing, and the follow-up says what to
+   check. Do advisers want words of their own for that ending too, which wouldn't be a conclusion?
 
 ## Rules that must always hold
-1. I'm never told a conclusion that a missing answer could overturn.
+1. I'm never told a conclusion that a missing answer could overturn. That includes the all-clear.
 2. I'm told a conclusion as soon as my answers make its rule true in three-valued logic.
 3. My next question is never one that I've already replied to, even by `unsure`, unless I withdraw that
    reply. What I was unsure of only comes back on the list to check.
@@ -17,6 +21,8 @@ None.
 8. A call taken up from my note is exactly the call that its kept replies would give if entered afresh.
    No saved reply lands on another question or becomes another answer.
 9. No answers to the questions with no reply can conclude a rule that's called stuck.
+10. I'm never given the all-clear together with a rule's conclusion.
+11. With or without an all-clear, the same replies give me the same next question, follow-up and note.
 
 ## Other rules
 ### Rules and questions
@@ -41,6 +47,16 @@ None.
 - A question that can only rule things out is still asked, since it shortens the list to check.
 - A question that no rule uses is never suggested, but a reply to it is accepted.
 
+### The all-clear
+- A rulebook can have one all-clear, given before, between or after its rules. A second is refused, even
+  with the same words. If an all-clear and a rule have exactly the same words, the later one is refused.
+- A report announces it exactly when every rule is ruled out, which includes when there are no rules. So
+  it's held back while `unsure` leaves a rule open, but an `unsure` that blocks nothing doesn't matter.
+- The machine does no algebra here either. "0 to 3 days and 5 to 9 days" holds it back while the days
+  are unsure, though no answer could conclude that rule.
+- It isn't a rule, so it isn't listed with them or in the follow-up.
+- A note doesn't hold it. A call that's taken up gets the all-clear of today's rulebook.
+
 ### The follow-up
 - An open rule is within reach if it would hold were every test of a question with no reply to go its
   way, while tests left unknown by `unsure` stay unknown. Otherwise it's stuck. Each use of a test is
@@ -53,11 +69,13 @@ None.
 - A note is one line, and holds every reply. On one machine, the same replies give the same note.
 - A saved reply goes to the question with exactly the same prompt, and a choice goes by the option's
   words. It's kept if it fits, as `unsure` always does. The others are listed as dropped, in the old
-  rulebook's order. Conclusions come from today's rules alone.
+  rulebook's order. Conclusions come from today's rulebook alone.
 - Spaces and line breaks around a note are ignored. One that's cut short, has a character changed or
   isn't a note is refused whole, and so is one with a line break inside it.
 
 ### The demo
+- Its all-clear is printed like any other conclusion. "Nothing was found." is left for a call that has a
+  rule open and none concluded.
 - `stop`, or the end of the input, ends a call at any question. If a rule is open, the conclusions are
   followed by both lists and the note.
 - It says once in a call that going on can only rule things out, and not while there are things left to
