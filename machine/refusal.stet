@@ -13,6 +13,7 @@ pub type Refusal =
   | no_possible_answer
   // Holds a prompt, an option or a conclusion that was given twice.
   | duplicate(Text)
+  | second_all_clear
   | too_large
   | bad_note
 
@@ -29,6 +30,7 @@ pub Refusal is Shown {
       :out_of_range(low, high) => "the answer has to be from {low} to {high}"
       :no_possible_answer => "no answer could fit that"
       :duplicate(text) => "\"{text}\" was given twice"
+      :second_all_clear => "this rulebook already has an all-clear"
       :too_large => "the rulebook doesn't fit in bytecode with 32-bit addresses"
       :bad_note => "that isn't a note, or it has been cut short or changed"
     }

@@ -36,6 +36,7 @@ pub type Rulebook {
   internal readonly rules: List<Rule> = [],
   internal readonly conclusions: Set<Text> = Set(),
   internal readonly conditions: List<Condition> = [],
+  internal readonly all_clear_words: Text? = none,
 }
   claim @cards.size == @questions.size and @node_stamps.size == @nodes.size
   claim @conditions.size == @rules.size and @conclusions.size == @rules.size
@@ -48,7 +49,9 @@ pub type Rulebook {
   claim every number, rule in @rules { rule.number == number }
   claim every condition in @conditions { condition.node < @nodes.size }
   claim every position, node in @nodes { node.refers_below(position, @cards.size) }
+  claim if @all_clear_words is some(words) { not @conclusions.has(words) }
   claim every pub method { extends(self, old self) }
+  claim every pub method except [all_clear] { @all_clear_words == old @all_clear_words }
   claim every pub method {
     if fails { identical(self, old self) }
   }
@@ -214,7 +217,8 @@ internal fn Condition.negated_if(self, is_negated: Bool) -> Condition {
 // several ways to reach it, join them with `any`.
 pub fn Rulebook.rule(edit self, conclusion: Str, condition: Condition) -> ignorable Rule
     fails Refusal {
-  claim succeeds == ((old self).has_condition(condition) and not (old @conclusions).has(conclusion))
+  claim succeeds
+    == ((old self).has_condition(condition) and not (old self).has_conclusion(conclusion))
   claim if succeeds {
     @rules.get(result.number) == result and @conditions[result.number] == condition
   }
@@ -222,6 +226,7 @@ pub fn Rulebook.rule(edit self, conclusion: Str, condition: Condition) -> ignora
   claim if succeeds { @conclusions.keys()[result.number] == conclusion }
 
   @check_conditions([condition])
+  if @all_clear_words is some(words) and words == conclusion { fail :duplicate(conclusion) }
   if not @conclusions.add(conclusion) { fail :duplicate(conclusion) }
 
   stamp = then_condition(Stamp.of_text(conclusion), condition)
@@ -229,6 +234,19 @@ pub fn Rulebook.rule(edit self, conclusion: Str, condition: Condition) -> ignora
   @rules.push(rule)
   @conditions.push(condition)
   rule
+}
+
+// Gives the conclusion that's announced once every rule is ruled out. A rulebook can have one, and
+// it isn't one of the rules.
+pub fn Rulebook.all_clear(edit self, conclusion: Str) fails Refusal {
+  claim succeeds == (old @all_clear_words is none and not (old @conclusions).has(conclusion))
+  claim if succeeds {
+    identical(self, Rulebook { ..old self, all_clear_words: conclusion })
+  }
+
+  if @all_clear_words is not none { fail :second_all_clear }
+  if @conclusions.has(conclusion) { fail :duplicate(conclusion) }
+  @all_clear_words = conclusion
 }
 
 fn Rulebook.card(self, question: Question) -> read Card fails Refusal {
@@ -369,6 +387,10 @@ spec fn Rulebook.has_question(self, question: Question) -> Bool {
 
 spec fn Rulebook.has_condition(self, condition: Condition) -> Bool {
   @node_stamps.get(condition.node) == condition.stamp
+}
+
+spec fn Rulebook.has_conclusion(self, conclusion: Str) -> Bool {
+  @conclusions.has(conclusion) or (@all_clear_words is some(words) and words == conclusion)
 }
 
 spec fn Rulebook.declares(self, question: Question, prompt: Str) -> Bool {

@@ -36,6 +36,26 @@ test "a rule needs a conclusion of its own, and a condition from its rulebook" {
   expect other.any([sticky]) fails :unknown_condition
 }
 
+test "a second all-clear is refused, and so is a later rule with its words" {
+  var book = Rulebook.new()
+  sticky = book.is_yes(book.yes_no("Sticky?"))
+  book.all_clear("All well")
+  before = copy book
+  expect book.all_clear(each("All well", "Send a photograph")) fails :second_all_clear
+  expect book.rule("All well", sticky) fails :duplicate("All well")
+  expect book == before
+  expect book.rule("all well", sticky).number == 0
+}
+
+test "an all-clear can't have an earlier rule's words" {
+  var book = Rulebook.new()
+  book.rule("Aphids", book.is_yes(book.yes_no("Sticky?")))
+  before = copy book
+  expect book.all_clear("Aphids") fails :duplicate("Aphids")
+  expect book == before
+  expect book.all_clear("aphids") succeeds
+}
+
 test "neighboring options share one range" {
   expect ranges_covering([4, 0, 1, 1, 2]) == [Range { low: 0, high: 2 }, Range { low: 4, high: 4 }]
 }
