@@ -17,6 +17,9 @@ internal type Ranking {
 
 const key_base = 1 << 32
 
+// It loses to every question in the running that blocks a rule, and beats any that blocks none.
+const retired_blocker_key = 1
+
 internal fn Ranking.new(question_count: Size) -> Ranking {
   require question_count <= key_base
 
@@ -47,8 +50,11 @@ internal fn Ranking.best(self) -> Int? {
 
   spec top = origin(@keys, 1)
   prove key == key_of(u32(top), @counts[top], @is_retired[top])
-  if key == 0 { none } else { key_base - 1 - Int(key % key_base) }
+  if key <= retired_blocker_key { none } else { key_base - 1 - Int(key % key_base) }
 }
+
+// Returns whether any question blocks a rule, even one that's out of the running.
+internal fn Ranking.has_blocker(self) -> Bool { @keys.get(1) is some(key) and key > 0 }
 
 internal fn Ranking.add_blocked_rule(edit self, question: u32) {
   proved require question < @counts.size and @counts[question] < u32.max_value()
@@ -85,8 +91,10 @@ internal fn Ranking.set_retired(edit self, question: u32, is_retired: Bool) {
 
 // A key is larger if its count is, or else if its question is earlier.
 fn key_of(question: u32, count: u32, is_retired: Bool) -> u64 {
-  if is_retired or count == 0 {
+  if count == 0 {
     0
+  } else if is_retired {
+    retired_blocker_key
   } else {
     u64(count) * key_base + u64(key_base - 1 - Int(question))
   }

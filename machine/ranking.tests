@@ -2,6 +2,7 @@ type Change = add | remove | retire | restore
 type QuestionCount = Int where 1 <= it <= 9
 
 expect Ranking.new(0).best() is none
+expect not Ranking.new(0).has_blocker()
 
 test "the best question is the one that a scan finds" (
   size: QuestionCount,
@@ -31,5 +32,6 @@ test "the best question is the one that a scan finds" (
     }
 
     expect ranking.best() == best
+    expect ranking.has_blocker() == counts.any(count => count > 0)
   }
 }
