@@ -29,6 +29,7 @@ type Compiled {
   prompts: Set<Text>,
   rules: List<Rule>,
   conclusions: List<Text>,
+  all_clear: Text?,
   linked: Linked,
   unanswered: State,
   source: Source,
@@ -36,6 +37,7 @@ type Compiled {
   claim @questions == @source.book.questions and identical(@cards, @source.book.cards)
   claim identical(@prompts, @source.book.prompts)
   claim @rules == @source.book.rules and @conclusions == @source.book.conclusions.keys()
+  claim @all_clear == @source.book.all_clear_words
   claim @rules.size == @linked.program.rule_count() and translates(@linked.program, @source.book)
   claim keeps_reach(@linked.program, @source.book)
   claim @unanswered.is_valid(@linked) and @unanswered.answers.size == @cards.size
@@ -66,6 +68,9 @@ pub data Report {
   // Of the questions that have had no reply, the one that blocks the most open rules. A tie goes to
   // the one that was declared first. It's none when nothing is left that's worth asking.
   next: Question?,
+  // The rulebook's all-clear, once every rule is ruled out. It's held back while `:unsure` leaves a
+  // rule open, even with no next question, since the missing answer could overturn it.
+  all_clear: Text? = none,
 }
 
 // Compiles the rulebook as it is now. Later changes to it don't affect the machine.
@@ -80,6 +85,7 @@ pub fn Machine.new(book: Rulebook) -> Machine fails Refusal {
     prompts: book.prompts,
     rules: book.rules,
     conclusions: book.conclusions.keys(),
+    all_clear: book.all_clear_words,
     linked,
     unanswered,
     source: Source { book: proof_only(book) },
@@ -204,7 +210,13 @@ pub fn Consultation.report(self) -> Report {
 
   conclusions = select(@compiled.rules, concluded)
   next = @state.next_question(proof_only(linked)).map(number => @compiled.questions[number])
-  report = Report { conclusions, next }
+  is_all_clear = conclusions.is_empty() and not @state.has_open_rule()
+  report = Report {
+    conclusions,
+    next,
+    all_clear: if is_all_clear { @compiled.all_clear } else { none },
+  }
+
   proof right_does_no_harm(report, @book(), @replies)
   report
 }

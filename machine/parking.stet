@@ -204,6 +204,9 @@ internal fn State.next_question(self, linked: ProofOnly<Linked>) -> Int? {
   @ranking.best()
 }
 
+// A rule is open exactly if some question blocks it, so this needn't go through the rules.
+internal fn State.has_open_rule(self) -> Bool { @ranking.has_blocker() }
+
 // Records the reply to a question that had no answer. If it's an answer, this resumes the tests
 // that the question was blocking.
 internal fn State.reply(edit self, linked: Linked, question: u32, answer: Int?) {

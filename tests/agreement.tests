@@ -1,6 +1,6 @@
 // Runs random rulebooks and replies through both the package and the plain model.
 
-import helpline { Answer, Check, Consultation, OpenRule, Rule, Truth }
+import helpline { Answer, Check, Consultation, OpenRule, Report, Rule, Truth }
 import random
 import ./model { Built, Model, Scale, next_question, to_check }
 
@@ -46,6 +46,7 @@ fn expect_agreement(call: Consultation, model: Model, built: Built, replies: [An
   expect built.questions.map(question => call.reply_to(question)) == replies
   expect call.report().conclusions == conclusions
   expect call.report().next == next_question(verdicts, replies).map(next => built.questions[next])
+  expect call.report().all_clear == model.announced_all_clear(verdicts, replies)
 
   follow_up = call.follow_up()
   expect follow_up.still_possible == open
@@ -102,6 +103,37 @@ test "no missing answer could overturn a settled rule" (seed: u32) {
           expect if is_true { call.truth(rule) != :ruled_out } else { not announced.has(rule) }
         }
       }
+    }
+  }
+}
+
+// This one uses no three-valued logic either.
+test "the all-clear stands alone, and no missing answer could overturn it" (seed: u32) {
+  var rng = random.new(seed)
+  for scale in scales {
+    model = Model.random(edit rng, scale)
+    replies = random_replies(edit rng, model)
+    report = model.build().call_with(replies).report()
+    if report.all_clear is none { continue }
+
+    expect report.conclusions.is_empty() and report.next is none
+    for answers in completions_to_try(edit rng, model, scale, replies) {
+      expect not model.outcomes(answers).has(true)
+    }
+  }
+}
+
+test "an all-clear changes nothing else in a call" (seed: u32) {
+  var rng = random.new(seed)
+  for scale in scales {
+    model = Model.random(edit rng, scale)
+    built = model.build()
+    var call = built.machine.start(), plain = model.without_all_clear().build().machine.start()
+    for number in shuffled_questions(edit rng, model) {
+      (question, answer) = (built.questions[number], random_answer(edit rng, model, number))
+      report = call.reply(question, answer)
+      expect plain.reply(question, answer) == Report { ..report, all_clear: none }
+      expect plain.follow_up() == call.follow_up() and plain.note() == call.note()
     }
   }
 }

@@ -28,11 +28,15 @@ type Formula =
   | all(List<Int>)
   | any(List<Int>)
 
+// `position` is the number of rules that are stated before it.
+pub data AllClear { words: Text, position: Int }
+
 pub type Model {
   prompts: List<Text>,
   topics: List<Topic>,
   formulas: List<Formula>,
   pub rules: List<Int>,
+  pub all_clear: AllClear?,
   // For each question, enough of its answers to get every outcome of its tests.
   pub answers: List<List<Answer>>,
 }
@@ -59,7 +63,10 @@ pub fn Model.random(edit rng: random.Rng, scale: Scale) -> Model {
   var prompts = List.filled_by(topics.size + 1, number => "Question {number}?")
   rng.shuffle(edit prompts)
   prompts.truncate(topics.size)
-  Model { prompts, topics, formulas, rules, answers }
+
+  drawn = AllClear { words: "All well {rng.below(3)}", position: rng.between(0, rules.size) }
+  all_clear = if rng.below(4) == 0 { none } else { some(drawn) }
+  Model { prompts, topics, formulas, rules, all_clear, answers }
 }
 
 fn random_topic(edit rng: random.Rng, scale: Scale) -> Topic {
@@ -164,9 +171,18 @@ pub fn Model.build(self) -> Built {
     })
   }
 
-  rules = List.filled_by(@rules.size, rule => book.rule("Problem {rule}", built[@rules[rule]]))
+  var rules = List<Rule>()
+  for number in 0..=@rules.size {
+    if @all_clear is some(given) and given.position == number { book.all_clear(given.words) }
+    if @rules.get(number) is some(formula) {
+      rules.push(book.rule("Problem {number}", built[formula]))
+    }
+  }
+
   Built { machine: Machine.new(book), questions, rules }
 }
+
+pub fn Model.without_all_clear(self) -> Model { Model { ..self, all_clear: none } }
 
 // Returns a new consultation that has had these replies.
 pub fn Built.call_with(self, replies: [Answer?]) -> Consultation {
@@ -277,6 +293,15 @@ pub fn next_question(verdicts: [Verdict], replies: [Answer?]) -> Int? {
   }
 
   best
+}
+
+// It's announced when there's no next question and no rule has been concluded, unless a missing
+// answer still blocks a rule.
+pub fn Model.announced_all_clear(self, verdicts: [Verdict], replies: [Answer?]) -> Text? {
+  if next_question(verdicts, replies) is not none { return none }
+  if verdicts.any(verdict => verdict.truth == :holds) { return none }
+  if verdicts.any(verdict => not verdict.blockers.is_empty()) { return none }
+  @all_clear?.words
 }
 
 // Returns each rule's reach, which only means something if it's open.

@@ -1,0 +1,134 @@
+// The rulebook and the worked cases from the ticket "Give the all-clear when nothing is found".
+
+import helpline { Consultation, FollowUp, Machine, Question, Report, Rulebook }
+
+const leaves = garden().questions()[0]
+const soggy = garden().questions()[1]
+const sticky = garden().questions()[2]
+const insects = garden().questions()[3]
+
+const overwatered = garden().rules()[0]
+const aphids = garden().rules()[1]
+
+const all_well = Report { conclusions: [], next: none, all_clear: "All well" }
+const nothing_more = Report { conclusions: [], next: none, all_clear: none }
+
+fn rulebook(all_clear: Str? = "All well") -> Rulebook {
+  var book = Rulebook.new()
+  if all_clear is some(words) { book.all_clear(words) }
+  is_yellow = book.is_one_of(book.choice("Leaves?", ["green", "yellow", "brown"]), ["yellow"])
+  is_soggy = book.is_yes(book.yes_no("Soggy?"))
+  is_sticky = book.is_yes(book.yes_no("Sticky?"))
+  has_insects = book.is_yes(book.yes_no("Insects?"))
+  book.rule("Overwatered", book.all([is_yellow, is_soggy]))
+  book.rule("Aphids", book.all([is_sticky, has_insects]))
+  book
+}
+
+fn garden() -> Machine { Machine.new(rulebook()) }
+
+fn asks(question: Question) -> Report { Report { ..nothing_more, next: question } }
+
+// Takes a call that ends with the all-clear, and checks each report on the way.
+fn healthy_call(machine: Machine) -> Consultation {
+  var call = machine.start()
+  expect call.report() == asks(leaves)
+  expect call.reply(leaves, :choice("green")) == asks(sticky)
+  expect call.reply(sticky, :no) == all_well
+  call
+}
+
+test "the all-clear is announced when nothing is found, and isn't one of the rules" {
+  machine = garden()
+  expect healthy_call(machine).follow_up() == FollowUp { still_possible: [], to_check: [] }
+  expect machine.rules().map(rule => machine.conclusion(rule)) == ["Overwatered", "Aphids"]
+}
+
+test "a withdrawal takes the all-clear back" {
+  var call = healthy_call(garden())
+  expect call.withdraw(sticky) == asks(sticky)
+  expect call.reply(sticky, :yes) == asks(insects)
+  expect call.reply(insects, :yes) == Report { ..nothing_more, conclusions: [aphids] }
+}
+
+test "a withdrawal that reopens no rule still announces the all-clear" {
+  var call = healthy_call(garden())
+  expect call.reply(insects, :no) == all_well
+  expect call.withdraw(sticky) == all_well
+}
+
+test "a rule's conclusion is announced alone" {
+  var call = garden().start()
+  call.reply(leaves, :choice("yellow"))
+  call.reply(soggy, :yes)
+  expect call.reply(sticky, :no) == Report { ..nothing_more, conclusions: [overwatered] }
+}
+
+test "a call that's taken up gets today's all-clear, if there is one" {
+  note = healthy_call(garden()).note()
+  reworded = Machine.new(rulebook("Send a photograph")).take_up(note).call
+  expect reworded.report() == Report { ..nothing_more, all_clear: "Send a photograph" }
+
+  plain = Machine.new(rulebook(none)).take_up(note).call
+  expect plain.report() == nothing_more and plain.note() == note
+}
+
+test "a rule that's new since the note has to be ruled out first" {
+  var book = rulebook()
+  webs = book.yes_no("Webs?")
+  book.rule("Mites", book.is_yes(webs))
+  var call = copy Machine.new(book).take_up(healthy_call(garden()).note()).call
+  expect call.report() == asks(webs)
+  expect call.reply(webs, :no) == all_well
+}
+
+test "a refusal leaves the all-clear as it was" {
+  var book = rulebook()
+  always = book.all([])
+  expect book.all_clear(each("All well", "Send a photograph")) fails :second_all_clear
+  expect book.rule("All well", always) fails :duplicate("All well")
+  _ = healthy_call(Machine.new(book))
+
+  var plain = rulebook(none)
+  expect plain.all_clear("Aphids") fails :duplicate("Aphids")
+  expect plain.all_clear("aphids") succeeds
+}
+
+test "the all-clear is announced at the start if there are no rules, but not if one holds" {
+  var book = Rulebook.new()
+  book.all_clear("All well")
+  expect Machine.new(book).start().report() == all_well
+
+  always = book.rule("Always", book.all([]))
+  expect Machine.new(book).start().report() == Report { ..nothing_more, conclusions: [always] }
+}
+
+// The ticket would announce it here, but rule 1 in NOTES.md outranks the ticket.
+test "the all-clear is held back while a late answer could overturn it" {
+  var call = garden().start()
+  call.reply(leaves, :choice("green"))
+  call.reply(sticky, :unsure)
+  expect call.reply(insects, :yes) == nothing_more
+  expect garden().take_up(call.note()).call.report() == nothing_more
+
+  var other = copy call
+  expect call.reply(sticky, :yes) == Report { ..nothing_more, conclusions: [aphids] }
+  expect other.reply(sticky, :no) == all_well
+}
+
+test "an unsure reply that blocks no rule doesn't hold the all-clear back" {
+  var call = garden().start()
+  call.reply(leaves, :choice("green"))
+  call.reply(sticky, :unsure)
+  expect call.reply(insects, :no) == all_well
+}
+
+test "a rule that can't hold still holds the all-clear back while it's open" {
+  var book = Rulebook.new()
+  days = book.number("Days?", 0, 9)
+  book.rule("Never", book.all([book.is_between(days, 0, 3), book.is_between(days, 5, 9)]))
+  book.all_clear("All well")
+  var call = Machine.new(book).start()
+  expect call.reply(days, :unsure) == nothing_more
+  expect call.reply(days, :number(2)) == all_well
+}
