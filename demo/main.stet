@@ -1,6 +1,6 @@
 // Takes one helpline call at the terminal. Given a note as its argument, it takes that call up.
 
-import helpline { Answer, Card, Consultation, Kind, Machine, Question, Rule }
+import helpline { Answer, Card, Consultation, Kind, Machine, Question, Report }
 import io
 import system
 import ./garden
@@ -36,21 +36,27 @@ fn describe(answer: Answer) -> Text {
   }
 }
 
-fn print_changes(machine: Machine, before: [Rule], after: [Rule]) {
-  for rule in before {
-    if not after.has(rule) { Console.print("  Taken back: {machine.conclusion(rule)}") }
+// Returns the words of a report's conclusions. No two conclusions have the same words.
+fn announced(machine: Machine, report: Report) -> List<Text> {
+  if report.all_clear is some(words) { return [words] }
+  report.conclusions.map(rule => Text(machine.conclusion(rule)))
+}
+
+fn print_changes(before: [Text], after: [Text]) {
+  for words in before {
+    if not after.has(words) { Console.print("  Taken back: {words}") }
   }
 
-  for rule in after {
-    if not before.has(rule) { Console.print("  Found: {machine.conclusion(rule)}") }
+  for words in after {
+    if not before.has(words) { Console.print("  Found: {words}") }
   }
 }
 
 fn print_conclusions(machine: Machine, call: Consultation, heading: Str) {
-  conclusions = call.report().conclusions
+  conclusions = announced(machine, call.report())
   Console.print(heading)
   if conclusions.is_empty() { Console.print("  Nothing was found.") }
-  for rule in conclusions { Console.print("  {machine.conclusion(rule)}") }
+  for words in conclusions { Console.print("  {words}") }
 }
 
 fn print_follow_up(machine: Machine, call: Consultation) {
@@ -124,7 +130,7 @@ fn ask_questions(machine: Machine, edit call: Consultation) {
       turns.push(Turn { question, is_recorded: true })
     }
 
-    print_changes(machine, before.conclusions, call.report().conclusions)
+    print_changes(announced(machine, before), announced(machine, call.report()))
   }
 }
 

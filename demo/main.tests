@@ -51,6 +51,23 @@ test "a bad answer is explained, and a good one can be taken back" {
   ]
 }
 
+const all_clear = "No known problem: carry on as you are."
+
+test "a call that rules everything out ends with the all-clear alone" {
+  expect transcript("green\nindoors\n3\n8\nno\n")[5..] == [
+    "Are the leaves sticky? (yes, no)",
+    "  Found: {all_clear}",
+    "After 5 replies:",
+    "  {all_clear}",
+  ]
+}
+
+test "a call that's stopped early doesn't get the all-clear" {
+  lines = transcript("green\nstop\n")
+  expect lines[3..6] == ["After 1 reply:", "  Nothing was found.", "Still possible:"]
+  expect lines[lines.size - 4..lines.size - 1] == ["To check:", "  Nothing.", "Note for the log:"]
+}
+
 const unsure_of_sticky = "green\nindoors\n3\n8\n?\n"
 const warning = "  Going on can only rule things out."
 
@@ -74,6 +91,21 @@ test "a call that's stopped ends with both lists and the note" {
   call = machine.take_up(lines[lines.size - 1]).call
   expect machine.questions().filter_map(question => call.reply_to(question))
     == [:choice("green"), :choice("indoors"), :number(3), :number(8), :unsure]
+}
+
+test "a call that runs out of questions with a rule open doesn't get the all-clear" {
+  lines = transcript("{unsure_of_sticky}yes\n")
+  expect lines[7..lines.size - 1] == [
+    "Are there small insects on the new shoots? (yes, no)",
+    "After 6 replies:",
+    "  Nothing was found.",
+    "Still possible:",
+    "  Aphids: wash them off. (stuck)",
+    "To check:",
+    "  Are the leaves sticky?",
+    "    Aphids: wash them off.",
+    "Note for the log:",
+  ]
 }
 
 test "a call can be stopped at its first question, or by the end of the input" {
@@ -124,8 +156,12 @@ test "a check that's left unsure isn't asked again" {
 }
 
 test "a check is skipped once it no longer blocks a rule" {
-  expect transcript("no\nyes\n", [note_after("{unsure_of_sticky}?\n")])[5..]
-    == ["Are the leaves sticky? (yes, no)", "After 6 replies:", "  Nothing was found."]
+  expect transcript("no\nyes\n", [note_after("{unsure_of_sticky}?\n")])[5..] == [
+    "Are the leaves sticky? (yes, no)",
+    "  Found: {all_clear}",
+    "After 6 replies:",
+    "  {all_clear}",
+  ]
 }
 
 test "undo goes back to a check, but not into the note" {
@@ -159,6 +195,14 @@ test "a note from an earlier rulebook says what was dropped, and what's found so
     "Found so far:",
     "  Mildew: thin it out, to let air in.",
   ]
+}
+
+test "the all-clear is among what's found so far in a ring-back" {
+  var call = copy Machine.new(garden.rulebook()).take_up(note_after(unsure_of_sticky)).call
+  call.reply(call.follow_up().to_check[0].question, :no)
+  lines = transcript("", [call.note()])
+  expect lines[..4] == ["Dropped from the note:", "  Nothing.", "Found so far:", "  {all_clear}"]
+  expect lines[5..] == ["After 5 replies:", "  {all_clear}"]
 }
 
 test "a refused note ends the demo with a message and a failing status" {
