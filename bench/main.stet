@@ -33,6 +33,7 @@ fn random_rulebook(edit rng: random.Rng, question_count: Int, rule_count: Int) -
     book.rule("{number}", book.all(pairs))
   }
 
+  book.all_clear("All well")
   book
 }
 

@@ -173,6 +173,33 @@ fn long_note() {
   confirm(machine.take_up(note).call.report().conclusions == machine.rules(), "every rule holds")
 }
 
+// Nothing is left to ask and nothing is found, so every report has to decide on the all-clear. At
+// first, only the last rule holds it back.
+fn late_all_clear() {
+  var book = Rulebook.new()
+  others = symptoms(edit book)
+  (ill, dead) = (book.yes_no("Is it ill?"), book.yes_no("Is it dead?"))
+  is_ill = book.is_yes(ill)
+  for number, symptom in others { book.rule("Problem {number}", book.all([symptom, is_ill])) }
+  book.rule("Dead", book.is_yes(dead))
+  book.all_clear("All well")
+
+  machine = Machine.new(book)
+  var call = machine.start()
+  call.reply(ill, :no)
+  call.reply(dead, :unsure)
+  for question in machine.questions()[..size] {
+    confirm(call.reply(question, :yes).all_clear is none, "an open rule holds the all-clear back")
+  }
+
+  call.reply(dead, :no)
+  for question in machine.questions()[..size] {
+    confirm(call.withdraw(question).all_clear == "All well", "the all-clear stands")
+  }
+
+  confirm(machine.take_up(call.note()).call.report() == call.report(), "the note gives it too")
+}
+
 // Returns whether a shape was built, compiled and consulted within the time limit.
 fn is_quick(name: Str, shape: fn() fails Refusal) -> Bool {
   start = Clock.monotonic()
@@ -193,6 +220,7 @@ fn main() {
     is_quick("shared parts", shared_parts),
     is_quick("a long follow-up", long_follow_up),
     is_quick("a long note", long_note),
+    is_quick("a late all-clear", late_all_clear),
   ]
 
   confirm(not verdicts.has(false), "each shape takes under {time_limit}")
