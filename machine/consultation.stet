@@ -11,8 +11,8 @@ import ./note { Saved, are_distinct, is_damaged, note_is_plain, note_of, read_no
 import ./parking { Linked, State, blocked_count, is_blocked, replies_decide_the_state }
 import ./promises {
   all_fit, blocks_rule, codes_of, does_no_harm, holds, is_final, is_open, is_right, is_within_reach,
-  replied, stays_unconcluded, stuck_stays_unconcluded, open_is_blocked, right_does_no_harm,
-  rules_blocked_by, truth_is_final,
+  replied, stays_unconcluded, stuck_stays_unconcluded, open_is_blocked, open_rules_are_blocked,
+  right_does_no_harm, rules_blocked_by, truth_is_final,
 }
 import ./questions { Answer, Card, Question }
 import ./refusal { Refusal }
@@ -210,7 +210,8 @@ pub fn Consultation.report(self) -> Report {
 
   conclusions = select(@compiled.rules, concluded)
   next = @state.next_question(proof_only(linked)).map(number => @compiled.questions[number])
-  is_all_clear = conclusions.is_empty() and not @state.has_open_rule()
+  proof open_rules_are_blocked(@book(), @state.answers)
+  is_all_clear = conclusions.is_empty() and not @state.has_open_rule(proof_only(linked))
   report = Report {
     conclusions,
     next,

@@ -205,7 +205,20 @@ internal fn State.next_question(self, linked: ProofOnly<Linked>) -> Int? {
 }
 
 // A rule is open exactly if some question blocks it, so this needn't go through the rules.
-internal fn State.has_open_rule(self) -> Bool { @ranking.has_blocker() }
+internal fn State.has_open_rule(self, linked: ProofOnly<Linked>) -> Bool {
+  proved require @is_valid(linked)
+
+  claim result
+    == any question in 0..@answers.size { blocked_count(linked.program, question, @answers) > 0 }
+
+  prove every question, count in @ranking.counts {
+    count == blocked_count(linked.program, question, @answers)
+  } by {
+    counts_are_right(self, linked, question)
+  }
+
+  @ranking.has_blocker()
+}
 
 // Records the reply to a question that had no answer. If it's an answer, this resumes the tests
 // that the question was blocking.

@@ -9,10 +9,12 @@ import ./meaning {
 import ./questions { Answer }
 import ./rulebook { Rulebook }
 
-// The harms that the spec rules out. The first two use no three-valued logic, in case that has a
+// The harms that the spec rules out. All but the last use no three-valued logic, in case that has a
 // mistake in it.
 internal spec fn does_no_harm(report: Report, book: Rulebook, replies: [Answer?]) -> Bool {
   (every rule in report.conclusions { is_final(:holds, book, rule.number, replies) })
+    and all_clear_is_safe(report, book, replies)
+    and gives_all_clear(report, book, replies)
     and misses_nothing(report, book, replies)
     and if report.next is some(next) {
       replies.get(next.number) is some(none) and any condition in book.conditions {
@@ -27,6 +29,25 @@ internal spec fn is_final(truth: Truth, book: Rulebook, rule: Int, replies: [Ans
   condition = book.conditions.get(rule) else return false
   truth == :unknown or every answers: List<Answer> {
     if fills_in(answers, book, replies) { is_true(book, condition, answers) == (truth == :holds) }
+  }
+}
+
+// The all-clear comes alone, and no rule is true, whatever the missing answers turn out to be.
+spec fn all_clear_is_safe(report: Report, book: Rulebook, replies: [Answer?]) -> Bool {
+  if report.all_clear is none { return true }
+
+  report.conclusions.is_empty()
+    and report.next is none
+    and every rule in 0..book.rules.size { is_final(:ruled_out, book, rule, replies) }
+}
+
+// Unless the caller was unsure of something, a call that ends with nothing found gets the
+// all-clear.
+spec fn gives_all_clear(report: Report, book: Rulebook, replies: [Answer?]) -> Bool {
+  if any reply in replies { reply is some(:unsure) } { return true }
+
+  if report.conclusions.is_empty() and report.next is none {
+    report.all_clear == book.all_clear_words
   }
 }
 
@@ -66,6 +87,7 @@ spec fn tests(book: Rulebook, node: Int, question: Int) -> Bool {
 internal spec fn is_right(report: Report, book: Rulebook, replies: [Answer?]) -> Bool {
   codes = codes_of(book, replies)
   report.conclusions == book.rules.filter(rule => holds(book, rule.number, codes))
+    and report.all_clear == (if rules_out_all(book, codes) { book.all_clear_words } else { none })
     and (if report.next is some(next) {
       book.questions.get(next.number) == next and is_worth_asking(book, next.number, replies)
     })
@@ -90,6 +112,10 @@ internal spec fn codes_of(book: Rulebook, replies: [Answer?]) -> [Int?] {
 
 internal spec fn holds(book: Rulebook, rule: Int, codes: [Int?]) -> Bool {
   book.conditions.get(rule) is some(condition) and truth_of(book, condition, codes) == :holds
+}
+
+internal spec fn rules_out_all(book: Rulebook, codes: [Int?]) -> Bool {
+  every condition in book.conditions { truth_of(book, condition, codes) == :ruled_out }
 }
 
 internal spec fn blocks_rule(question: Int, book: Rulebook, rule: Int, codes: [Int?]) -> Bool {
@@ -165,6 +191,8 @@ internal proof fn right_does_no_harm(report: Report, book: Rulebook, replies: [A
     truth_is_final(book, rule.number, replies)
   }
 
+  all_clear_does_no_harm(report, book, replies)
+
   if not any reply in replies { reply is none | some(:unsure) } {
     prove every question, code in codes { code is not none } by {
       prove replies[question] is not none
@@ -186,6 +214,31 @@ internal proof fn right_does_no_harm(report: Report, book: Rulebook, replies: [A
       }
     } by {
       blocker_is_tested(book, condition.node, next.number, codes)
+    }
+  }
+}
+
+proof fn all_clear_does_no_harm(report: Report, book: Rulebook, replies: [Answer?]) {
+  require all_fit(replies, book), is_right(report, book, replies)
+
+  claim all_clear_is_safe(report, book, replies) and gives_all_clear(report, book, replies)
+
+  codes = codes_of(book, replies)
+  open_rules_are_blocked(book, codes)
+  if report.all_clear is not none {
+    prove every rule in 0..book.rules.size { is_final(:ruled_out, book, rule, replies) } by {
+      truth_is_final(book, rule, replies)
+    }
+  }
+
+  // With nobody unsure, any question that blocks a rule would be worth asking.
+  if report.next is none and not any reply in replies { reply is some(:unsure) } {
+    prove every question in 0..codes.size { rules_blocked_by(question, book, codes) == 0 } by {
+      prove every condition in book.conditions {
+        if blocks(question, book, condition.node, codes) { codes[question] is none }
+      } by {
+        blocker_is_missing(book, condition.node, question, codes)
+      }
     }
   }
 }
@@ -238,6 +291,35 @@ internal proof fn open_is_blocked(book: Rulebook, node: Int, codes: [Int?]) {
   if book.nodes[node] is :all(parts) | :any(parts) {
     if parts.first_where(part => node_truth(book, part.node, codes) == :unknown) is some(part) {
       open_is_blocked(book, part.node, codes)
+    }
+  }
+}
+
+// Some rule is open exactly if some question blocks a rule.
+internal proof fn open_rules_are_blocked(book: Rulebook, codes: [Int?]) {
+  require codes.size == book.cards.size
+
+  claim (any rule in 0..book.rules.size { is_open(book, rule, codes) })
+    == any question in 0..codes.size { rules_blocked_by(question, book, codes) > 0 }
+
+  prove every rule in 0..book.rules.size {
+    if is_open(book, rule, codes) {
+      any question in 0..codes.size { blocks_rule(question, book, rule, codes) }
+    }
+  } by {
+    open_is_blocked(book, book.conditions[rule].node, codes)
+  }
+}
+
+proof fn blocker_is_missing(book: Rulebook, node: Int, question: Int, codes: [Int?]) {
+  require blocks(question, book, node, codes)
+  decreases max(node, 0)
+
+  claim codes.get(question) is not some(some(_))
+
+  if book.nodes[node] is :all(parts) | :any(parts) {
+    if parts.first_where(part => blocks(question, book, part.node, codes)) is some(part) {
+      blocker_is_missing(book, part.node, question, codes)
     }
   }
 }

@@ -54,7 +54,18 @@ internal fn Ranking.best(self) -> Int? {
 }
 
 // Returns whether any question blocks a rule, even one that's out of the running.
-internal fn Ranking.has_blocker(self) -> Bool { @keys.get(1) is some(key) and key > 0 }
+internal fn Ranking.has_blocker(self) -> Bool {
+  claim result == any count in @counts { count > 0 }
+
+  key = @keys.get(1) else return false
+  prove every other in 0..@counts.size { @keys[@counts.size + other] <= key } by {
+    top_beats(@keys, @counts.size + other)
+  }
+
+  spec top = origin(@keys, 1)
+  prove key == key_of(u32(top), @counts[top], @is_retired[top])
+  key > 0
+}
 
 internal fn Ranking.add_blocked_rule(edit self, question: u32) {
   proved require question < @counts.size and @counts[question] < u32.max_value()
