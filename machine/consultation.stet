@@ -1,12 +1,12 @@
 // A compiled rulebook, and one caller's way through it.
 
-part follow_up, ring_back
+part all_clear, follow_up, ring_back
 
 import bitset { BitSet }
 import unicode
 import ./bytecode { Truth }
 import ./compiler { compile }
-import ./meaning { truth_of }
+import ./meaning { blocks, could_be, node_truth, truth_of }
 import ./note { Saved, are_distinct, is_damaged, note_is_plain, note_of, read_note, write_note }
 import ./parking { Linked, State, blocked_count, is_blocked, replies_decide_the_state }
 import ./promises {
