@@ -45,10 +45,12 @@ proof fn checks_are_the_same(
     same_rules_to_check(call, other, question, call.book().rules)
   }
 
+  // In the first list, a check comes after all the earlier ones, and not just its neighbor.
   prove every later in 0..first.size { is_after_earlier(first, later) } by {
     order_carries(first, later)
   }
 
+  // The same goes for the second.
   prove every later in 0..second.size { is_after_earlier(second, later) } by {
     order_carries(second, later)
   }
@@ -72,7 +74,6 @@ proof fn same_rules_to_check(
     == rules.filter(each => other.is_to_check(question, each.number))
 
   if rules.size > 0 {
-    prove rules == rules[..rules.size - 1] + [rules[rules.size - 1]]
     same_rules_to_check(call, other, question, rules[..rules.size - 1])
   }
 }
@@ -109,7 +110,6 @@ proof fn only_one_order(first: [Check], second: [Check]) {
   claim first == second
 
   if first.size > 0 and second.size > 0 {
-    prove first[first.size - 1] == second[second.size - 1]
     only_one_order(first[..first.size - 1], second[..second.size - 1])
   }
 }
