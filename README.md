@@ -71,6 +71,30 @@ fn main() {
 A rule is *within reach* if it would hold were every test of a question with no reply to go its way,
 taking each use of a test separately. Otherwise it's *stuck* until the caller has checked something.
 
+### An all-clear
+A rulebook can have one all-clear, which is the call's conclusion once every rule is ruled out. Give it
+before, between or after the rules.
+
+```stet
+import garden/helpline { Machine, Rulebook }
+
+fn main() {
+  var book = Rulebook.new()
+  sticky = book.yes_no("Sticky?")
+  book.rule("Aphids", book.is_yes(sticky))
+  book.all_clear("No known problem: carry on as you are.")
+
+  var call = Machine.new(book).start()
+  Console.print("{call.reply(sticky, :unsure).all_clear is none}")  // true
+  if call.reply(sticky, :no).all_clear is some(words) {
+    Console.print(words)  // No known problem: carry on as you are.
+  }
+}
+```
+
+It's held back while `:unsure` leaves a rule open, even if nothing is left to ask, since the missing answer
+could overturn it. The follow-up then says what to check.
+
 ### The demo
 demo/ takes a whole call at the terminal. To try it, run
 `stet build demo/main.stet -o tmp/demo && tmp/demo`. Type `?` if the caller is unsure, `undo` to go back,
@@ -85,10 +109,11 @@ or `stop` to end the call. If a rule is still open, it ends with both lists and 
 | `book.is_yes`, `is_no`, `is_one_of`, `is_between` | Makes a condition that tests one answer. |
 | `book.all`, `book.any`, `condition.negated()` | Combines conditions. One can be reused anywhere. |
 | `book.rule(conclusion, condition)` | States a rule. |
+| `book.all_clear(conclusion)` | Gives the words to announce once every rule is ruled out. It isn't one of the rules, and a note doesn't hold it. |
 | `Machine.new(book)`, `machine.start()` | Compiles the rules once, and begins one caller's consultation. |
 | `machine.questions()`, `machine.rules()` | Lists them all. Each is at the position that's its `number`, so a saved number can be looked up. |
 | `machine.card(question)`, `machine.conclusion(rule)` | Gives the words to read out. |
-| `call.report()` | Returns `conclusions`, in the rules' order, and `next`, which is none when nothing is worth asking. A tie goes to the question that was declared first. |
+| `call.report()` | Returns `conclusions`, in the rules' order, and `next`, which is none when nothing is worth asking. A tie goes to the question that was declared first. `all_clear` has the all-clear's words when it's announced, and is none otherwise. |
 | `call.reply(question, answer)` | Records `:yes`, `:no`, `:choice(option)`, `:number(n)` or `:unsure`, and returns the report. Questions can be answered in any order. An answer that fits replaces `:unsure`. To change any other reply, withdraw it first. |
 | `call.withdraw(question)` | Takes a reply back, and returns the report. |
 | `call.follow_up()` | Returns `still_possible`, the open rules in order, each `:within_reach` or `:stuck`, and `to_check`, the unsure questions that block a rule, each with those rules. The one that blocks most comes first. |
@@ -97,7 +122,8 @@ or `stop` to end the call. If a rule is still open, it ends with both lists and 
 | `call.truth(rule)`, `call.blockers(rule)`, `call.reply_to(question)` | Says whether a rule holds, which missing answers block it, and what was replied. |
 
 A method fails with a `Refusal` if an answer or a test doesn't fit its question, if no answer could pass
-a test, or if a prompt, an option or a conclusion is given twice. A Question, a Condition or a Rule
+a test, or if a prompt, an option or a conclusion is given twice. The all-clear counts as a
+conclusion, and a second one fails with `:second_all_clear`. A Question, a Condition or a Rule
 from another rulebook is refused too, unless this one has just the same thing in the same position.
 That's told by a hash of what it says (64 bits, or 32 for a Rule), which catches mistakes but not a
 deliberate forgery.
@@ -113,6 +139,13 @@ ranking. machine/promises.stet and machine/meaning.stet have the exact words.
 - The conclusions are exactly the rules that hold in three-valued logic, in the order in which they were
   stated. That logic can wait for an answer that makes no difference, as in "sticky or not sticky". Once
   every question has an answer other than `:unsure`, no true rule is left out.
+- **The all-clear is never announced with a rule's conclusion or a next question, and no missing answer
+  could make a rule true once it is.** It's announced, in the adviser's words, exactly when the rulebook
+  has one and every rule is ruled out. If no reply is `:unsure`, that's whenever there's no next question
+  and no rule has been concluded.
+- **With or without an all-clear, the same replies give the same next question, follow-up and note,** and
+  conclude the same rules. That's for any two rulebooks with the same questions, conditions and rules
+  (machine/all_clear.stet).
 - **The next question has had no reply, and an open rule tests it.** Of the questions with no reply, it's
   the first that blocks the most rules, and it's none only if none of them blocks any. A reply that was
   withdrawn doesn't count.
@@ -148,6 +181,8 @@ These hold for each call on a rulebook that returns or is refused:
   the answers that its name says, and later calls don't change that.
 - A test of one answer waits for no other question. `all` and `any` follow three-valued logic, and while
   they're open, they wait for just what their parts do.
+- An all-clear is accepted exactly if it's the first and no rule has its words, and a rule with the
+  all-clear's words is refused. Giving one changes nothing else, and no other call changes it.
 - A refused call changes nothing.
 
 ## What's only tested
@@ -156,6 +191,7 @@ These hold for each call on a rulebook that returns or is refused:
 - That a valid question, test or rulebook is accepted, which ones are refused, and which `Refusal` most
   calls give. That includes refusing two questions with one prompt. The refusal of a rulebook that's too
   large has no test, since reaching it takes 16 GB.
+- That a rule which is stated after the all-clear is the same as it would be without one.
 - That `questions` and `rules` list everything, in order.
 - That a test which every answer passes is true from the start.
 - That building and compiling a rulebook finish without a panic. There, the indexes and arithmetic that
@@ -168,9 +204,10 @@ These hold for each call on a rulebook that returns or is refused:
 The proofs could share a mistake with the code, so random rulebooks, replies and withdrawals are also
 run through a plain model (tests/model.tests). They have up to 40 questions, 70 options and 150 rules,
 and numbers up to the ends of Int. The tests check that:
-- the truths, blockers, conclusions, next question and follow-up are the model's after every step
-- no way of filling in the missing answers overturns a conclusion (every way in a tiny rulebook, and a
-  sample in a larger one)
+- the truths, blockers, conclusions, all-clear, next question and follow-up are the model's after every step
+- no way of filling in the missing answers overturns a conclusion or the all-clear (every way in a tiny
+  rulebook, and a sample in a larger one)
+- an all-clear, wherever it's given among the rules, changes nothing else in a call
 - no question is asked twice, or when it blocks no open rule
 - after a withdrawal, the whole state equals that of a consultation which never had the answer, and
   after a late answer, that of one which never had the `:unsure`
@@ -178,13 +215,15 @@ and numbers up to the ends of Int. The tests check that:
 - a note that's taken up under another random rulebook keeps and drops what the model does
 
 test/large.stet runs rulebooks that are 300,000 conditions deep, 300,000 wide and 300,000 rules long, a
-choice with 300,000 options, and notes with 300,000 replies. It gives each a time limit.
+choice with 300,000 options, notes with 300,000 replies, and an all-clear that waits for the last of
+300,000 rules. It gives each a time limit.
 
 ## Speed
 An instruction is resumed or dropped at most once, so all of a call's replies together do work in
 proportion to the bytecode, apart from finding each chosen option, ranking the questions and listing the
 conclusions. A withdrawal runs each rule that uses its question again. A follow-up goes through all the
-bytecode, and taking up a note does the work of its replies without their reports.
+bytecode, and taking up a note does the work of its replies without their reports. Deciding on the
+all-clear takes one look at the ranking, and a report that announces it copies its words.
 
 A condition that several rules share is compiled once for each of them. So if each rule builds on the one
 before, memory grows with the square of their number: a chain of 1,000 rules takes 65 MB, and one of
