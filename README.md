@@ -132,13 +132,20 @@ deliberate forgery.
 a character changed, or isn't a note. A note's checksum catches accidents too, and not forgery.
 
 ## What's proved
-These hold for every rulebook that compiles, after any series of replies and withdrawals. They're about
-what `reply`, `withdraw` and `report` return, so they cover the compiler, parking, resuming and the
+In three-valued logic, a rule *holds*, is *ruled out* or is still *open*. A question *blocks* an open rule
+if its answer is missing and the rule tests it, other than in a part that's already settled. After
+`:unsure`, the answer is still missing.
+
+That logic takes each test separately, and does no algebra. So "sticky or not sticky" and "sticky and not
+sticky" are both open until that question is answered. A conclusion or the all-clear can therefore wait for
+an answer that makes no difference, and a rule that's within reach may be one that can never hold.
+
+These are proved for every rulebook that compiles, after any series of replies and withdrawals. They're
+about what `reply`, `withdraw` and `report` return, so they cover the compiler, parking, resuming and the
 ranking. machine/promises.stet and machine/meaning.stet have the exact words.
 - **No missing answer could overturn a conclusion,** or a rule that `truth` calls ruled out.
-- The conclusions are exactly the rules that hold in three-valued logic, in the order in which they were
-  stated. That logic can wait for an answer that makes no difference, as in "sticky or not sticky". Once
-  every question has an answer other than `:unsure`, no true rule is left out.
+- The conclusions are exactly the rules that hold, in the order in which they were stated. Once no answer
+  is missing, no true rule is left out.
 - **The all-clear is never announced with a rule's conclusion or a next question, and no missing answer
   could make a rule true once it is.** It's announced, in the adviser's words, exactly when the rulebook
   has one and every rule is ruled out. If no reply is `:unsure`, that's whenever there's no next question
@@ -146,44 +153,42 @@ ranking. machine/promises.stet and machine/meaning.stet have the exact words.
 - **With or without an all-clear, the same replies give the same next question, follow-up and note,** and
   conclude the same rules. That's for any two rulebooks with the same questions, conditions and rules
   (machine/all_clear.stet).
-- **The next question has had no reply, and an open rule tests it.** Of the questions with no reply, it's
-  the first that blocks the most rules, and it's none only if none of them blocks any. A reply that was
-  withdrawn doesn't count.
-- **After a withdrawal, the state is that of any consultation of the same machine with the remaining
-  replies,** in whatever order they came.
+- **The next question has no reply, and an open rule tests it.** Of the questions with no reply, it's the
+  first that blocks the most rules. If any of them blocks a rule, there is a next question.
+- **After a withdrawal, a call is just as if only the remaining replies had been given,** in any order.
+  The question is left with no reply, even if its answer had replaced `:unsure`, so it can be asked again.
 - `reply` and `withdraw` change that question's reply, and leave the others as they were.
-- A reply is accepted exactly when its question's number and hash are the machine's, it fits, and
-  it's either the first reply or an answer that replaces `:unsure`. A withdrawal is accepted exactly when
-  there's a reply. If either is refused, nothing changes.
+- A reply to one of the machine's questions is accepted exactly when it fits, and is either the first
+  reply or an answer that replaces `:unsure`. A withdrawal is accepted exactly when there's a reply. If
+  either is refused, nothing changes.
 - `truth`, `blockers` and `reply_to` give exactly a rule's truth, its blockers and the reply. `card` and
   `conclusion` give the adviser's words.
 - `start` and a consultation's methods never panic, unless memory runs out. `reply`, `withdraw` and
   `report` always finish.
 
-These hold for every follow-up and note. machine/follow_up.stet, machine/ring_back.stet and
+These are proved for every follow-up and note. machine/follow_up.stet, machine/ring_back.stet and
 machine/note.stet have the exact words.
 - **No answers to the questions with no reply can conclude a rule that's called stuck.**
 - `still_possible` is exactly the open rules, in order, each within reach or stuck as defined above.
-  `to_check` is exactly the unsure questions that block a rule, each with just those rules, and both are
-  in the promised order.
-- A note is one line of visible ASCII, and depends only on the prompts and the replies. Every machine
-  accepts every consultation's note.
-- **A call that's taken up has a reply to a question exactly if the earlier call had that same reply to
-  the same prompt, and it still fits.** Its state is that of any consultation of the same machine with
-  those replies.
+  `to_check` is exactly the unsure questions that block a rule, each with just those rules. The one that
+  blocks most comes first.
+- A note is one line of visible ASCII. It depends only on the prompts, their order in the rulebook and the
+  replies. Every machine accepts every call's note.
+- **A call that's taken up keeps each reply that still fits a question with the same prompt, and has no
+  others.** It's just as if those replies had been entered afresh.
 - The other replies are listed as dropped, in the old rulebook's order, each with the right reason.
-- A text is only accepted if, once trimmed, it's spelled just as a note is written. A note that's cut
-  short is refused, and so is one with a character changed to any other visible ASCII one.
+- `take_up` refuses any text that isn't a note once it's trimmed. That includes a note that's cut short,
+  or has a single character changed to another that's visible ASCII.
 - `take_up` never panics, unless memory runs out.
 
-These hold for each call on a rulebook that returns or is refused:
+These are proved for the methods that build a rulebook, unless they panic:
 - A condition from `is_yes`, `is_no`, `is_one_of`, `is_between`, `all`, `any` or `negated` is true of just
-  the answers that its name says, and later calls don't change that.
+  the answers that its name says, and adding to the rulebook doesn't change that.
 - A test of one answer waits for no other question. `all` and `any` follow three-valued logic, and while
   they're open, they wait for just what their parts do.
 - An all-clear is accepted exactly if it's the first and no rule has its words, and a rule with the
-  all-clear's words is refused. Giving one changes nothing else, and no other call changes it.
-- A refused call changes nothing.
+  all-clear's words is refused. Giving one changes nothing else, and no other method changes it.
+- A refusal leaves the rulebook as it was.
 
 ## What's only tested
 - That a question, a condition or a rule from another rulebook gets a different hash
