@@ -43,3 +43,43 @@ README.md or NOTES.md names each of these gaps. Each was tried, and could hurt a
    earlier ones") took 80 MB for 1,000, and 700 MB for 3,000. For 10,000 they took 7.4 GB, and 40 s to
    answer every question. One test of every second plant among 2,000, shared by 10,000 rules, took 570 MB.
    With the first 1,000 plants instead, it took 5 MB.
+
+## 2027-01-07, a second look (26dca8f)
+No new bug. The code hasn't changed since the review above, so its bug and its six gaps still stand.
+
+### What was tried
+- Every call that follows the demo rulebook's next questions, with `unsure` and each answer that the rules
+  tell apart: 619,388 states and 413,084 endings. Each was compared with a model that has no three-valued
+  logic, and just tries every way to fill in the missing answers. The conclusions, all-clear, next
+  question and both lists were the same. Every reply was also withdrawn, and every ending's note taken up.
+- One machine shared by 1,000 tasks, and by 8 Python threads through a wrapper. Each got the answers that
+  it gets alone. Changing a copy of a call left the original as it was, and 10 million replies and
+  withdrawals in a row took no more memory than 100,000.
+- From another project, `stet test`, `stet release` and `stet prove deps`, which all pass, and questions
+  and rules as keys. A wrapper for Python can't export `Refusal`, so it needs a failure of its own.
+- The demo at a real terminal, with Ctrl-D and Ctrl-C, and with a full disk or unreadable input.
+- bench/main.stet, whose times are close to README.md's tables, and two costs that README.md says can grow.
+  100,000 replies that each conclude a rule took 8 s in all, and withdrawing all 30,000 answers of one
+  rule took 34 s. That is about 0.1 ms a reply, and 1 ms a withdrawal.
+
+### For the owner to decide
+Each was tried, and could hurt a user. README.md or NOTES.md names all but the first.
+
+7. **Should the demo's all-clear go to a plant that's plainly ill?** Spotted, indoors, 1 watering, 3 hours,
+   yes to wilting, yes to soggy and three times no gives "No known problem: carry on as you are." So does
+   a plant with yellow leaves that's never watered. That's what the ticket asks for, but the all-clear
+   only means that no rule fits, and these words tell the caller to do nothing.
+8. **Should a ring-back in the demo show the note's replies, and let one be changed?** End a call with
+   green, indoors, 3, 8, `?` and `stop`, and take up its note. The four answers aren't shown, and `undo`
+   does nothing, with no message. A no to the sticky leaves then gives the all-clear, even if the caller
+   has looked and found yellow leaves and soggy soil. A new call would say "Too much water".
+9. **Should a note survive being wrapped?** That call's note has 226 characters, for five replies. Wrapped
+   at 80 columns, as a log or an e-mail might do, it's refused as "cut short or changed", and nothing says
+   that joining the lines would mend it. A note has no whitespace of its own.
+10. **Should prompts that look the same be told apart?** "Wilting?" and "Wilting? " are both accepted, and
+    the caller is asked both. If a revision only removes such a space, the saved reply is dropped with
+    "the question is gone", though the question is still there to see.
+11. **Should the demo print a dropped prompt as it is?** A note can be forged, and its prompts can hold
+    line breaks and terminal codes. One made by hand had the demo print the code that clears the screen,
+    and then "Found so far:" and "Root rot", above the real list. This only matters if notes can come from
+    outside the helpline.
