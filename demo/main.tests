@@ -62,6 +62,16 @@ test "a call that rules everything out ends with the all-clear alone" {
   ]
 }
 
+// Returns what's printed once the call has ended.
+fn closing_lines(lines: [Text]) -> [Text] {
+  lines[(lines.find_where(line => line.starts_with("After ")) else panic("every call ends"))..]
+}
+
+test "a spotted, wilting plant in soggy soil isn't told to carry on" {
+  expect closing_lines(transcript("spotted\nindoors\n1\n3\nyes\nyes\nno\nno\nno\nstop\n"))
+    == ["After 9 replies:", "  No known problem fits. If the plant looks ill, ask an adviser."]
+}
+
 test "a call that's stopped early doesn't get the all-clear" {
   lines = transcript("green\nstop\n")
   expect lines[3..6] == ["After 1 reply:", "  Nothing was found.", "Still possible:"]
