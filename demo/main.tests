@@ -1,4 +1,5 @@
 import helpline { Rulebook }
+import random
 import system { FakeEnv, FakeLog, FakeStdin, FakeStdout }
 
 data Run { code: u8, lines: List<Text>, logged: List<Text> }
@@ -70,6 +71,51 @@ fn closing_lines(lines: [Text]) -> [Text] {
 test "a spotted, wilting plant in soggy soil isn't told to carry on" {
   expect closing_lines(transcript("spotted\nindoors\n1\n3\nyes\nyes\nno\nno\nno\nstop\n"))
     == ["After 9 replies:", "  No known problem fits. If the plant looks ill, ask an adviser."]
+}
+
+fn random_answer(edit rng: random.Rng, kind: Kind) -> Answer {
+  match kind {
+    :yes_no => if rng.below(2) == 0 { :yes } else { :no }
+    :choice(options) => :choice(options[rng.below(options.size)])
+    :number(range) => :number(range.low + rng.below(range.high - range.low + 1))
+  }
+}
+
+// Answers each question that the machine suggests, until none is left.
+fn random_call(edit rng: random.Rng, machine: Machine) -> List<(Question, Answer)> {
+  var call = machine.start(), replies = List<(Question, Answer)>()
+  while call.report().next is some(question) {
+    answer = random_answer(edit rng, machine.card(question).kind)
+    call.reply(question, answer)
+    replies.push((question, answer))
+  }
+
+  replies
+}
+
+fn line_for(answer: Answer) -> Text {
+  if answer is :unsure { "?\n" } else { "{describe(answer)}\n" }
+}
+
+fn lines_for(replies: [(Question, Answer)]) -> Text {
+  replies.map(((_, answer)) => line_for(answer)).join("")
+}
+
+test "a plant that looks ill always gets a remedy, or is sent to an adviser" (seed: u32) {
+  var rng = random.new(seed)
+  machine = Machine.new(garden.rulebook())
+  remedies = machine.rules().map(rule => "  {machine.conclusion(rule)}")
+  replies = random_call(edit rng, machine)
+  looks_ill = replies.any(((question, answer)) => match machine.card(question).prompt {
+    "How do the leaves look?" => answer != :choice("green")
+    "Is it wilting?" => answer == :yes
+    else => false
+  })
+
+  if looks_ill {
+    advice = closing_lines(transcript(lines_for(replies)))[1]
+    expect remedies.has(advice) or advice.contains("ask an adviser")
+  }
 }
 
 test "a call that's stopped early doesn't get the all-clear" {
