@@ -1,11 +1,7 @@
 # Notes
 
 ## Open questions about the spec
-1. **What should a caller hear when `unsure` leaves a rule open, and there's nothing more to ask?** The
-   all-clear's ticket announces it whenever there's no next question and no rule has been concluded. But
-   after Leaves green, Sticky unsure and Insects yes, a late Sticky yes would turn "All well" into Aphids,
-   which rule 1 and SPEC.md forbid. So there the report announces nothing, and the follow-up says what to
-   check. Do advisers want words of their own for that ending too, which wouldn't be a conclusion?
+None.
 
 ## Rules that must always hold
 1. I'm never told a conclusion that a missing answer could overturn. That includes the all-clear.
@@ -52,6 +48,7 @@
   with the same words. If an all-clear and a rule have exactly the same words, the later one is refused.
 - A report announces it exactly when every rule is ruled out, which includes when there are no rules. So
   it's held back while `unsure` leaves a rule open, but an `unsure` that blocks nothing doesn't matter.
+- A call that ends with it held back has no words from advisers, since the follow-up says what to check.
 - The machine does no algebra here either. "0 to 3 days and 5 to 9 days" holds it back while the days
   are unsure, though no answer could conclude that rule.
 - It isn't a rule, so it isn't listed with them or in the follow-up.
@@ -74,8 +71,8 @@
   isn't a note is refused whole, and so is one with a line break inside it.
 
 ### The demo
-- Its all-clear is printed like any other conclusion. "Nothing was found." is left for a call that has a
-  rule open and none concluded.
+- Its all-clear is "No known problem fits. If the plant looks ill, ask an adviser.", and is printed like
+  any other conclusion. "Nothing was found." is left for a call that has a rule open and none concluded.
 - `stop`, or the end of the input, ends a call at any question. If a rule is open, the conclusions are
   followed by both lists and the note.
 - It says once in a call that going on can only rule things out, and not while there are things left to

@@ -82,15 +82,18 @@ fn main() {
   var book = Rulebook.new()
   sticky = book.yes_no("Sticky?")
   book.rule("Aphids", book.is_yes(sticky))
-  book.all_clear("No known problem: carry on as you are.")
+  book.all_clear("No known problem fits. If the plant looks ill, ask an adviser.")
 
   var call = Machine.new(book).start()
   Console.print("{call.reply(sticky, :unsure).all_clear is none}")  // true
   if call.reply(sticky, :no).all_clear is some(words) {
-    Console.print(words)  // No known problem: carry on as you are.
+    Console.print(words)  // No known problem fits. If the plant looks ill, ask an adviser.
   }
 }
 ```
+
+**An all-clear only means that no rule fits,** and not that the plant is well. A plant whose problem has no
+rule gets it too, so don't word it as advice to do nothing.
 
 It's held back while `:unsure` leaves a rule open, even if nothing is left to ask, since the missing answer
 could overturn it. The follow-up then says what to check.

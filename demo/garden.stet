@@ -52,6 +52,6 @@ pub fn rulebook() -> Rulebook {
   book.rule("Spider mites: mist the leaves.", book.all([indoors, discolored, webs]))
   book.rule("Slugs: pick them off after dark.", book.all([outdoors, holes, slime]))
   book.rule("Caterpillars: look under the leaves.", book.all([outdoors, holes, slime.negated()]))
-  book.all_clear("No known problem: carry on as you are.")
+  book.all_clear("No known problem fits. If the plant looks ill, ask an adviser.")
   book
 }

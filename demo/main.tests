@@ -52,7 +52,7 @@ test "a bad answer is explained, and a good one can be taken back" {
   ]
 }
 
-const all_clear = "No known problem: carry on as you are."
+const all_clear = "No known problem fits. If the plant looks ill, ask an adviser."
 
 test "a call that rules everything out ends with the all-clear alone" {
   expect transcript("green\nindoors\n3\n8\nno\n")[5..] == [

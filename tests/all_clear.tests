@@ -103,7 +103,7 @@ test "the all-clear is announced at the start if there are no rules, but not if 
   expect Machine.new(book).start().report() == Report { ..nothing_more, conclusions: [always] }
 }
 
-// The ticket would announce it here, but rule 1 in NOTES.md outranks the ticket.
+// Announcing it here would break rule 1 in NOTES.md.
 test "the all-clear is held back while a late answer could overturn it" {
   var call = garden().start()
   call.reply(leaves, :choice("green"))
