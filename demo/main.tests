@@ -118,6 +118,26 @@ test "a plant that looks ill always gets a remedy, or is sent to an adviser" (se
   }
 }
 
+const sticky = "Are the leaves sticky? (yes, no)"
+const insects = "Are there small insects on the new shoots? (yes, no)"
+const waiting = "Nothing is left to ask. Type undo to go back, or stop or an empty line to end."
+
+test "a mistyped last reply can be taken back" {
+  expect transcript("green\nindoors\n3\n8\nn\nundo\nyes\nyes\nmaybe\n\nundo\n")[5..] == [
+    sticky,
+    "  Found: {all_clear}",
+    waiting,
+    "  Taken back: {all_clear}",
+    sticky,
+    insects,
+    "  Found: Aphids: wash them off.",
+    waiting,
+    waiting,
+    "After 6 replies:",
+    "  Aphids: wash them off.",
+  ]
+}
+
 test "a call that's stopped early doesn't get the all-clear" {
   lines = transcript("green\nstop\n")
   expect lines[3..6] == ["After 1 reply:", "  Nothing was found.", "Still possible:"]
@@ -222,8 +242,6 @@ test "a check is skipped once it no longer blocks a rule" {
 
 test "undo goes back to a check, but not into the note" {
   note = note_after("{unsure_of_sticky}?\n")
-  (sticky, insects) =
-    ("Are the leaves sticky? (yes, no)", "Are there small insects on the new shoots? (yes, no)")
   lines = transcript("{each("?", "yes")}\nundo\nundo\n?\n", [note])
   expect lines[5..11] == [sticky, insects, sticky, sticky, insects, "After 6 replies:"]
   expect lines.last() == note and note_after("?\nundo\n", [note]) == note
