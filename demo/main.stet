@@ -91,8 +91,19 @@ fn blocks_a_rule(question: Question, call: Consultation) -> Bool {
 // A question that `undo` can go back to. Leaving one unsure records nothing.
 data Turn { question: Question, is_recorded: Bool }
 
+// Returns the next line that's typed, or none if the input has ended.
+fn read_word() -> Text? {
+  line = try io.read_stdin_line(system.no_limit)
+  line.utf8_lossy().trim().lower_ascii()
+}
+
 // Goes through what the call has to check, and then asks what the machine suggests.
 fn ask_questions(machine: Machine, edit call: Consultation) {
+  // Only the volunteer, or the end of the input, ends a call.
+  claim if succeeds {
+    last read_word() returned typed and typed is none | some("stop" | "")
+  }
+
   checks = call.follow_up().to_check.map(check => check.question)
   var turns = List<Turn>(), has_warned = false
   Console.print(
@@ -112,8 +123,7 @@ fn ask_questions(machine: Machine, edit call: Consultation) {
 
     card = machine.card(question)
     Console.print("{card.prompt} ({hint(card.kind)})")
-    line = io.read_stdin_line(system.no_limit) else return
-    word = line.utf8_lossy().trim().lower_ascii()
+    word = read_word() else return
     if word == "stop" { return }
 
     if word == "undo" {

@@ -138,6 +138,15 @@ test "a mistyped last reply can be taken back" {
   ]
 }
 
+test "no reply ends a call, and each can be taken back" (seed: u32) {
+  var rng = random.new(seed), typed = ""
+  for (_, answer) in random_call(edit rng, Machine.new(garden.rulebook())) {
+    before = transcript(typed)
+    expect closing_lines(transcript("{typed}{line_for(answer)}undo\n")) == closing_lines(before)
+    typed.add(line_for(answer))
+  }
+}
+
 test "a call that's stopped early doesn't get the all-clear" {
   lines = transcript("green\nstop\n")
   expect lines[3..6] == ["After 1 reply:", "  Nothing was found.", "Still possible:"]
