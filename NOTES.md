@@ -19,6 +19,7 @@ None.
 9. No answers to the questions with no reply can conclude a rule that's called stuck.
 10. I'm never given the all-clear together with a rule's conclusion.
 11. With or without an all-clear, the same replies give me the same next question, follow-up and note.
+12. The demo never ends a call until I end it or its input ends.
 
 ## Other rules
 ### Rules and questions
@@ -81,5 +82,7 @@ None.
   was taken up. It skips any that no longer blocks a rule.
 - `undo` goes back to the last question of this call, even one to check. Undoing a late answer leaves no
   reply, and undoing a `?` to a check leaves it unsure. It can't reach a note's other replies.
-- It ends as soon as nothing is left to ask, so its final reply can't be undone.
+- When nothing is left to ask, even at the start of a ring-back, it says so and waits. `undo` works there.
+  `stop`, the end of the input or a line that's empty or only spaces ends the call, and anything else
+  repeats the prompt.
 - A refused note, or more than one argument, ends it with a message and a failing status.

@@ -101,7 +101,8 @@ could overturn it. The follow-up then says what to check.
 ### The demo
 demo/ takes a whole call at the terminal. To try it, run
 `stet build demo/main.stet -o tmp/demo && tmp/demo`. Type `?` if the caller is unsure, `undo` to go back,
-or `stop` to end the call. If a rule is still open, it ends with both lists and the note, and
+or `stop` to end the call. When nothing is left to ask it waits, so that the last reply can be undone too,
+and an empty line also ends the call. If a rule is still open, it ends with both lists and the note, and
 `tmp/demo NOTE` takes the call up again, beginning with the things to check.
 
 ### The calls

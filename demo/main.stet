@@ -13,6 +13,14 @@ fn hint(kind: Kind) -> Text {
   }
 }
 
+fn prompt(machine: Machine, next: Question?) -> Text {
+  question = next
+    else return "Nothing is left to ask. Type undo to go back, or stop or an empty line to end."
+
+  card = machine.card(question)
+  "{card.prompt} ({hint(card.kind)})"
+}
+
 // The machine checks that the answer fits its question.
 fn parse_answer(word: Str, card: Card) -> Answer {
   if word == "?" { return :unsure }
@@ -97,7 +105,8 @@ fn read_word() -> Text? {
   line.utf8_lossy().trim().lower_ascii()
 }
 
-// Goes through what the call has to check, and then asks what the machine suggests.
+// Goes through what the call has to check, and then asks what the machine suggests. With nothing
+// left to ask it waits, so that the last reply can still be corrected.
 fn ask_questions(machine: Machine, edit call: Consultation) {
   // Only the volunteer, or the end of the input, ends a call.
   claim if succeeds {
@@ -115,29 +124,29 @@ fn ask_questions(machine: Machine, edit call: Consultation) {
       not turns.any(turn => turn.question == check) and blocks_a_rule(check, call)
     })
 
-    question = (next_check else before.next) else return
-    if next_check is none and not has_warned and is_all_stuck(call) {
+    if next_check is none and before.next is not none and not has_warned and is_all_stuck(call) {
       Console.print("  Going on can only rule things out.")
       has_warned = true
     }
 
-    card = machine.card(question)
-    Console.print("{card.prompt} ({hint(card.kind)})")
+    next = next_check else before.next
+    Console.print(prompt(machine, next))
     word = read_word() else return
-    if word == "stop" { return }
+    if word == "stop" or (word == "" and next is none) { return }
 
     if word == "undo" {
       last = turns.pop() else continue
       if last.is_recorded { call.withdraw(last.question) }
-    } else if word == "?" and call.reply_to(question) is some(:unsure) {
-      turns.push(Turn { question, is_recorded: false })
-    } else {
-      _ = call.reply(question, parse_answer(word, card)) catch refusal {
-        Console.print("  Sorry, {refusal}.")
-        continue
+    } else if next is some(question) {
+      is_recorded = word != "?" or call.reply_to(question) is not some(:unsure)
+      if is_recorded {
+        _ = call.reply(question, parse_answer(word, machine.card(question))) catch refusal {
+          Console.print("  Sorry, {refusal}.")
+          continue
+        }
       }
 
-      turns.push(Turn { question, is_recorded: true })
+      turns.push(Turn { question, is_recorded })
     }
 
     print_changes(announced(machine, before), announced(machine, call.report()))

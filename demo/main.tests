@@ -31,6 +31,7 @@ test "aphids are found in six of the fourteen questions" {
     "Are the leaves sticky? (yes, no)",
     "Are there small insects on the new shoots? (yes, no)",
     "  Found: Aphids: wash them off.",
+    waiting,
     "After 6 replies:",
     "  Aphids: wash them off.",
   ]
@@ -58,6 +59,7 @@ test "a call that rules everything out ends with the all-clear alone" {
   expect transcript("green\nindoors\n3\n8\nno\n")[5..] == [
     "Are the leaves sticky? (yes, no)",
     "  Found: {all_clear}",
+    waiting,
     "After 5 replies:",
     "  {all_clear}",
   ]
@@ -138,6 +140,16 @@ test "a mistyped last reply can be taken back" {
   ]
 }
 
+test "with nothing left to ask, stop, an empty line or the end of the input ends the call" {
+  ending = each("stop\nundo\n", "\nundo\n", "\r\nundo\n", " \nundo\n", "")
+  expect transcript("green\nindoors\n3\n8\nno\n{each("?", "yes", "stop it")}\n{ending}")[7..]
+    == [waiting, waiting, "After 5 replies:", "  {all_clear}"]
+}
+
+test "an empty line at a question doesn't end the call" {
+  expect closing_lines(transcript("\ngreen\n"))[0] == "After 1 reply:"
+}
+
 test "no reply ends a call, and each can be taken back" (seed: u32) {
   var rng = random.new(seed), typed = ""
   for (_, answer) in random_call(edit rng, Machine.new(garden.rulebook())) {
@@ -182,6 +194,7 @@ test "a call that runs out of questions with a rule open doesn't get the all-cle
   lines = transcript("{unsure_of_sticky}yes\n")
   expect lines[7..lines.size - 1] == [
     "Are there small insects on the new shoots? (yes, no)",
+    waiting,
     "After 6 replies:",
     "  Nothing was found.",
     "Still possible:",
@@ -220,6 +233,7 @@ test "a caller who rings back is first asked what they went to check" {
     "Are the leaves sticky? (yes, no)",
     "Are there small insects on the new shoots? (yes, no)",
     "  Found: Aphids: wash them off.",
+    waiting,
     "After 6 replies:",
     "  Aphids: wash them off.",
   ]
@@ -244,6 +258,8 @@ test "a check is skipped once it no longer blocks a rule" {
   expect transcript("no\nyes\n", [note_after("{unsure_of_sticky}?\n")])[5..] == [
     "Are the leaves sticky? (yes, no)",
     "  Found: {all_clear}",
+    waiting,
+    waiting,  // No question takes the yes.
     "After 6 replies:",
     "  {all_clear}",
   ]
@@ -285,7 +301,7 @@ test "the all-clear is among what's found so far in a ring-back" {
   call.reply(call.follow_up().to_check[0].question, :no)
   lines = transcript("", [call.note()])
   expect lines[..4] == ["Dropped from the note:", "  Nothing.", "Found so far:", "  {all_clear}"]
-  expect lines[5..] == ["After 5 replies:", "  {all_clear}"]
+  expect lines[5..] == [waiting, "After 5 replies:", "  {all_clear}"]
 }
 
 test "a refused note ends the demo with a message and a failing status" {
