@@ -275,6 +275,35 @@ test "undo goes back to a check, but not into the note" {
   expect transcript("yes\nundo\n", [note])[8] == "After 5 replies:"
 }
 
+const leaves = "How do the leaves look? (green, yellow, brown, spotted, dusty)"
+
+test "a ring-back lists the kept replies, and a stale one can be changed" {
+  typed = "change 1\nno\nyellow\nyes\nno\nno\nstop\n"
+  expect transcript(typed, [note_after(unsure_of_sticky)]) == [
+    "Dropped from the note:",
+    "  Nothing.",
+    "Kept from the note:",
+    "  1. How do the leaves look? (green)",
+    "  2. Where does it grow? (indoors)",
+    "  3. How many times a week is it watered? (3)",
+    "  4. How many hours of sun does it get a day? (8)",
+    "  5. Are the leaves sticky? (unsure)",
+    "Found so far:",
+    "  Nothing was found.",
+    "Type ? if the caller isn't sure, undo to take back the last reply, change N to take back line N's, or stop to end.",
+    sticky,
+    sticky,
+    leaves,
+    "Is the soil soggy? (yes, no)",
+    "  Found: Too much water: let the soil dry out.",
+    "Is it wilting? (yes, no)",
+    "Are there fine webs under the leaves? (yes, no)",
+    waiting,
+    "After 8 replies:",
+    "  Too much water: let the soil dry out.",
+  ]
+}
+
 test "a note from an earlier rulebook says what was dropped, and what's found so far" {
   var book = Rulebook.new()
   replies: List<(Question, Answer)> = [
