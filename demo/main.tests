@@ -304,6 +304,92 @@ test "a ring-back lists the kept replies, and a stale one can be changed" {
   ]
 }
 
+// What the volunteer has been shown and has typed, worked out without the demo's code.
+data Model {
+  replies: List<Answer?>,
+  listed: List<Question>,
+  // What `undo` can go back to, with the reply that it leaves there.
+  history: List<(Question, Answer?)> = [],
+}
+
+fn Model.random(edit rng: random.Rng, machine: Machine) -> Model {
+  replies = machine.questions().map(question => match rng.below(5) {
+    0 => none
+    1 => some(Answer.unsure)
+    else => some(random_answer(edit rng, machine.card(question).kind))
+  })
+
+  Model { replies, listed: machine.questions().filter(each => replies[each.number] is not none) }
+}
+
+fn Model.note(self, machine: Machine) -> Text {
+  var call = machine.start()
+  for number, reply in @replies {
+    if reply is some(answer) { call.reply(machine.questions()[number], answer) }
+  }
+
+  call.note()
+}
+
+// Takes a random step at the prompt for `asked`, and returns the line to type for it.
+fn Model.step(edit self, edit rng: random.Rng, machine: Machine, asked: Question?) -> Text {
+  match rng.below(7) {
+    0 => {
+      if @history.pop() is some((question, left)) { @replies[question.number] = left }
+      "undo\n"
+    }
+    1 | 2 => {
+      number = rng.below(@listed.size + 2)
+      if @listed.get(number - 1) is some(question) {
+        @replies[question.number] = none
+        @history.retain(((earlier, _)) => earlier != question)
+      }
+
+      "change {number}\n"
+    }
+    else => {
+      question = asked else return "maybe\n"
+      kind = machine.card(question).kind
+      answer = if rng.below(4) == 0 { Answer.unsure } else { random_answer(edit rng, kind) }
+      is_repeated = @replies[question.number] == answer
+      @history.push((question, if is_repeated { some(answer) } else { none }))
+      @replies[question.number] = answer
+      line_for(answer)
+    }
+  }
+}
+
+test "a ring-back shows every reply that it starts from" (seed: u32) {
+  var rng = random.new(seed)
+  machine = Machine.new(garden.rulebook())
+  model = Model.random(edit rng, machine)
+  lines = transcript("", [model.note(machine)])
+  for at, question in model.listed {
+    answer = model.replies[question.number] else panic("a listed question has a reply")
+    expect lines[3 + at] == "  {at + 1}. {machine.card(question).prompt} ({describe(answer)})"
+  }
+}
+
+test "a ring-back rests on just the replies that haven't been taken back" (seed: u32) {
+  var rng = random.new(seed)
+  machine = Machine.new(garden.rulebook())
+  var model = Model.random(edit rng, machine), typed = ""
+  note = model.note(machine)
+  for steps in 0..12 {
+    lines = transcript(typed, [note])
+    expect closing_lines(lines) == closing_lines(transcript("", [model.note(machine)]))
+
+    // No step has ended the call.
+    prompts = lines.filter(line => line == waiting or question_in(line, machine) is not none)
+    expect prompts.size == steps + 1
+    typed.add(model.step(edit rng, machine, question_in(prompts[steps], machine)))
+  }
+}
+
+fn question_in(line: Str, machine: Machine) -> Question? {
+  machine.questions().first_where(question => line.starts_with(machine.card(question).prompt))
+}
+
 test "a note from an earlier rulebook says what was dropped, and what's found so far" {
   var book = Rulebook.new()
   replies: List<(Question, Answer)> = [
