@@ -81,8 +81,14 @@ None.
 - Given a note, it goes through the things to check, once each, in the order that they had when the note
   was taken up. It skips any that no longer blocks a rule.
 - `undo` goes back to the last question of this call, even one to check. Undoing a late answer leaves no
-  reply, and undoing a `?` to a check leaves it unsure. It can't reach a note's other replies.
-- When nothing is left to ask, even at the start of a ring-back, it says so and waits. `undo` works there.
-  `stop`, the end of the input or a line that's empty or only spaces ends the call, and anything else
-  repeats the prompt.
+  reply, and undoing a `?` to a check leaves it unsure. It can't reach a note's other replies. It passes
+  over a reply that `change` has withdrawn, and never brings one back. With nothing to undo, it says so.
+- A ring-back lists the kept replies after the dropped ones, numbered from 1 in the rulebook's order, and
+  those numbers stay fixed. At any prompt, `change N` withdraws the present reply to line N's question. If
+  there's no such line or no reply, it says so and changes nothing.
+- A question whose reply was changed is no longer a thing to check, and is asked when the machine suggests
+  it. An unsure one that only blocks a rule because of a change isn't asked, but is on the closing list.
+- When nothing is left to ask, even at the start of a ring-back, it says so and waits. `undo` and `change`
+  work there. `stop`, the end of the input or a line that's empty or only spaces ends the call, and
+  anything else repeats the prompt.
 - A refused note, or more than one argument, ends it with a message and a failing status.

@@ -102,8 +102,10 @@ could overturn it. The follow-up then says what to check.
 demo/ takes a whole call at the terminal. To try it, run
 `stet build demo/main.stet -o tmp/demo && tmp/demo`. Type `?` if the caller is unsure, `undo` to go back,
 or `stop` to end the call. When nothing is left to ask it waits, so that the last reply can be undone too,
-and an empty line also ends the call. If a rule is still open, it ends with both lists and the note, and
-`tmp/demo NOTE` takes the call up again, beginning with the things to check.
+and an empty line also ends the call. If a rule is still open, it ends with both lists and the note.
+
+`tmp/demo NOTE` takes the call up again. It lists the note's replies with numbers, and begins with the
+things to check. If one of those replies is no longer true, `change N` takes back the one on line N.
 
 ### The calls
 

@@ -96,6 +96,20 @@ fn blocks_a_rule(question: Question, call: Consultation) -> Bool {
   call.follow_up().still_possible.any(open => call.blockers(open.rule).has(question))
 }
 
+data Reply { question: Question, answer: Answer }
+
+// Returns a call's replies, in the rulebook's order.
+fn replies_of(machine: Machine, call: Consultation) -> List<Reply> {
+  machine.questions()
+    .filter_map(question => Reply { question, answer: try call.reply_to(question) })
+}
+
+// The kept replies are listed with numbers from 1.
+fn question_on_line(typed: Str, kept: [Reply]) -> Question? {
+  number = try typed.to_int()
+  if 1 <= number <= kept.size { kept[number - 1].question } else { none }
+}
+
 // A question that `undo` can go back to. Leaving one unsure records nothing.
 data Turn { question: Question, is_recorded: Bool }
 
@@ -113,11 +127,9 @@ fn ask_questions(machine: Machine, edit call: Consultation) {
     last read_word() returned typed and typed is none | some("stop" | "")
   }
 
-  checks = call.follow_up().to_check.map(check => check.question)
+  kept = replies_of(machine, call)
+  var checks = call.follow_up().to_check.map(check => check.question)
   var turns = List<Turn>(), has_warned = false
-  Console.print(
-    "Type ? if the caller isn't sure, undo to take back the last reply, or stop to end."
-  )
   loop {
     before = call.report()
     next_check = checks.first_where(check => {
@@ -135,8 +147,26 @@ fn ask_questions(machine: Machine, edit call: Consultation) {
     if word == "stop" or (word == "" and next is none) { return }
 
     if word == "undo" {
-      last = turns.pop() else continue
+      last = turns.pop() else {
+        Console.print("  Sorry, there's nothing to undo.")
+        continue
+      }
+
       if last.is_recorded { call.withdraw(last.question) }
+    } else if word.words().first() == "change" {
+      question = question_on_line(word.trim_prefix("change").trim(), kept) else {
+        Console.print("  Sorry, no kept reply has that number.")
+        continue
+      }
+
+      _ = call.withdraw(question) catch refusal {
+        Console.print("  Sorry, {refusal}.")
+        continue
+      }
+
+      // With no reply, it's neither something to undo nor something to check.
+      turns.retain(turn => turn.question != question)
+      checks.retain(check => check != question)
     } else if next is some(question) {
       is_recorded = word != "?" or call.reply_to(question) is not some(:unsure)
       if is_recorded {
@@ -161,13 +191,21 @@ fn take_up(machine: Machine, note: Str) -> Consultation {
     Console.print("  {dropped.prompt} ({describe(dropped.answer)}): {dropped.reason}.")
   }
 
+  kept = replies_of(machine, taken.call)
+  Console.print("Kept from the note:")
+  if kept.is_empty() { Console.print("  Nothing.") }
+  for at, reply in kept {
+    Console.print("  {at + 1}. {machine.card(reply.question).prompt} ({describe(reply.answer)})")
+  }
+
   print_conclusions(machine, taken.call, "Found so far:")
   taken.call
 }
 
 fn main() -> u8 {
   machine = Machine.new(garden.rulebook())
-  var call = match Env.args() {
+  arguments = Env.args()
+  var call = match arguments {
     [] => machine.start()
     [note] => take_up(machine, note) catch :bad_note {
       Log.line("Sorry, that isn't a note, or it has been cut short or changed.")
@@ -179,8 +217,12 @@ fn main() -> u8 {
     }
   }
 
+  change = if arguments.is_empty() { "" } else { " change N to take back line N's," }
+  Console.print(
+    "Type ? if the caller isn't sure, undo to take back the last reply,{change} or stop to end."
+  )
   ask_questions(machine, edit call)
-  reply_count = machine.questions().count(question => call.reply_to(question) is not none)
+  reply_count = replies_of(machine, call).size
   print_conclusions(machine, call, "After {reply_count.with_noun("reply", "replies")}:")
   print_follow_up(machine, call)
   0

@@ -225,11 +225,15 @@ fn note_after(typed: Str, arguments: List<Text> = []) -> Text {
   transcript(typed, arguments).last() else panic("the demo always prints something")
 }
 
+// Returns what a ring-back prints after its instructions.
+fn ring_back(typed: Str, note: Str) -> List<Text> {
+  lines = transcript(typed, [note])
+  instructions = lines.find_where(line => line.starts_with("Type ")) else panic("it has them")
+  lines[instructions + 1..]
+}
+
 test "a caller who rings back is first asked what they went to check" {
-  lines = transcript("yes\nyes\n", [note_after("{unsure_of_sticky}stop\n")])
-  expect lines[..4]
-    == ["Dropped from the note:", "  Nothing.", "Found so far:", "  Nothing was found."]
-  expect lines[5..] == [
+  expect ring_back("yes\nyes\n", note_after("{unsure_of_sticky}stop\n")) == [
     "Are the leaves sticky? (yes, no)",
     "Are there small insects on the new shoots? (yes, no)",
     "  Found: Aphids: wash them off.",
@@ -241,8 +245,8 @@ test "a caller who rings back is first asked what they went to check" {
 
 test "a check that's left unsure isn't asked again" {
   note = note_after(unsure_of_sticky)
-  lines = transcript("maybe\n?\nstop\n", [note])
-  expect lines[5..11] == [
+  lines = ring_back("maybe\n?\nstop\n", note)
+  expect lines[..6] == [
     "Are the leaves sticky? (yes, no)",
     "  Sorry, that question takes another kind of answer.",
     "Are the leaves sticky? (yes, no)",
@@ -255,7 +259,7 @@ test "a check that's left unsure isn't asked again" {
 }
 
 test "a check is skipped once it no longer blocks a rule" {
-  expect transcript("no\nyes\n", [note_after("{unsure_of_sticky}?\n")])[5..] == [
+  expect ring_back("no\nyes\n", note_after("{unsure_of_sticky}?\n")) == [
     "Are the leaves sticky? (yes, no)",
     "  Found: {all_clear}",
     waiting,
@@ -265,14 +269,17 @@ test "a check is skipped once it no longer blocks a rule" {
   ]
 }
 
+const nothing_to_undo = "  Sorry, there's nothing to undo."
+
 test "undo goes back to a check, but not into the note" {
   note = note_after("{unsure_of_sticky}?\n")
-  lines = transcript("{each("?", "yes")}\nundo\nundo\n?\n", [note])
-  expect lines[5..11] == [sticky, insects, sticky, sticky, insects, "After 6 replies:"]
+  lines = ring_back("{each("?", "yes")}\nundo\nundo\n?\n", note)
+  expect lines[..7]
+    == [sticky, insects, sticky, nothing_to_undo, sticky, insects, "After 6 replies:"]
   expect lines.last() == note and note_after("?\nundo\n", [note]) == note
 
   // A late answer that's taken back leaves no reply.
-  expect transcript("yes\nundo\n", [note])[8] == "After 5 replies:"
+  expect ring_back("yes\nundo\n", note)[3] == "After 5 replies:"
 }
 
 const leaves = "How do the leaves look? (green, yellow, brown, spotted, dusty)"
@@ -302,6 +309,68 @@ test "a ring-back lists the kept replies, and a stale one can be changed" {
     "After 8 replies:",
     "  Too much water: let the soil dry out.",
   ]
+}
+
+const no_such_line = "  Sorry, no kept reply has that number."
+
+test "a change with no such line says so, and changes nothing" {
+  note = note_after(unsure_of_sticky)
+  lines = ring_back(
+    "undo\nchange {each("0", "6", "x", "", "1 2", "-1", "{Int.min_value()}")}\nstop\n",
+    note,
+  )
+  expect lines[..6] == [sticky, nothing_to_undo, sticky, no_such_line, sticky, "After 5 replies:"]
+  expect lines.last() == note
+}
+
+test "a call with no note has no lines to change" {
+  expect not transcript("")[0].contains("change")
+  lines = transcript("green\nchange 1\n")
+  expect lines[3] == no_such_line and lines[4..] == transcript("green\n")[2..]
+}
+
+test "a note with no replies has none to list" {
+  expect transcript("", [note_after("")])[2..4] == ["Kept from the note:", "  Nothing."]
+}
+
+test "a reply that's been changed can't be changed again, or brought back" {
+  lines = ring_back("change 1\nchange 1\nundo\nstop\n", note_after(unsure_of_sticky))
+  expect lines[..7] == [
+    sticky,
+    sticky,
+    "  Sorry, that question has no reply to withdraw.",
+    sticky,
+    nothing_to_undo,
+    sticky,
+    "After 4 replies:",
+  ]
+
+  expect not lines[lines.size - 1].contains("leaves+look")
+}
+
+test "a change takes the all-clear back, and undo passes over it" {
+  expect ring_back("no\nchange 5\nundo\nno\nchange 1\ndusty\n", note_after(unsure_of_sticky)) == [
+    sticky,
+    "  Found: {all_clear}",
+    waiting,
+    "  Taken back: {all_clear}",
+    sticky,
+    nothing_to_undo,
+    sticky,
+    "  Found: {all_clear}",
+    waiting,
+    "  Taken back: {all_clear}",
+    leaves,
+    "  Found: Mildew: thin it out, to let air in.",
+    waiting,
+    "After 5 replies:",
+    "  Mildew: thin it out, to let air in.",
+  ]
+}
+
+test "a check that's been changed waits its turn like any other question" {
+  expect ring_back("change 1\n Change  5 \n", note_after(unsure_of_sticky))[..4]
+    == [sticky, sticky, leaves, "After 3 replies:"]
 }
 
 // What the volunteer has been shown and has typed, worked out without the demo's code.
@@ -401,11 +470,13 @@ test "a note from an earlier rulebook says what was dropped, and what's found so
 
   var call = Machine.new(book).start()
   for (question, answer) in replies { call.reply(question, answer) }
-  expect transcript("", [call.note()])[..6] == [
+  expect transcript("", [call.note()])[..8] == [
     "Dropped from the note:",
     "  Is it a cactus? (unsure): the question is gone.",
     "  Is it wilting? (a bit): the question is of another kind now.",
     "  How many times a week is it watered? (30): the question no longer allows that answer.",
+    "Kept from the note:",
+    "  1. How do the leaves look? (dusty)",
     "Found so far:",
     "  Mildew: thin it out, to let air in.",
   ]
@@ -415,8 +486,9 @@ test "the all-clear is among what's found so far in a ring-back" {
   var call = copy Machine.new(garden.rulebook()).take_up(note_after(unsure_of_sticky)).call
   call.reply(call.follow_up().to_check[0].question, :no)
   lines = transcript("", [call.note()])
-  expect lines[..4] == ["Dropped from the note:", "  Nothing.", "Found so far:", "  {all_clear}"]
-  expect lines[5..] == [waiting, "After 5 replies:", "  {all_clear}"]
+  expect lines[..2] == ["Dropped from the note:", "  Nothing."]
+  expect lines[8..10] == ["Found so far:", "  {all_clear}"]
+  expect lines[11..] == [waiting, "After 5 replies:", "  {all_clear}"]
 }
 
 test "a refused note ends the demo with a message and a failing status" {
