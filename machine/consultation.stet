@@ -7,7 +7,9 @@ import unicode
 import ./bytecode { Truth }
 import ./compiler { compile }
 import ./meaning { blocks, could_be, node_truth, truth_of }
-import ./note { Saved, are_distinct, is_damaged, note_is_plain, note_of, read_note, write_note }
+import ./note {
+  Saved, are_distinct, is_damaged, note_is_plain, note_of, read_note, unwrapped, write_note,
+}
 import ./parking { Linked, State, blocked_count, is_blocked, replies_decide_the_state }
 import ./promises {
   all_fit, blocks_rule, codes_of, does_no_harm, holds, is_final, is_open, is_right, is_within_reach,

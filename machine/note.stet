@@ -62,9 +62,7 @@ internal fn read_note(text: Str) -> List<Saved>? {
   }
 
   claim every replies: List<Saved> {
-    if are_distinct(replies) and text == note_of(replies) { result == replies }
-  } by {
-    note_is_plain(replies)
+    if are_distinct(replies) and unwrapped(text) == note_of(replies) { result == replies }
   }
 
   claim every replies: List<Saved> {

@@ -52,9 +52,9 @@ fn Consultation.saved_replies(self) -> List<Saved> {
 pub fn Machine.take_up(self, note: Str) -> TakenUp fails Refusal {
   claim never panics
 
-  // Every note is accepted, and nothing else is.
+  // Every note is accepted, however it's wrapped, and nothing else is.
   claim every saved: List<Saved> {
-    if are_distinct(saved) and note == note_of(saved) {
+    if are_distinct(saved) and unwrapped(note) == note_of(saved) {
       succeeds and carries_over(result, saved, @book().cards)
     }
   }

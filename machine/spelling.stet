@@ -45,6 +45,13 @@ spec fn escaped(words: [u8]) -> [u8] {
 // Printable ASCII, apart from the space and the two separators.
 spec fn is_in_field(byte: u8) -> Bool { '!' <= byte <= '~' and byte != '/' and byte != '@' }
 
+// A text without its spaces, tabs and line breaks.
+internal spec fn unwrapped(text: Str) -> [u8] {
+  claim if every byte in text.bytes { '!' <= byte <= '~' } { result == text.bytes }
+
+  text.chars.remaining().flat_map(char => if char.is_space() { [] } else { "{char}".bytes })
+}
+
 internal spec fn are_distinct(replies: [Saved]) -> Bool {
   every later in 0..replies.size {
     every earlier in 0..later { replies[earlier].prompt != replies[later].prompt }
