@@ -20,6 +20,7 @@ None.
 10. I'm never given the all-clear together with a rule's conclusion.
 11. With or without an all-clear, the same replies give me the same next question, follow-up and note.
 12. The demo never ends a call until I end it or its input ends.
+13. Wrapping a note never changes the call that it gives.
 
 ## Other rules
 ### Rules and questions
@@ -68,8 +69,10 @@ None.
 - A saved reply goes to the question with exactly the same prompt, and a choice goes by the option's
   words. It's kept if it fits, as `unsure` always does. The others are listed as dropped, in the old
   rulebook's order. Conclusions come from today's rulebook alone.
-- Spaces and line breaks around a note are ignored. One that's cut short, has a character changed or
-  isn't a note is refused whole, and so is one with a line break inside it.
+- Spaces, tabs and line breaks are ignored anywhere in a note. That's all of Unicode's whitespace, such as
+  the no-break space. One that's cut short, has a character changed or isn't a note is refused whole.
+- A character that's changed to whitespace counts as lost. The checksum has 32 bits, so about one in four
+  billion notes that have lost a character or a line is accepted.
 
 ### The demo
 - Its all-clear is "No known problem fits. If the plant looks ill, ask an adviser.", and is printed like

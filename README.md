@@ -134,8 +134,9 @@ from another rulebook is refused too, unless this one has just the same thing in
 That's told by a hash of what it says (64 bits, or 32 for a Rule), which catches mistakes but not a
 deliberate forgery.
 
-`take_up` ignores spaces and line breaks around a note, and fails with `:bad_note` if it's cut short, has
-a character changed, or isn't a note. A note's checksum catches accidents too, and not forgery.
+`take_up` ignores spaces, tabs and line breaks anywhere in a note, so an e-mail can wrap it. It fails with
+`:bad_note` if the note is cut short, has a character changed, or isn't a note. A note's checksum catches
+accidents too, and not forgery.
 
 ## What's proved
 In three-valued logic, a rule *holds*, is *ruled out* or is still *open*. A question *blocks* an open rule
@@ -183,8 +184,9 @@ machine/note.stet have the exact words.
 - **A call that's taken up keeps each reply that still fits a question with the same prompt, and has no
   others.** It's just as if those replies had been entered afresh.
 - The other replies are listed as dropped, in the old rulebook's order, each with the right reason.
-- `take_up` refuses any text that isn't a note once it's trimmed. That includes a note that's cut short,
-  or has a single character changed to another that's visible ASCII.
+- **Spaces, tabs and line breaks anywhere in a note make no difference to the call that it gives.**
+- `take_up` refuses any text that isn't a note once those are removed. That includes a note that's cut
+  short, or has a single character changed to another that's visible ASCII.
 - `take_up` never panics, unless memory runs out.
 
 These are proved for the methods that build a rulebook, unless they panic:
@@ -207,8 +209,8 @@ These are proved for the methods that build a rulebook, unless they panic:
 - That a test which every answer passes is true from the start.
 - That building and compiling a rulebook finish without a panic. There, the indexes and arithmetic that
   the compiler couldn't prove safe are checked at run time.
-- That a note is accepted with spaces and line breaks around it, and refused with a character changed to
-  a space, a control character or one that isn't ASCII.
+- That a note is refused if it has lost a character or a line, has its lines swapped, or has a character
+  changed to a space, a control character or one that isn't ASCII.
 - That a note has nothing that a shell would interpret, and that its format stays the same.
 - The demo, and speed.
 
@@ -226,8 +228,8 @@ and numbers up to the ends of Int. The tests check that:
 - a note that's taken up under another random rulebook keeps and drops what the model does
 
 test/large.stet runs rulebooks that are 300,000 conditions deep, 300,000 wide and 300,000 rules long, a
-choice with 300,000 options, notes with 300,000 replies, and an all-clear that waits for the last of
-300,000 rules. It gives each a time limit.
+choice with 300,000 options, notes with 300,000 replies (whole and wrapped), and an all-clear that waits
+for the last of 300,000 rules. It gives each a time limit.
 
 ## Speed
 An instruction is resumed or dropped at most once, so all of a call's replies together do work in

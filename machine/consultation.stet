@@ -3,7 +3,6 @@
 part all_clear, follow_up, ring_back
 
 import bitset { BitSet }
-import unicode
 import ./bytecode { Truth }
 import ./compiler { compile }
 import ./meaning { blocks, could_be, node_truth, truth_of }

@@ -3,14 +3,13 @@
 //     helpline1/Leaves%3F=choice:pale+green/Waterings%3F=number:3/Soggy%3F=unsure@a4acd21b
 //
 // A reply is saved by its words and never by a position, so it can outlive its rulebook. Words are
-// percent-encoded, which leaves nothing for a log to wrap or a shell to interpret. Notes stay in
+// percent-encoded, which leaves no whitespace, and nothing for a shell to interpret. Notes stay in
 // the log, so a new format needs a new heading, and this one still has to be read.
 
 part spelling
 
 import codec
 import crc
-import unicode
 import ./questions { Answer }
 
 internal data Saved { prompt: Text, answer: Answer }
@@ -55,10 +54,10 @@ fn write_answer(answer: Answer) -> Text {
 
 fn escape(words: Str) -> Text { words.percent_encode(unescaped, space_is_plus: true) }
 
-// Returns none unless the text is a whole note, with nothing but spaces and line breaks around it.
+// Returns none unless the text is a whole note, apart from any spaces, tabs and line breaks.
 internal fn read_note(text: Str) -> List<Saved>? {
   claim if result is some(replies) {
-    are_distinct(replies) and unicode.trim(text) == note_of(replies)
+    are_distinct(replies) and unwrapped(text) == note_of(replies)
   }
 
   claim every replies: List<Saved> {
@@ -66,12 +65,18 @@ internal fn read_note(text: Str) -> List<Saved>? {
   }
 
   claim every replies: List<Saved> {
-    if is_damaged(text, note_of(replies)) { result is none }
+    if is_damaged(unwrapped(text), note_of(replies)) { result is none }
   } by {
     if result is some(found) { damage_shows(replies, found) }
   }
 
-  read_line(unicode.trim(text))
+  // A note has no whitespace of its own, so any that it has gained can go.
+  var line = ""
+  for char in text.chars {
+    if not char.is_space() { line.push_char(char) }
+  }
+
+  read_line(line)
 }
 
 fn read_line(line: Str) -> List<Saved>? {

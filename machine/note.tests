@@ -14,15 +14,16 @@ test "the format, worked by hand" {
   expect write_note(sample_replies) == sample
 }
 
-test "a note has nothing that a log would wrap or a shell interpret" (replies: List<Saved>) {
+test "a note has no whitespace, and nothing that a shell would interpret" (replies: List<Saved>) {
   expect write_note(replies).bytes
     .all(byte => byte.is_letter() or byte.is_digit() or "%+-./:=@_~".has(byte))
 }
 
-test "a note reads back, whatever spaces and line breaks are around it" {
+test "a note reads back, whatever spaces and line breaks are around it or inside it" {
   space = each("", " ", "\r\n", "\t \n", "\u{a0}", "\u{2028}")
-  expect read_note("{space}{sample}") == sample_replies
-  expect read_note("{sample}{space}") == sample_replies
+  for at in 0..=sample.size {
+    expect read_note("{sample[..at]}{space}{sample[at..]}") == sample_replies
+  }
 }
 
 test "any replies read back, unless two have one prompt" (replies: List<Saved>) {
@@ -37,7 +38,9 @@ test "a note that's cut short, or has a character changed, added or lost, is ref
     for code in 0..256 {
       char = Char(u8(code))
       if code != sample[at] { expect read_note("{before}{char}{after}") is none }
-      if at > 0 { expect read_note("{before}{char}{sample[at..]}") is none }
+      is_whitespace = code is 9..=13 | 32 | 0x85 | 0xa0
+      expect read_note("{before}{char}{sample[at..]}")
+        == if is_whitespace { some(sample_replies) } else { none }
     }
   }
 }

@@ -48,7 +48,8 @@ fn Consultation.saved_replies(self) -> List<Saved> {
 }
 
 // Makes a consultation from a note, which may have been written under another rulebook. Each reply
-// goes to the question with exactly the same prompt, and is dropped unless it fits.
+// goes to the question with exactly the same prompt, and is dropped unless it fits. Spaces, tabs
+// and line breaks are ignored anywhere in the note.
 pub fn Machine.take_up(self, note: Str) -> TakenUp fails Refusal {
   claim never panics
 
@@ -61,12 +62,12 @@ pub fn Machine.take_up(self, note: Str) -> TakenUp fails Refusal {
 
   claim if succeeds {
     any saved: List<Saved> {
-      unicode.trim(note) == note_of(saved) and carries_over(result, saved, @book().cards)
+      unwrapped(note) == note_of(saved) and carries_over(result, saved, @book().cards)
     }
   }
 
   claim every saved: List<Saved> {
-    if is_damaged(note, note_of(saved)) { fails :bad_note }
+    if is_damaged(unwrapped(note), note_of(saved)) { fails :bad_note }
   }
 
   // The call is the one that any other way of entering the kept replies would give.

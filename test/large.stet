@@ -171,6 +171,12 @@ fn long_note() {
   for number, symptom in symptoms(edit book) { book.rule("Problem {number}", symptom) }
   machine = Machine.new(book)
   confirm(machine.take_up(note).call.report().conclusions == machine.rules(), "every rule holds")
+
+  wrapped = note.bytes.chunks(1).map(line => line.utf8_lossy()).join("\r\n")
+  confirm(
+    machine.take_up(wrapped).call.note() == machine.take_up(note).call.note(),
+    "it can be wrapped",
+  )
 }
 
 // Nothing is left to ask and nothing is found, so every report has to decide on the all-clear. At
