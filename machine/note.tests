@@ -16,7 +16,7 @@ test "the format, worked by hand" {
 
 test "a note has no whitespace, and nothing that a shell would interpret" (replies: List<Saved>) {
   expect write_note(replies).bytes
-    .all(byte => byte.is_letter() or byte.is_digit() or "%+-./:=@_~".has(byte))
+    .all(byte => byte.is_letter() or byte.is_digit() or "%+-./:=@_".has(byte))
 }
 
 test "a note reads back, whatever spaces and line breaks are around it or inside it" {

@@ -31,6 +31,8 @@ pub fn Consultation.note(self) -> Text {
     note_is_plain(saved_from(@book().cards, @replies))
   }
 
+  claim every byte in result { is_safe_in_shell(byte) }
+
   write_note(@saved_replies())
 }
 

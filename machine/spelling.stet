@@ -52,6 +52,12 @@ internal spec fn unwrapped(text: Str) -> [u8] {
   text.chars.remaining().flat_map(char => if char.is_space() { [] } else { "{char}".bytes })
 }
 
+// Whether bash and dash take a byte as it is in an argument or a variable's value, with no quotes.
+internal spec fn is_safe_in_shell(byte: u8) -> Bool {
+  byte is 'a'..='z' | 'A'..='Z' | '0'..='9' | '%' | '+' | ',' | '-' | '.' | '/' | ':' | '=' | '@'
+    | '_'
+}
+
 internal spec fn are_distinct(replies: [Saved]) -> Bool {
   every later in 0..replies.size {
     every earlier in 0..later { replies[earlier].prompt != replies[later].prompt }
