@@ -20,7 +20,8 @@ None.
 10. I'm never given the all-clear together with a rule's conclusion.
 11. With or without an all-clear, the same replies give me the same next question, follow-up and note.
 12. The demo never ends a call until I end it or its input ends.
-13. Wrapping a note never changes the call that it gives.
+13. Wrapping a note, or pasting a new one into a shell, never changes the call that it gives.
+14. Every note that's already in the log is still taken up, with the same replies, even one with a `~`.
 
 ## Other rules
 ### Rules and questions
@@ -66,6 +67,8 @@ None.
 
 ### The note
 - A note is one line, and holds every reply. On one machine, the same replies give the same note.
+- A new note has `%7E` for each `~` in a prompt or an option. One from the log with a bare `~` is still read,
+  though it needs quotes in a shell, and its call's own note has `%7E`. One that mixes the two is refused.
 - A saved reply goes to the question with exactly the same prompt, and a choice goes by the option's
   words. It's kept if it fits, as `unsure` always does. The others are listed as dropped, in the old
   rulebook's order. Conclusions come from today's rulebook alone.

@@ -123,7 +123,7 @@ things to check. If one of those replies is no longer true, `change N` takes bac
 | `call.reply(question, answer)` | Records `:yes`, `:no`, `:choice(option)`, `:number(n)` or `:unsure`, and returns the report. Questions can be answered in any order. An answer that fits replaces `:unsure`. To change any other reply, withdraw it first. |
 | `call.withdraw(question)` | Takes a reply back, and returns the report. |
 | `call.follow_up()` | Returns `still_possible`, the open rules in order, each `:within_reach` or `:stuck`, and `to_check`, the unsure questions that block a rule, each with those rules. The one that blocks most comes first. |
-| `call.note()` | Returns one line of text that holds every reply, for the helpline's log. It has no spaces or quotes. |
+| `call.note()` | Returns one line of text that holds every reply, for the helpline's log. It has no spaces, or anything else that a shell would interpret. |
 | `machine.take_up(note)` | Returns the `call` that a note's replies give under today's rulebook, and the replies that were `dropped`. Each has its `prompt`, its `answer` and a `reason`: `:question_gone`, `:other_kind` or `:no_longer_allowed`. |
 | `call.truth(rule)`, `call.blockers(rule)`, `call.reply_to(question)` | Says whether a rule holds, which missing answers block it, and what was replied. |
 
@@ -179,8 +179,9 @@ machine/note.stet have the exact words.
 - `still_possible` is exactly the open rules, in order, each within reach or stuck as defined above.
   `to_check` is exactly the unsure questions that block a rule, each with just those rules. The one that
   blocks most comes first.
-- A note is one line of visible ASCII. It depends only on the prompts, their order in the rulebook and the
-  replies. Every machine accepts every call's note.
+- A new note is one line of ASCII letters, digits and `% + , - . / : = @ _`. It depends only on the prompts,
+  their order in the rulebook and the replies. Every machine accepts every call's note, and also the older
+  spelling that has `~` for `%7E`.
 - **A call that's taken up keeps each reply that still fits a question with the same prompt, and has no
   others.** It's just as if those replies had been entered afresh.
 - The other replies are listed as dropped, in the old rulebook's order, each with the right reason.
@@ -188,6 +189,9 @@ machine/note.stet have the exact words.
 - `take_up` refuses any text that isn't a note once those are removed. That includes a note that's cut
   short, or has a single character changed to another that's visible ASCII.
 - `take_up` never panics, unless memory runs out.
+
+Of the demo, it's proved that a call only reaches its closing lines after `stop`, an empty line or the end of
+the input. That no failure or panic ends it sooner is only tested.
 
 These are proved for the methods that build a rulebook, unless they panic:
 - A condition from `is_yes`, `is_no`, `is_one_of`, `is_between`, `all`, `any` or `negated` is true of just
@@ -211,8 +215,9 @@ These are proved for the methods that build a rulebook, unless they panic:
   the compiler couldn't prove safe are checked at run time.
 - That a note is refused if it has lost a character or a line, has its lines swapped, or has a character
   changed to a space, a control character or one that isn't ASCII.
-- That a note has nothing that a shell would interpret, and that its format stays the same.
-- The demo, and speed.
+- That bash and dash leave a new note's characters alone (test/shell.sh).
+- That a note's format stays the same, so that the notes which are proved to be read are the ones in the log.
+- The rest of the demo, and speed.
 
 The proofs could share a mistake with the code, so random rulebooks, replies and withdrawals are also
 run through a plain model (tests/model.tests). They have up to 40 questions, 70 options and 150 rules,

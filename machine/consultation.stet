@@ -7,7 +7,8 @@ import ./bytecode { Truth }
 import ./compiler { compile }
 import ./meaning { blocks, could_be, node_truth, truth_of }
 import ./note {
-  Saved, are_distinct, is_damaged, is_safe_in_shell, note_is_plain, note_of, read_note, unwrapped, write_note,
+  Saved, Tilde, are_distinct, is_damaged, is_note_of, is_safe_in_shell, note_is_plain, note_of,
+  read_note, unwrapped, write_note,
 }
 import ./parking { Linked, State, blocked_count, is_blocked, replies_decide_the_state }
 import ./promises {

@@ -16,58 +16,73 @@ internal data Saved { prompt: Text, answer: Answer }
 
 const heading = "helpline1"
 
-const unescaped =
+// A note is written with `~` encoded, since a shell can take it for a home folder. The log also has
+// notes in which it's bare, under the same heading, and those still have to be read.
+internal type Tilde = encoded | bare
+
+const unescaped = unescaped_or_tilde.without("~")
+
+const unescaped_or_tilde =
   ascii_set_where(byte => byte is 'a'..='z' | 'A'..='Z' | '0'..='9' | '-' | '.' | '_' | '~')
+
+fn Tilde.unescaped(self) -> AsciiSet {
+  if self is :bare { unescaped_or_tilde } else { unescaped }
+}
 
 // The only `@` is followed by exactly eight digits, so a note that's cut short is never another
 // note. Nor is one with a changed character, which a CRC always shows.
-internal fn write_note(replies: [Saved]) -> Text {
-  claim result == note_of(replies)
+internal fn write_note(replies: [Saved], tilde: Tilde = :encoded) -> Text {
+  claim result == note_of(replies, tilde)
 
   var body = Text(heading)
   for done, reply in replies {
-    invariant body == body_of(replies[..done])
+    invariant body == body_of(replies[..done], tilde)
 
-    body.add("/{write_reply(reply)}")
+    body.add("/{write_reply(reply, tilde)}")
   }
 
   "{body}@{codec.hex(crc.crc32(0, body).be_bytes())}"
 }
 
-fn write_reply(reply: Saved) -> Text {
-  claim result == field_of(reply)
+fn write_reply(reply: Saved, tilde: Tilde) -> Text {
+  claim result == field_of(reply, tilde)
 
-  "{escape(reply.prompt)}={write_answer(reply.answer)}"
+  "{escape(reply.prompt, tilde)}={write_answer(reply.answer, tilde)}"
 }
 
-fn write_answer(answer: Answer) -> Text {
-  claim result == spelled(answer)
+fn write_answer(answer: Answer, tilde: Tilde) -> Text {
+  claim result == spelled(answer, tilde)
 
   match answer {
     :yes => "yes"
     :no => "no"
     :unsure => "unsure"
-    :choice(option) => "choice:{escape(option)}"
+    :choice(option) => "choice:{escape(option, tilde)}"
     :number(number) => "number:{number}"
   }
 }
 
-fn escape(words: Str) -> Text { words.percent_encode(unescaped, space_is_plus: true) }
+fn escape(words: Str, tilde: Tilde) -> Text {
+  words.percent_encode(tilde.unescaped(), space_is_plus: true)
+}
 
 // Returns none unless the text is a whole note, apart from any spaces, tabs and line breaks.
 internal fn read_note(text: Str) -> List<Saved>? {
   claim if result is some(replies) {
-    are_distinct(replies) and unwrapped(text) == note_of(replies)
+    are_distinct(replies) and is_note_of(unwrapped(text), replies)
   }
 
   claim every replies: List<Saved> {
-    if are_distinct(replies) and unwrapped(text) == note_of(replies) { result == replies }
+    if are_distinct(replies) and is_note_of(unwrapped(text), replies) { result == replies }
   }
 
-  claim every replies: List<Saved> {
-    if is_damaged(unwrapped(text), note_of(replies)) { result is none }
+  claim every replies: List<Saved>, tilde: Tilde {
+    if is_damaged(unwrapped(text), note_of(replies, tilde)) { result is none }
   } by {
-    if result is some(found) { damage_shows(replies, found) }
+    if result is some(found) {
+      damage_shows(body_of(replies, tilde), body_of(found, :encoded))
+      damage_shows(body_of(replies, tilde), body_of(found, :bare))
+    }
   }
 
   // A note has no whitespace of its own, so any that it has gained can go.
@@ -80,19 +95,19 @@ internal fn read_note(text: Str) -> List<Saved>? {
 }
 
 fn read_line(line: Str) -> List<Saved>? {
-  claim if result is some(replies) { are_distinct(replies) and line == note_of(replies) }
+  claim if result is some(replies) { are_distinct(replies) and is_note_of(line, replies) }
   claim every written: List<Saved> {
-    if are_distinct(written) and line == note_of(written) { result == written }
+    if are_distinct(written) and is_note_of(line, written) { result == written }
   }
 
   fields = line.cut('@').0.split('/').list()
-  prove every written: List<Saved> {
-    if line == note_of(written) {
+  prove every written: List<Saved>, tilde: Tilde {
+    if line == note_of(written, tilde) {
       fields.size == written.size + 1
-        and every at, reply in written { fields[at + 1] == field_of(reply) }
+        and every at, reply in written { fields[at + 1] == field_of(reply, tilde) }
     }
   } by {
-    note_splits(written)
+    note_splits(written, tilde)
   }
 
   var replies = List<Saved>(), prompts = Set<Text>()
@@ -100,7 +115,7 @@ fn read_line(line: Str) -> List<Saved>? {
     invariant replies.size == done and prompts.size == done
     invariant every at, prompt in prompts.keys() { prompt == replies[at].prompt }
     invariant every written: List<Saved> {
-      if line == note_of(written) { replies == written[..done] }
+      if is_note_of(line, written) { replies == written[..done] }
     }
 
     reply = try read_reply(field)
@@ -109,12 +124,12 @@ fn read_line(line: Str) -> List<Saved>? {
   }
 
   // This checks the heading, the checksum and the spelling of all that's between them.
-  if write_note(replies) == line { replies } else { none }
+  if write_note(replies) == line or write_note(replies, :bare) == line { replies } else { none }
 }
 
 fn read_reply(field: Str) -> Saved? {
-  claim every reply: Saved {
-    if field == field_of(reply) { result == reply }
+  claim every reply: Saved, tilde: Tilde {
+    if field == field_of(reply, tilde) { result == reply }
   }
 
   (prompt, answer) = field.cut('=')
@@ -122,8 +137,8 @@ fn read_reply(field: Str) -> Saved? {
 }
 
 fn read_answer(text: Str) -> Answer? {
-  claim every answer: Answer {
-    if text == spelled(answer) { result == answer }
+  claim every answer: Answer, tilde: Tilde {
+    if text == spelled(answer, tilde) { result == answer }
   }
 
   if text.strip_prefix("choice:") is some(option) { return :choice(try unescape(option)) }

@@ -14,6 +14,12 @@ test "the format, worked by hand" {
   expect write_note(sample_replies) == sample
 }
 
+test "a tilde is written encoded, and is also read bare" {
+  replies = [Saved { prompt: "~3 days?", answer: :choice("~") }]
+  expect read_note("helpline1/~3+days%3F=choice:~@2c040050") == replies
+  expect write_note(replies) == "helpline1/%7E3+days%3F=choice:%7E@88a54db0"
+}
+
 test "a note has no whitespace, and nothing that a shell would interpret" (replies: List<Saved>) {
   expect write_note(replies).bytes
     .all(byte => byte.is_letter() or byte.is_digit() or "%+-./:=@_".has(byte))
@@ -28,7 +34,8 @@ test "a note reads back, whatever spaces and line breaks are around it or inside
 
 test "any replies read back, unless two have one prompt" (replies: List<Saved>) {
   is_repeated = Set.of(replies.map(reply => reply.prompt)).size < replies.size
-  expect read_note(write_note(replies)) == if is_repeated { none } else { some(replies) }
+  expect read_note(write_note(replies, each(Tilde.all)))
+    == if is_repeated { none } else { some(replies) }
 }
 
 test "a note that's cut short, or has a character changed, added or lost, is refused" {
@@ -56,6 +63,8 @@ test "a right checksum doesn't make a note of what was never written" {
     "helpline1/Wet=yes/%57et=no",
     "helpline1/%FF=yes",
     "helpline1/Wet%=yes",
+    "helpline1/~=choice:%7E",
+    "helpline1/%7e=yes",
     "helpline1/Days=number:9223372036854775808",
   )
 

@@ -23,15 +23,18 @@ pub DropReason is Shown {
 }
 
 // Returns one line of text that holds every reply, to paste into the helpline's log. It has no
-// spaces or quotes, and doesn't depend on the order in which the replies came.
+// spaces, or anything else that a shell would interpret, and doesn't depend on the order in which
+// the replies came.
 pub fn Consultation.note(self) -> Text {
   claim never panics
-  claim result == note_of(saved_from(@book().cards, @replies))
+  claim result == note_of(saved_from(@book().cards, @replies), :encoded)
   claim every byte in result { '!' <= byte <= '~' } by {
     note_is_plain(saved_from(@book().cards, @replies))
   }
 
-  claim every byte in result { is_safe_in_shell(byte) }
+  claim every byte in result { is_safe_in_shell(byte) } by {
+    note_is_plain(saved_from(@book().cards, @replies))
+  }
 
   write_note(@saved_replies())
 }
@@ -57,19 +60,19 @@ pub fn Machine.take_up(self, note: Str) -> TakenUp fails Refusal {
 
   // Every note is accepted, however it's wrapped, and nothing else is.
   claim every saved: List<Saved> {
-    if are_distinct(saved) and unwrapped(note) == note_of(saved) {
+    if are_distinct(saved) and is_note_of(unwrapped(note), saved) {
       succeeds and carries_over(result, saved, @book().cards)
     }
   }
 
   claim if succeeds {
     any saved: List<Saved> {
-      unwrapped(note) == note_of(saved) and carries_over(result, saved, @book().cards)
+      is_note_of(unwrapped(note), saved) and carries_over(result, saved, @book().cards)
     }
   }
 
-  claim every saved: List<Saved> {
-    if is_damaged(unwrapped(note), note_of(saved)) { fails :bad_note }
+  claim every saved: List<Saved>, tilde: Tilde {
+    if is_damaged(unwrapped(note), note_of(saved, tilde)) { fails :bad_note }
   }
 
   // The call is the one that any other way of entering the kept replies would give.

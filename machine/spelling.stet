@@ -2,48 +2,53 @@
 
 part of note
 
-internal spec fn note_of(replies: [Saved]) -> [u8] {
-  body_of(replies) + "@" + checksum_of(body_of(replies))
+internal spec fn note_of(replies: [Saved], tilde: Tilde) -> [u8] {
+  body_of(replies, tilde) + "@" + checksum_of(body_of(replies, tilde))
+}
+
+internal spec fn is_note_of(text: [u8], replies: [Saved]) -> Bool {
+  text == note_of(replies, :encoded) or text == note_of(replies, :bare)
 }
 
 spec fn checksum_of(body: [u8]) -> [u8] {
   codec.hex_of(big_endian_bytes(Int(crc.crc32_of(0, body)), 4)).bytes
 }
 
-spec fn body_of(replies: [Saved]) -> [u8] {
-  claim every byte in result { byte == '/' or is_in_field(byte) }
+spec fn body_of(replies: [Saved], tilde: Tilde) -> [u8] {
+  claim every byte in result { byte == '/' or is_in_field(byte, tilde) }
 
   last = replies.last() else return heading.bytes
-  body_of(replies[..replies.size - 1]) + "/" + field_of(last)
+  body_of(replies[..replies.size - 1], tilde) + "/" + field_of(last, tilde)
 }
 
-spec fn field_of(reply: Saved) -> [u8] {
-  claim every byte in result { is_in_field(byte) }
+spec fn field_of(reply: Saved, tilde: Tilde) -> [u8] {
+  claim every byte in result { is_in_field(byte, tilde) }
 
-  escaped(reply.prompt) + "=" + spelled(reply.answer)
+  escaped(reply.prompt, tilde) + "=" + spelled(reply.answer, tilde)
 }
 
-spec fn spelled(answer: Answer) -> [u8] {
-  claim every byte in result { is_in_field(byte) }
+spec fn spelled(answer: Answer, tilde: Tilde) -> [u8] {
+  claim every byte in result { is_in_field(byte, tilde) }
 
   match answer {
     :yes => "yes".bytes
     :no => "no".bytes
     :unsure => "unsure".bytes
-    :choice(option) => "choice:".bytes + escaped(option)
+    :choice(option) => "choice:".bytes + escaped(option, tilde)
     :number(number) => "number:".bytes + signed_decimal(number)
   }
 }
 
-spec fn escaped(words: [u8]) -> [u8] {
-  claim every byte in result { is_in_field(byte) and byte != '=' }
+spec fn escaped(words: [u8], tilde: Tilde) -> [u8] {
+  claim every byte in result { is_in_field(byte, tilde) and byte != '=' }
   claim result.percent_decoded(true) == some(words)
 
-  words.percent_encoded(unescaped, true)
+  words.percent_encoded(tilde.unescaped(), true)
 }
 
-// Printable ASCII, apart from the space and the two separators.
-spec fn is_in_field(byte: u8) -> Bool { '!' <= byte <= '~' and byte != '/' and byte != '@' }
+spec fn is_in_field(byte: u8, tilde: Tilde) -> Bool {
+  (is_safe_in_shell(byte) and byte != '/' and byte != '@') or (byte == '~' and tilde is :bare)
+}
 
 // A text without its spaces, tabs and line breaks.
 internal spec fn unwrapped(text: Str) -> [u8] {
@@ -75,36 +80,39 @@ internal spec fn is_damaged(text: [u8], whole: [u8]) -> Bool {
   }
 }
 
-// A note has no space or line break in it.
+// A new note has no whitespace in it, and nothing that a shell would interpret.
 internal proof fn note_is_plain(replies: [Saved]) {
-  claim every byte in note_of(replies) { '!' <= byte <= '~' }
+  claim every byte in note_of(replies, :encoded) { is_safe_in_shell(byte) }
 }
 
-proof fn note_splits(replies: [Saved]) {
-  spec fields = note_of(replies).cut('@').0.parts('/')
+proof fn note_splits(replies: [Saved], tilde: Tilde) {
+  spec fields = note_of(replies, tilde).cut('@').0.parts('/')
 
   claim fields.size == replies.size + 1
-    and every at, reply in replies { fields[at + 1] == field_of(reply) }
+    and every at, reply in replies { fields[at + 1] == field_of(reply, tilde) }
 
-  body_splits(replies)
+  body_splits(replies, tilde)
 }
 
-proof fn body_splits(replies: [Saved]) {
+proof fn body_splits(replies: [Saved], tilde: Tilde) {
   decreases replies.size
 
-  spec fields = body_of(replies).parts('/')
+  spec fields = body_of(replies, tilde).parts('/')
 
   claim fields.size == replies.size + 1
-    and every at, reply in replies { fields[at + 1] == field_of(reply) }
+    and every at, reply in replies { fields[at + 1] == field_of(reply, tilde) }
 
-  if replies.last() is some(last) { body_splits(replies[..replies.size - 1]) }
+  if replies.last() is some(last) { body_splits(replies[..replies.size - 1], tilde) }
 }
 
-// No note is a damaged copy of another.
-proof fn damage_shows(first: [Saved], second: [Saved]) {
-  claim not is_damaged(note_of(second), note_of(first))
+// No note is a damaged copy of another, whichever way each spells a tilde. These are their bodies.
+proof fn damage_shows(first: [u8], second: [u8]) {
+  require not first.has('@')
 
-  (whole, text) = (note_of(first), note_of(second))
+  spec whole = first + "@" + checksum_of(first)
+  spec text = second + "@" + checksum_of(second)
+
+  claim not is_damaged(text, whole)
 
   // A note's only `@` is nine bytes from its end, so a shorter one would have it too early.
   prove not (text.size < whole.size and text.is_prefix_of(whole))
@@ -112,7 +120,7 @@ proof fn damage_shows(first: [Saved], second: [Saved]) {
   prove every at, byte in text {
     if at < whole.size and text == whole.with_item_at(at, byte) { byte == whole[at] }
   } by {
-    change_shows(body_of(first), body_of(second), at, byte)
+    change_shows(first, second, at, byte)
   }
 }
 
