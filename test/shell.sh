@@ -2,7 +2,7 @@
 # Pastes notes after NOTE= with no quotes, and expects bash and dash to leave them as they are.
 set -euf
 
-notes=$(stet run test/shell/notes.stet)
+notes=$(stet run tests/shell_notes.stet)
 [ "$(echo "$notes" | wc -l)" -eq 256 ]
 for shell in bash dash; do
   for note in $notes; do
