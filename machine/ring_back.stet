@@ -28,10 +28,6 @@ pub DropReason is Shown {
 pub fn Consultation.note(self) -> Text {
   claim never panics
   claim result == note_of(saved_from(@book().cards, @replies), :encoded)
-  claim every byte in result { '!' <= byte <= '~' } by {
-    note_is_plain(saved_from(@book().cards, @replies))
-  }
-
   claim every byte in result { is_safe_in_shell(byte) } by {
     note_is_plain(saved_from(@book().cards, @replies))
   }

@@ -132,6 +132,7 @@ proof fn change_shows(first: [u8], second: [u8], at: Int, byte: u8) {
   claim byte == whole[at]
 
   if at < first.size {
+    // The change is in the body.
     prove second == first.with_item_at(at, byte)
     codec.hex_round_trip(big_endian_bytes(Int(crc.crc32_of(0, second)), 4))
 
