@@ -85,6 +85,9 @@ internal fn read_note(text: Str) -> List<Saved>? {
     }
   }
 
+  // Most notes come as they were written, and needn't be copied.
+  if text.bytes.all(byte => '!' <= byte <= '~') { return read_line(text) }
+
   // A note has no whitespace of its own, so any that it has gained can go.
   var line = ""
   for char in text.chars {
