@@ -92,11 +92,11 @@ fn main() {
 }
 ```
 
-**An all-clear only means that no rule fits,** and not that the plant is well. A plant whose problem has no
-rule gets it too, so don't word it as advice to do nothing.
-
 It's held back while `:unsure` leaves a rule open, even if nothing is left to ask, since the missing answer
 could overturn it. The follow-up then says what to check.
+
+**An all-clear only means that no rule fits,** and not that the plant is well. A plant whose problem has no
+rule gets it too, so don't word it as advice to do nothing.
 
 ### The demo
 demo/ takes a whole call at the terminal. To try it, run
@@ -190,8 +190,8 @@ machine/note.stet have the exact words.
   short, or has a single character changed to another that's visible ASCII.
 - `take_up` never panics, unless memory runs out.
 
-Of the demo, it's proved that a call only reaches its closing lines after `stop`, an empty line or the end of
-the input. That no failure or panic ends it sooner is only tested.
+Of the demo, it's proved that the questions only come to an end when the last thing read was `stop`, an empty
+line or the end of the input. Reading those, and that no failure or panic ends a call sooner, is only tested.
 
 These are proved for the methods that build a rulebook, unless they panic:
 - A condition from `is_yes`, `is_no`, `is_one_of`, `is_between`, `all`, `any` or `negated` is true of just
@@ -217,7 +217,9 @@ These are proved for the methods that build a rulebook, unless they panic:
   changed to a space, a control character or one that isn't ASCII.
 - That bash and dash leave a new note's characters alone (test/shell.sh).
 - That a note's format stays the same, so that the notes which are proved to be read are the ones in the log.
-- The rest of the demo, and speed.
+- The rest of the demo. Random ring-backs with `undo` and `change` are compared with a plain list of replies
+  (demo/main.tests).
+- Speed.
 
 The proofs could share a mistake with the code, so random rulebooks, replies and withdrawals are also
 run through a plain model (tests/model.tests). They have up to 40 questions, 70 options and 150 rules,
