@@ -134,9 +134,9 @@ from another rulebook is refused too, unless this one has just the same thing in
 That's told by a hash of what it says (64 bits, or 32 for a Rule), which catches mistakes but not a
 deliberate forgery.
 
-`take_up` ignores spaces, tabs and line breaks anywhere in a note, so an e-mail can wrap it. It fails with
-`:bad_note` if the note is cut short, has a character changed, or isn't a note. A note's checksum catches
-accidents too, and not forgery.
+`take_up` ignores spaces, tabs and line breaks anywhere in a note, so an e-mail can wrap it. That's all of
+Unicode's whitespace, such as the no-break space. It fails with `:bad_note` if the note is cut short, has a
+character changed, or isn't a note. A note's checksum catches accidents too, and not forgery.
 
 ## What's proved
 In three-valued logic, a rule *holds*, is *ruled out* or is still *open*. A question *blocks* an open rule
