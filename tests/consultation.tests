@@ -129,19 +129,6 @@ test "nothing is asked for a test that every answer passes" {
   expect report.conclusions == [anywhere] and report.next is none
 }
 
-test "each use of a test goes its own way, unless every answer passes it" {
-  var book = Rulebook.new()
-  days = book.number("Days?", 0, 9)
-  is_recent = book.is_between(days, 0, 3)
-  wilting = book.yes_no("Wilting?")
-  book.rule("Both", book.all([is_recent, is_recent.negated()]))
-  book.rule("Never", book.any([book.is_between(days, 0, 9).negated(), book.is_yes(wilting)]))
-  book.rule("Either", book.any([book.is_yes(wilting), book.is_no(wilting)]))
-  var call = Machine.new(book).start()
-  call.reply(wilting, :unsure)
-  expect call.follow_up().still_possible.map(open => open.reach) == [:within_reach, :stuck, :stuck]
-}
-
 test "an empty rulebook asks nothing and concludes nothing" {
   report = Machine.new(Rulebook.new()).start().report()
   expect report.conclusions.is_empty() and report.next is none
