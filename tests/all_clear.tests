@@ -1,37 +1,24 @@
-// The rulebook and the worked cases from the ticket "Give the all-clear when nothing is found".
+// The all-clear, which is a call's conclusion once every rule is ruled out.
 
 import helpline { Consultation, FollowUp, Machine, Question, Report, Rulebook }
-
-const leaves = garden().questions()[0]
-const soggy = garden().questions()[1]
-const sticky = garden().questions()[2]
-const insects = garden().questions()[3]
-
-const overwatered = garden().rules()[0]
-const aphids = garden().rules()[1]
+import ./sample {
+  aphids, call_after, insects, leaves, overwatered, sample_machine, sample_rulebook, soggy, sticky,
+  waterings, webs,
+}
 
 const all_well = Report { conclusions: [], next: none, all_clear: "All well" }
 const nothing_more = Report { conclusions: [], next: none, all_clear: none }
 
-fn rulebook(all_clear: Str? = "All well") -> Rulebook {
-  var book = Rulebook.new()
-  if all_clear is some(words) { book.all_clear(words) }
-  is_yellow = book.is_one_of(book.choice("Leaves?", ["green", "yellow", "brown"]), ["yellow"])
-  is_soggy = book.is_yes(book.yes_no("Soggy?"))
-  is_sticky = book.is_yes(book.yes_no("Sticky?"))
-  has_insects = book.is_yes(book.yes_no("Insects?"))
-  book.rule("Overwatered", book.all([is_yellow, is_soggy]))
-  book.rule("Aphids", book.all([is_sticky, has_insects]))
-  book
-}
-
-fn garden() -> Machine { Machine.new(rulebook()) }
-
 fn asks(question: Question) -> Report { Report { ..nothing_more, next: question } }
 
+// Returns a call in which Thirst and Mites are ruled out, which leaves Overwatered and Aphids.
+fn two_rules_left(machine: Machine = sample_machine("All well")) -> Consultation {
+  call_after([(waterings, :number(3)), (webs, :no)], machine)
+}
+
 // Takes a call that ends with the all-clear, and checks each report on the way.
-fn healthy_call(machine: Machine) -> Consultation {
-  var call = machine.start()
+fn healthy_call(machine: Machine = sample_machine("All well")) -> Consultation {
+  var call = two_rules_left(machine)
   expect call.report() == asks(leaves)
   expect call.reply(leaves, :choice("green")) == asks(sticky)
   expect call.reply(sticky, :no) == all_well
@@ -39,57 +26,59 @@ fn healthy_call(machine: Machine) -> Consultation {
 }
 
 test "the all-clear is announced when nothing is found, and isn't one of the rules" {
-  machine = garden()
+  machine = sample_machine("All well")
+  expect machine.start().report() == asks(waterings)
   expect healthy_call(machine).follow_up() == FollowUp { still_possible: [], to_check: [] }
-  expect machine.rules().map(rule => machine.conclusion(rule)) == ["Overwatered", "Aphids"]
+  expect machine.rules().map(rule => machine.conclusion(rule))
+    == ["Overwatered", "Thirst", "Aphids", "Mites"]
 }
 
 test "a withdrawal takes the all-clear back" {
-  var call = healthy_call(garden())
+  var call = healthy_call()
   expect call.withdraw(sticky) == asks(sticky)
   expect call.reply(sticky, :yes) == asks(insects)
   expect call.reply(insects, :yes) == Report { ..nothing_more, conclusions: [aphids] }
 }
 
 test "a withdrawal that reopens no rule still announces the all-clear" {
-  var call = healthy_call(garden())
+  var call = healthy_call()
   expect call.reply(insects, :no) == all_well
   expect call.withdraw(sticky) == all_well
 }
 
 test "a rule's conclusion is announced alone" {
-  var call = garden().start()
+  var call = two_rules_left()
   call.reply(leaves, :choice("yellow"))
   call.reply(soggy, :yes)
   expect call.reply(sticky, :no) == Report { ..nothing_more, conclusions: [overwatered] }
 }
 
 test "a call that's taken up gets today's all-clear, if there is one" {
-  note = healthy_call(garden()).note()
-  reworded = Machine.new(rulebook("Send a photograph")).take_up(note).call
+  note = healthy_call().note()
+  reworded = sample_machine("Send a photograph").take_up(note).call
   expect reworded.report() == Report { ..nothing_more, all_clear: "Send a photograph" }
 
-  plain = Machine.new(rulebook(none)).take_up(note).call
+  plain = sample_machine().take_up(note).call
   expect plain.report() == nothing_more and plain.note() == note
 }
 
 test "a rule that's new since the note has to be ruled out first" {
-  var book = rulebook()
-  webs = book.yes_no("Webs?")
-  book.rule("Mites", book.is_yes(webs))
-  var call = copy Machine.new(book).take_up(healthy_call(garden()).note()).call
-  expect call.report() == asks(webs)
-  expect call.reply(webs, :no) == all_well
+  var book = sample_rulebook("All well")
+  holes = book.yes_no("Holes?")
+  book.rule("Slugs", book.is_yes(holes))
+  var call = copy Machine.new(book).take_up(healthy_call().note()).call
+  expect call.report() == asks(holes)
+  expect call.reply(holes, :no) == all_well
 }
 
 test "a refusal leaves the all-clear as it was" {
-  var book = rulebook()
+  var book = sample_rulebook("All well")
   always = book.all([])
   expect book.all_clear(each("All well", "Send a photograph")) fails :second_all_clear
   expect book.rule("All well", always) fails :duplicate("All well")
   _ = healthy_call(Machine.new(book))
 
-  var plain = rulebook(none)
+  var plain = sample_rulebook()
   expect plain.all_clear("Aphids") fails :duplicate("Aphids")
   expect plain.all_clear("aphids") succeeds
 }
@@ -105,11 +94,11 @@ test "the all-clear is announced at the start if there are no rules, but not if 
 
 // Announcing it here would break rule 1 in NOTES.md.
 test "the all-clear is held back while a late answer could overturn it" {
-  var call = garden().start()
+  var call = two_rules_left()
   call.reply(leaves, :choice("green"))
   call.reply(sticky, :unsure)
   expect call.reply(insects, :yes) == nothing_more
-  expect garden().take_up(call.note()).call.report() == nothing_more
+  expect sample_machine("All well").take_up(call.note()).call.report() == nothing_more
 
   var other = copy call
   expect call.reply(sticky, :yes) == Report { ..nothing_more, conclusions: [aphids] }
@@ -117,7 +106,7 @@ test "the all-clear is held back while a late answer could overturn it" {
 }
 
 test "an unsure reply that blocks no rule doesn't hold the all-clear back" {
-  var call = garden().start()
+  var call = two_rules_left()
   call.reply(leaves, :choice("green"))
   call.reply(sticky, :unsure)
   expect call.reply(insects, :no) == all_well

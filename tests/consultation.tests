@@ -1,31 +1,16 @@
+// Replies, conclusions, the next question and withdrawals.
+
 import helpline { Answer, Machine, Rulebook }
 import tasks
-
-const sticky = garden().questions()[0]
-const color = garden().questions()[1]
-const waterings = garden().questions()[2]
-const soggy = garden().questions()[3]
-
-const aphids = garden().rules()[0]
-const rot = garden().rules()[1]
-const thirst = garden().rules()[2]
-
-fn garden() -> Machine {
-  var book = Rulebook.new()
-  is_sticky = book.is_yes(book.yes_no("Sticky?"))
-  is_yellow = book.is_one_of(book.choice("Color?", ["green", "yellow", "brown"]), ["yellow"])
-  is_often = book.is_between(book.number("Waterings?", 0, 14), 4, 14)
-  is_soggy = book.is_yes(book.yes_no("Soggy?"))
-  book.rule("Aphids", book.all([is_sticky, is_yellow]))
-  book.rule("Rot", book.any([book.all([is_yellow, is_often]), is_soggy]))
-  book.rule("Thirst", book.any([is_often, is_soggy]).negated())
-  Machine.new(book)
+import ./sample {
+  aphids, call_after, insects, leaves, mites, overwatered, sample_machine, soggy, sticky, thirst,
+  waterings, webs,
 }
 
-// Returns a machine whose last question and rule are past the end of the garden's.
+// Returns a machine whose last question and rule are past the end of the sample's.
 fn orchard() -> Machine {
   var book = Rulebook.new()
-  for tree in 0..5 {
+  for tree in 0..7 {
     book.rule("Prune {tree}", book.is_yes(book.yes_no("Is {tree} crowded?")))
   }
 
@@ -33,32 +18,31 @@ fn orchard() -> Machine {
 }
 
 test "a rule is concluded as soon as it holds" {
-  machine = garden()
+  machine = sample_machine()
   var call = machine.start()
-  expect call.reply(color, :choice("yellow")).conclusions.is_empty()
-  expect call.reply(waterings, :number(4)).conclusions == [rot]
-  expect call.truth(aphids) == :unknown and call.truth(thirst) == :ruled_out
-  expect call.reply(sticky, :yes).conclusions == [aphids, rot]
-  expect machine.conclusion(rot) == "Rot" and machine.card(soggy).prompt == "Soggy?"
+  expect call.reply(sticky, :yes).conclusions.is_empty()
+  expect call.reply(insects, :yes).conclusions == [aphids]
+  expect call.reply(waterings, :number(6)).conclusions == [aphids]
+  expect call.truth(overwatered) == :unknown and call.truth(thirst) == :ruled_out
+  expect call.reply(leaves, :choice("yellow")).conclusions == [overwatered, aphids]
+  expect machine.conclusion(thirst) == "Thirst" and machine.card(soggy).prompt == "Soggy?"
 }
 
 test "a question in a settled part of an open rule doesn't block it" {
-  var call = garden().start()
-  expect call.blockers(rot) == [color, waterings, soggy]
-  call.reply(color, :choice("green"))
-  expect call.blockers(rot) == [soggy] and call.blockers(aphids).is_empty()
+  var call = sample_machine().start()
+  expect call.blockers(overwatered) == [leaves, waterings, soggy]
+  call.reply(soggy, :yes)
+  expect call.blockers(overwatered) == [leaves] and call.blockers(thirst).is_empty()
 }
 
 test "an answer that the caller is unsure of still blocks its rules" {
-  var call = garden().start()
-  call.reply(color, :choice("yellow"))
+  var call = call_after([(insects, :yes)])
   expect call.reply(sticky, :unsure).conclusions.is_empty()
   expect call.blockers(aphids) == [sticky] and call.reply_to(sticky) == Answer.unsure
 }
 
 test "a late answer replaces unsure, and withdrawing it leaves no reply" {
-  var call = garden().start()
-  call.reply(color, :choice("yellow"))
+  var call = call_after([(insects, :yes)])
   var never_unsure = copy call
   call.reply(sticky, :unsure)
   expect call.reply(sticky, :yes) == never_unsure.reply(sticky, :yes) and call == never_unsure
@@ -68,31 +52,29 @@ test "a late answer replaces unsure, and withdrawing it leaves no reply" {
 }
 
 test "only an answer that fits can replace unsure" {
-  var call = garden().start()
-  call.reply(waterings, :unsure)
+  var call = call_after([(waterings, :unsure)])
   before = copy call
   expect call.reply(waterings, :unsure) fails :already_replied
   expect call.reply(waterings, :yes) fails :wrong_kind
-  expect call.reply(waterings, :number(15)) fails :out_of_range(0, 14)
+  expect call.reply(waterings, :number(22)) fails :out_of_range(0, 21)
   expect call == before
 }
 
 test "a refused reply changes nothing" {
-  var call = garden().start()
-  call.reply(sticky, :yes)
+  var call = call_after([(sticky, :yes)])
   before = copy call
   expect call.reply(sticky, each(Answer.yes, :no, :unsure)) fails :already_replied
-  expect call.reply(color, :yes) fails :wrong_kind
-  expect call.reply(color, :choice("blue")) fails :unknown_option("blue")
-  expect call.reply(waterings, :number(15)) fails :out_of_range(0, 14)
-  expect call.reply(orchard().questions()[each(0, 4)], :yes) fails :unknown_question
+  expect call.reply(leaves, :yes) fails :wrong_kind
+  expect call.reply(leaves, :choice("blue")) fails :unknown_option("blue")
+  expect call.reply(waterings, :number(22)) fails :out_of_range(0, 21)
+  expect call.reply(orchard().questions()[each(0, 6)], :yes) fails :unknown_question
   expect call == before
 }
 
 test "another rulebook's rules and questions are refused" {
-  machine = garden()
-  rule = orchard().rules()[each(0, 3)]
-  question = orchard().questions()[each(0, 4)]
+  machine = sample_machine()
+  rule = orchard().rules()[each(0, 4)]
+  question = orchard().questions()[each(0, 6)]
   expect machine.conclusion(rule) fails :unknown_rule
   expect machine.start().truth(rule) fails :unknown_rule
   expect machine.start().blockers(rule) fails :unknown_rule
@@ -101,22 +83,23 @@ test "another rulebook's rules and questions are refused" {
 }
 
 test "the next question blocks the most open rules, and a tie goes to the first" {
-  var call = garden().start()
-  expect call.report().next == color
-  expect call.reply(color, :choice("brown")).next == soggy
-  expect call.reply(soggy, :no).next == waterings
-  report = call.reply(waterings, :number(0))
-  expect report.next is none and report.conclusions == [thirst]
+  var call = sample_machine().start()
+  expect call.report().next == waterings
+  expect call.reply(waterings, :number(0)).next == soggy
+  expect call.reply(soggy, :no).next == insects
+  expect call.reply(insects, :no).next == webs
+  report = call.reply(webs, :yes)
+  expect report.next is none and report.conclusions == [thirst, mites]
 }
 
 test "a question that the caller is unsure of isn't asked again" {
-  var call = garden().start()
-  for question in [color, waterings, soggy, sticky] {
+  var call = sample_machine().start()
+  for question in [waterings, soggy, insects, leaves, sticky, webs] {
     expect call.report().next == question
     call.reply(question, :unsure)
   }
 
-  expect call.report().next is none and call.truth(rot) == :unknown
+  expect call.report().next is none and call.truth(overwatered) == :unknown
 }
 
 test "nothing is asked for a test that every answer passes" {
@@ -135,21 +118,16 @@ test "an empty rulebook asks nothing and concludes nothing" {
 }
 
 test "withdrawing an answer reopens what it settled, and keeps the later answers" {
-  var call = garden().start()
-  call.reply(soggy, :yes)
-  call.reply(color, :choice("green"))
-  expect call.report().conclusions == [rot]
+  var call = call_after([(soggy, :yes), (waterings, :number(0)), (leaves, :choice("yellow"))])
+  expect call.report().conclusions == [overwatered]
   report = call.withdraw(soggy)
   expect report.conclusions.is_empty() and report.next == soggy
-  expect call.blockers(rot) == [soggy] and call.reply_to(color) == Answer.choice("green")
+  expect call.blockers(overwatered) == [soggy] and call.reply_to(leaves) == Answer.choice("yellow")
 }
 
 test "an answer that wasn't needed at first counts once another is withdrawn" {
-  var call = garden().start()
-  call.reply(soggy, :yes)
-  call.reply(color, :choice("yellow"))
-  call.reply(waterings, :number(9))
-  expect call.withdraw(soggy).conclusions == [rot]
+  var call = call_after([(soggy, :yes), (leaves, :choice("yellow")), (waterings, :number(9))])
+  expect call.withdraw(soggy).conclusions == [overwatered]
 }
 
 test "a large answer is still the same answer after another is withdrawn" {
@@ -167,32 +145,32 @@ test "a large answer is still the same answer after another is withdrawn" {
 }
 
 test "a refused withdrawal changes nothing" {
-  var call = garden().start()
-  call.reply(color, :choice("yellow"))
+  var call = call_after([(leaves, :choice("yellow"))])
   before = copy call
   expect call.withdraw(sticky) fails :no_reply
-  expect call.withdraw(orchard().questions()[each(0, 4)]) fails :unknown_question
+  expect call.withdraw(orchard().questions()[each(0, 6)]) fails :unknown_question
   expect call == before
 }
 
 test "consultations that share a machine don't affect each other" {
-  machine = garden()
+  machine = sample_machine()
   var first = machine.start(), second = machine.start()
+  first.reply(leaves, :choice("yellow"))
   first.reply(soggy, :yes)
-  expect second == garden().start() and machine.start() == second
-  expect second.reply(soggy, :no).conclusions.is_empty() and first.report().conclusions == [rot]
+  expect second == sample_machine().start() and machine.start() == second
+  expect second.reply(soggy, :no).conclusions.is_empty()
+  expect first.report().conclusions == [overwatered]
 }
 
 test "several volunteers can use one machine at the same time" {
-  machine = garden()
+  machine = sample_machine()
   simulate(only: [], () => {
     found = tasks.map([Answer.yes, :no, :unsure], answer => {
-      var call = machine.start()
-      call.reply(waterings, :number(0))
+      var call = call_after([(leaves, :choice("yellow")), (waterings, :number(0))], machine)
       _ = tasks.sleep(1s)
       call.reply(soggy, answer).conclusions
     })
 
-    expect found[0] == [rot] and found[1] == [thirst] and found[2].is_empty()
+    expect found[0] == [overwatered] and found[1] == [thirst] and found[2].is_empty()
   })
 }
