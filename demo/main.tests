@@ -506,36 +506,10 @@ test "a refused note ends the demo with a message and a failing status" {
   }
 }
 
-fn lines_of_width(note: Str, width: Int) -> List<Text> {
-  note.bytes.chunks(width).map(line => line.utf8_lossy())
-}
-
-test "a note that's wrapped at any width gives the same call" {
-  machine = Machine.new(garden.rulebook())
+test "the demo takes a wrapped note as its one argument" {
   note = note_after(unsure_of_sticky)
   expect note.size == 226
 
-  (indent, ending) = (each("", "  ", "\t"), each("\n", "\r\n"))
-  for width in 1..note.size {
-    wrapped = lines_of_width(note, width).map(line => "{indent}{line}").join(ending)
-    taken = machine.take_up(wrapped)
-    expect taken == machine.take_up(note) and taken.call.note() == note
-  }
-}
-
-test "the demo takes a wrapped note as its one argument" {
-  note = note_after(unsure_of_sticky)
-  expect transcript("", [lines_of_width(note, 80).join("\n")]) == transcript("", [note])
-}
-
-test "a wrapped note that's damaged too is refused" {
-  machine = Machine.new(garden.rulebook())
-  note = note_after(unsure_of_sticky)
-  [first, second, third] = lines_of_width(note, 80) else panic("the note takes three lines")
-  expect machine.take_up("{first}\n{third}") fails :bad_note
-  expect machine.take_up("{second}\n{first}\n{third}") fails :bad_note
-  expect machine.take_up("> {first}\n> {second}\n> {third}") fails :bad_note
-  for at in 0..note.size {
-    expect machine.take_up("{note[..at]} {note[at + 1..]}") fails :bad_note
-  }
+  wrapped = "{note[..80]}\n{note[80..160]}\n{note[160..]}"
+  expect transcript("", [wrapped]) == transcript("", [note])
 }

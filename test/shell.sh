@@ -1,5 +1,6 @@
 #!/bin/sh
 # Pastes notes after NOTE= with no quotes, and expects bash and dash to leave them as they are.
+# Its helper is in tests/, since stet would take a program in this folder for another script.
 set -euf
 
 notes=$(stet run tests/shell_notes.stet)

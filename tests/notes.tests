@@ -1,6 +1,6 @@
 // Writing a call's note, and taking it up again.
 
-import helpline { Answer, Check, Consultation, Dropped, Machine, Question, Rulebook }
+import helpline { Answer, Check, Consultation, Dropped, Machine, Question, Rulebook, TakenUp }
 import ./sample {
   call_after, insects, leaves, overwatered, sample_machine, soggy, sticky, waterings, webs,
 }
@@ -15,9 +15,99 @@ const first_replies: List<(Question, Answer)> = [
 
 fn first_note() -> Text { call_after(first_replies).note() }
 
+fn replies_of(call: Consultation, machine: Machine) -> List<Answer?> {
+  machine.questions().map(question => call.reply_to(question))
+}
+
+// Notes stay in the helpline's log, so their spelling mustn't change. The checksums are zlib's.
+const odd_note = "helpline1/Is+it+50%25+dry%3F%0A=yes/a%2Fb%3Dc%40d%2Be=no/=unsure/Caf%C3%A9=choice:a%3Ab+c/Cold=number:-5@56b4b793"
+
+// Its prompts and its option have the characters that mean something in a note.
+fn odd_machine() -> Machine {
+  var book = Rulebook.new()
+  for prompt in ["Is it 50% dry?\n", "a/b=c@d+e", ""] { _ = book.yes_no(prompt) }
+  _ = book.choice("Café", ["a:b c"])
+  _ = book.number("Cold", -5, 5)
+  Machine.new(book)
+}
+
+fn odd_call() -> Consultation {
+  machine = odd_machine()
+  answers: List<Answer> = [:yes, :no, :unsure, :choice("a:b c"), :number(-5)]
+  call_after(machine.questions().map(question => (question, answers[question.number])), machine)
+}
+
+// A new note has `%7E` for `~`, but the log has older ones like this.
+const bare_tilde_note = "helpline1/Trend%3F=choice:~/Sticky%3F=yes@12c6b726"
+
+fn trend_machine(options: [Str] = ["up", "down", "~", "~root"]) -> Machine {
+  var book = Rulebook.new()
+  _ = book.choice("Trend?", options)
+  _ = book.yes_no("Sticky?")
+  Machine.new(book)
+}
+
+fn trend_call(option: Str) -> Consultation {
+  machine = trend_machine()
+  [trend, is_sticky] = machine.questions() else panic("it has two questions")
+  call_after([(trend, :choice(option)), (is_sticky, :yes)], machine)
+}
+
+// Each note that's wrapped or damaged below, with the machine that it's for and the call it gives.
+data Logged { note: Text, machine: Machine, call: Consultation }
+
+fn logged_notes() -> List<Logged> {
+  [
+    Logged { note: first_note(), machine: sample_machine(), call: call_after(first_replies) },
+    Logged { note: odd_note, machine: odd_machine(), call: odd_call() },
+    Logged { note: bare_tilde_note, machine: trend_machine(), call: trend_call("~") },
+  ]
+}
+
+fn Logged.expect_taken_up(self, text: Str) {
+  taken = @machine.take_up(text)
+  expect taken == TakenUp { call: @call, dropped: [] } and taken.call.note() == @call.note()
+}
+
+fn Logged.expect_refused(self, text: Str) { expect @machine.take_up(text) fails :bad_note }
+
+fn lines_of_width(note: Str, width: Int) -> List<Text> {
+  note.bytes.chunks(width).map(line => line.utf8_lossy())
+}
+
+// Writing a note
+
+test "the format, worked by hand" {
+  expect sample_machine().start().note() == "helpline1@cf7ce9aa"
+  expect odd_call().note() == odd_note
+}
+
 test "the order of the replies makes no difference to the note" {
   expect call_after(first_replies.reversed()).note() == first_note()
 }
+
+test "odd words and the lowest number come through a note of one line" {
+  var book = Rulebook.new()
+  odd = book.choice("One\n\"two\" \\ é ", ["a", ""])
+  seeds = book.number("Seeds?", Int.min_value(), 0)
+  machine = Machine.new(book)
+  var call = machine.start()
+  call.reply(odd, :choice(""))
+  call.reply(seeds, :number(Int.min_value()))
+  expect call.note().lines().size == 1
+
+  taken = machine.take_up(call.note())
+  expect taken.call == call and taken.dropped.is_empty()
+  expect replies_of(taken.call, machine) == [some(:choice("")), some(:number(Int.min_value()))]
+}
+
+test "a new note has no tilde, and is taken up with both replies" {
+  call = trend_call(each("~", "~root"))
+  expect not call.note().has('~')
+  expect trend_machine().take_up(call.note()) == TakenUp { call, dropped: [] }
+}
+
+// Taking one up
 
 test "a note is taken up on a machine that's built afresh" {
   taken = sample_machine().take_up(" {first_note()}\n")
@@ -31,10 +121,6 @@ test "a note is taken up on a machine that's built afresh" {
 test "the note of a call with no replies gives a call at its start" {
   taken = sample_machine().take_up(sample_machine().start().note())
   expect taken.call == sample_machine().start() and taken.dropped.is_empty()
-}
-
-fn replies_of(call: Consultation, machine: Machine) -> List<Answer?> {
-  machine.questions().map(question => call.reply_to(question))
 }
 
 test "a reply follows its prompt and its option's words into a revised rulebook" {
@@ -77,30 +163,53 @@ test "a reply never becomes an answer that only looks like it" {
   ]
 }
 
-test "a note that's cut short or changed is refused, and so is other text" {
-  machine = sample_machine()
-  note = first_note()
-  expect machine.take_up("hello") fails :bad_note
+// Notes that are wrapped or damaged
+
+test "a note is taken up, whatever spaces and line breaks are around it or inside it" {
+  logged = each(logged_notes())
+  space = each("", " ", "\r\n", "\r\n  ", "\t \n", "\u{a0}", "\u{2028}")
+  for at in 0..=logged.note.size {
+    logged.expect_taken_up("{logged.note[..at]}{space}{logged.note[at..]}")
+  }
+}
+
+test "a note that's wrapped at any width gives the same call" {
+  logged = each(logged_notes())
+  (indent, ending) = (each("", "  ", "\t"), each("\n", "\r\n"))
+  for width in 1..logged.note.size {
+    lines = lines_of_width(logged.note, width).map(line => "{indent}{line}")
+    logged.expect_taken_up(lines.join(ending))
+  }
+}
+
+test "a note that's cut short, or has a character changed, added or lost, is refused" {
+  logged = each(logged_notes())
+  note = logged.note
   for at in 0..note.size {
-    expect machine.take_up(note[..at]) fails :bad_note
-    for char in "09afAF%+/=:@ \né".chars {
-      changed = "{note[..at]}{char}{note[at + 1..]}"
-      if changed != note { expect machine.take_up(changed) fails :bad_note }
+    (before, after) = (note[..at], note[at + 1..])
+    logged.expect_refused(before)
+    logged.expect_refused(before + after)
+    for code in 0..256 {
+      char = Char(u8(code))
+      if code != note[at] { logged.expect_refused("{before}{char}{after}") }
+
+      longer = "{before}{char}{note[at..]}"
+      is_whitespace = code is 9..=13 | 32 | 0x85 | 0xa0
+      if is_whitespace { logged.expect_taken_up(longer) } else { logged.expect_refused(longer) }
     }
   }
 }
 
-test "odd words and the lowest number come through a note of one line" {
-  var book = Rulebook.new()
-  odd = book.choice("One\n\"two\" \\ é ", ["a", ""])
-  seeds = book.number("Seeds?", Int.min_value(), 0)
-  machine = Machine.new(book)
-  var call = machine.start()
-  call.reply(odd, :choice(""))
-  call.reply(seeds, :number(Int.min_value()))
-  expect call.note().lines().size == 1
+test "a wrapped note is refused if a line is lost, or its lines are swapped or quoted" {
+  logged = each(logged_notes())
+  [first, second, third] = lines_of_width(logged.note, logged.note.size.ceil_div(3))
+    else panic("the note takes three lines")
 
-  taken = machine.take_up(call.note())
-  expect taken.call == call and taken.dropped.is_empty()
-  expect replies_of(taken.call, machine) == [some(:choice("")), some(:number(Int.min_value()))]
+  logged.expect_refused("{first}\n{third}")
+  logged.expect_refused("{second}\n{first}\n{third}")
+  logged.expect_refused("> {first}\n> {second}\n> {third}")
+}
+
+test "a text that isn't a note is refused" {
+  expect sample_machine().take_up("hello") fails :bad_note
 }

@@ -1,4 +1,7 @@
 // Prints notes for test/shell.sh to paste. Their option begins with each ASCII character in turn.
+//
+// This isn't beside that script because `stet test --scripts` runs every program in test/ as a
+// script of its own, and this one checks nothing.
 
 import helpline { Machine, Rulebook }
 
