@@ -107,6 +107,19 @@ test "a new note has no tilde, and is taken up with both replies" {
   expect trend_machine().take_up(call.note()) == TakenUp { call, dropped: [] }
 }
 
+test "the options ~ and %7E have different notes, and each is taken up as itself" {
+  (option, note) = each(
+    ("~", "helpline1/Trend%3F=choice:%7E@54b4c93c"),
+    ("%7E", "helpline1/Trend%3F=choice:%257E@250cc8e9"),
+  )
+
+  var book = Rulebook.new()
+  trend = book.choice("Trend?", ["~", "%7E"])
+  machine = Machine.new(book)
+  expect call_after([(trend, :choice(option))], machine).note() == note
+  expect machine.take_up(note).call.reply_to(trend) == Answer.choice(option)
+}
+
 // Taking one up
 
 test "a note is taken up on a machine that's built afresh" {
@@ -163,6 +176,15 @@ test "a reply never becomes an answer that only looks like it" {
   ]
 }
 
+test "a bare tilde is dropped once it's no longer an option, with or without a wide space" {
+  at = each(0..=bare_tilde_note.size)
+  note = "{bare_tilde_note[..at]}{each("", "\u{3000}")}{bare_tilde_note[at..]}"
+  taken = trend_machine(["up", "down"]).take_up(note)
+  expect taken.dropped
+    == [Dropped { prompt: "Trend?", answer: :choice("~"), reason: :no_longer_allowed }]
+  expect taken.call.note() == "helpline1/Sticky%3F=yes@43257804"
+}
+
 // Notes that are wrapped or damaged
 
 test "a note is taken up, whatever spaces and line breaks are around it or inside it" {
@@ -208,6 +230,12 @@ test "a wrapped note is refused if a line is lost, or its lines are swapped or q
   logged.expect_refused("{first}\n{third}")
   logged.expect_refused("{second}\n{first}\n{third}")
   logged.expect_refused("> {first}\n> {second}\n> {third}")
+}
+
+test "a zero-width space or a soft hyphen isn't whitespace, so a note with one is refused" {
+  at = each(0..=bare_tilde_note.size)
+  note = "{bare_tilde_note[..at]}{each("\u{200b}", "\u{ad}")}{bare_tilde_note[at..]}"
+  expect trend_machine(["up", "down"]).take_up(note) fails :bad_note
 }
 
 test "a text that isn't a note is refused" {
