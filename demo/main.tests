@@ -1,6 +1,7 @@
 import helpline { Rulebook }
 import random
 import system { FakeEnv, FakeLog, FakeStdin, FakeStdout }
+import ./model { Model, line_for, lines_for, random_call, word_for }
 
 data Run { code: u8, lines: List<Text>, logged: List<Text> }
 
@@ -73,34 +74,6 @@ fn closing_lines(lines: [Text]) -> [Text] {
 test "a spotted, wilting plant in soggy soil isn't told to carry on" {
   expect closing_lines(transcript("spotted\nindoors\n1\n3\nyes\nyes\nno\nno\nno\nstop\n"))
     == ["After 9 replies:", "  No known problem fits. If the plant looks ill, ask an adviser."]
-}
-
-fn random_answer(edit rng: random.Rng, kind: Kind) -> Answer {
-  match kind {
-    :yes_no => if rng.below(2) == 0 { :yes } else { :no }
-    :choice(options) => :choice(options[rng.below(options.size)])
-    :number(range) => :number(range.low + rng.below(range.high - range.low + 1))
-  }
-}
-
-// Answers each question that the machine suggests, until none is left.
-fn random_call(edit rng: random.Rng, machine: Machine) -> List<(Question, Answer)> {
-  var call = machine.start(), replies = List<(Question, Answer)>()
-  while call.report().next is some(question) {
-    answer = random_answer(edit rng, machine.card(question).kind)
-    call.reply(question, answer)
-    replies.push((question, answer))
-  }
-
-  replies
-}
-
-fn line_for(answer: Answer) -> Text {
-  if answer is :unsure { "?\n" } else { "{describe(answer)}\n" }
-}
-
-fn lines_for(replies: [(Question, Answer)]) -> Text {
-  replies.map(((_, answer)) => line_for(answer)).join("")
 }
 
 test "a plant that looks ill always gets a remedy, or is sent to an adviser" (seed: u32) {
@@ -373,61 +346,6 @@ test "a check that's been changed waits its turn like any other question" {
     == [sticky, sticky, leaves, "After 3 replies:"]
 }
 
-// What the volunteer has been shown and has typed, worked out without the demo's code.
-data Model {
-  replies: List<Answer?>,
-  listed: List<Question>,
-  // What `undo` can go back to, with the reply that it leaves there.
-  history: List<(Question, Answer?)> = [],
-}
-
-fn Model.random(edit rng: random.Rng, machine: Machine) -> Model {
-  replies = machine.questions().map(question => match rng.below(5) {
-    0 => none
-    1 => some(Answer.unsure)
-    else => some(random_answer(edit rng, machine.card(question).kind))
-  })
-
-  Model { replies, listed: machine.questions().filter(each => replies[each.number] is not none) }
-}
-
-fn Model.note(self, machine: Machine) -> Text {
-  var call = machine.start()
-  for number, reply in @replies {
-    if reply is some(answer) { call.reply(machine.questions()[number], answer) }
-  }
-
-  call.note()
-}
-
-// Takes a random step at the prompt for `asked`, and returns the line to type for it.
-fn Model.step(edit self, edit rng: random.Rng, machine: Machine, asked: Question?) -> Text {
-  match rng.below(7) {
-    0 => {
-      if @history.pop() is some((question, left)) { @replies[question.number] = left }
-      "undo\n"
-    }
-    1 | 2 => {
-      number = rng.below(@listed.size + 2)
-      if @listed.get(number - 1) is some(question) {
-        @replies[question.number] = none
-        @history.retain(((earlier, _)) => earlier != question)
-      }
-
-      "change {number}\n"
-    }
-    else => {
-      question = asked else return "maybe\n"
-      kind = machine.card(question).kind
-      answer = if rng.below(4) == 0 { Answer.unsure } else { random_answer(edit rng, kind) }
-      is_repeated = @replies[question.number] == answer
-      @history.push((question, if is_repeated { some(answer) } else { none }))
-      @replies[question.number] = answer
-      line_for(answer)
-    }
-  }
-}
-
 test "a ring-back shows every reply that it starts from" (seed: u32) {
   var rng = random.new(seed)
   machine = Machine.new(garden.rulebook())
@@ -435,7 +353,7 @@ test "a ring-back shows every reply that it starts from" (seed: u32) {
   lines = transcript("", [model.note(machine)])
   for at, question in model.listed {
     answer = model.replies[question.number] else panic("a listed question has a reply")
-    expect lines[3 + at] == "  {at + 1}. {machine.card(question).prompt} ({describe(answer)})"
+    expect lines[3 + at] == "  {at + 1}. {machine.card(question).prompt} ({word_for(answer)})"
   }
 }
 
