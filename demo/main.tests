@@ -2,8 +2,9 @@
 
 import random
 import ./lines {
-  all_clear, aphids, first_four, four_healthy_answers, insects, leaves, mildew, no_such_line,
-  nothing_found, place, sticky, unsure_of_sticky, waiting, warning,
+  all_clear, aphids, first_four, four_healthy_answers, insects, leaves, mildew, mites, no_such_line,
+  nothing_found, place, root_rot, smell, sticky, sun, three_problems, too_much_water,
+  unsure_of_sticky, waiting, warning, waterings, webs, wilting, wrong_kind,
 }
 import ./model { line_for, lines_for, random_call }
 import ./transcript { Closing, new_call, note_after }
@@ -25,6 +26,52 @@ test "aphids are found in six of the fourteen questions" {
   call = new_call("green\nindoors\n3\n6\ny\ny\n")
   expect call.dialogue == first_four + [sticky, insects, "  Found: {aphids}", waiting]
   expect call.closing == aphids_closing
+}
+
+test "an answer can be spelled loosely, and one that doesn't fit is explained" {
+  call = new_call("yes\n3\n  GREEN \nIndoors\n22\n3.5\n+3\n008\nN\nstop\n")
+  expect call.dialogue == [
+    leaves,
+    "  Sorry, \"yes\" isn't one of that question's options.",
+    leaves,
+    "  Sorry, \"3\" isn't one of that question's options.",
+    leaves,
+    place,
+    waterings,
+    "  Sorry, the answer has to be from 0 to 21.",
+    waterings,
+    wrong_kind,
+    waterings,
+    sun,
+    sticky,
+    "  Found: {all_clear}",
+    waiting,
+  ]
+
+  expect call.closing == all_clear_closing
+}
+
+test "conclusions are announced as they're found, and listed at the end in the rules' order" {
+  call = new_call(three_problems)
+  expect call.dialogue == [
+    leaves,
+    place,
+    waterings,
+    "  Found: {too_much_water}",
+    sun,
+    wilting,
+    sticky,
+    webs,
+    "  Found: {mites}",
+    insects,
+    smell,
+    "  Found: {root_rot}",
+    waiting,
+  ]
+
+  expect call.closing.heading == "After 9 replies:"
+  expect call.closing.conclusions == ["  {too_much_water}", "  {root_rot}", "  {mites}"]
+  expect call.closing.lists == aphids_stuck and call.closing.note is not none
 }
 
 test "a call that rules everything out ends with the all-clear alone" {

@@ -4,8 +4,9 @@ import helpline { Answer, Machine, Question, Rulebook }
 import random
 import ./garden
 import ./lines {
-  all_clear, aphids, insects, leaves, mildew, no_such_line, nothing_found, nothing_to_undo, soggy,
-  sticky, too_much_water, unsure_of_sticky, waiting, warning, webs, wilting, wrong_kind,
+  all_clear, aphids, holes, insects, leaves, mildew, mites, no_such_line, nothing_found,
+  nothing_to_undo, place, root_rot, soggy, sticky, sun, thirst, three_problems, too_much_water,
+  unsure_of_sticky, waiting, warning, waterings, webs, wilting, wrong_kind,
 }
 import ./model { Model, word_for }
 import ./transcript { Closing, Run, note_after, ring_back, run, split_before }
@@ -121,6 +122,19 @@ test "a caller who rings back is first asked what they went to check" {
   expect call.closing == Closing { heading: "After 6 replies:", conclusions: ["  {aphids}"] }
 }
 
+test "the checks keep the order that they had at the start, but the closing list doesn't" {
+  call = ring_back(note_after("?\n?\n?\n?\n?\nstop\n"), "brown\n?\n?\n?\n?\nstop\n")
+  expect call.dialogue == [leaves, place, waterings, soggy, sun, holes]
+
+  (_, to_check) = split_before(call.closing.lists, "To check:")
+  expect to_check.filter(line => line.ends_with("?")) == [
+    "  Where does it grow?",
+    "  How many hours of sun does it get a day?",
+    "  How many times a week is it watered?",
+    "  Is the soil soggy?",
+  ]
+}
+
 test "a check that's left unsure isn't asked again" {
   call = ring_back(one_check(), "maybe\n?\nstop\n")
   expect call.dialogue == [sticky, wrong_kind, sticky, warning, insects]
@@ -195,6 +209,37 @@ test "a change takes the all-clear back, and undo passes over it" {
   ]
 
   expect call.closing == Closing { heading: "After 5 replies:", conclusions: ["  {mildew}"] }
+}
+
+test "a change takes conclusions back, and a new answer finds them again, in the rules' order" {
+  call = ring_back(note_after(three_problems), "change 1\nyes\nyellow\nstop\n")
+  expect call.dialogue == [
+    sticky,
+    "  Taken back: {too_much_water}",
+    "  Taken back: {root_rot}",
+    "  Taken back: {mites}",
+    sticky,
+    "  Found: {aphids}",
+    leaves,
+    "  Found: {too_much_water}",
+    "  Found: {root_rot}",
+    "  Found: {mites}",
+    waiting,
+  ]
+
+  expect call.closing == Closing {
+    heading: "After 9 replies:",
+    conclusions: ["  {too_much_water}", "  {root_rot}", "  {aphids}", "  {mites}"],
+  }
+}
+
+test "an unsure reply that only blocks a rule after a change isn't asked, but is listed" {
+  note = note_after("green\nindoors\n1\n8\n?\nyes\n?\nstop\n")
+  call = ring_back(note, "change 6\nno\nno\nstop\n")
+  expect call.dialogue == [sticky, sticky, warning, soggy, waiting]
+  expect call.closing.heading == "After 7 replies:" and call.closing.conclusions == [nothing_found]
+  expect call.closing.lists
+    == ["Still possible:", "  {thirst} (stuck)", "To check:", "  Is it wilting?", "    {thirst}"]
 }
 
 test "a check that's been changed waits its turn like any other question" {
