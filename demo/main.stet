@@ -1,9 +1,11 @@
 // Takes one helpline call at the terminal. Given a note as its argument, it takes that call up.
 
-import helpline { Answer, Card, Consultation, Kind, Machine, Question, Report }
+import helpline { Answer, Consultation, Kind, Machine, Question, Report }
 import io
 import system
+import ./commands { Command, parse_answer, parse_command }
 import ./garden
+import ./session { Session }
 
 fn hint(kind: Kind) -> Text {
   match kind {
@@ -19,19 +21,6 @@ fn prompt(machine: Machine, next: Question?) -> Text {
 
   card = machine.card(question)
   "{card.prompt} ({hint(card.kind)})"
-}
-
-// The machine checks that the answer fits its question.
-fn parse_answer(word: Str, card: Card) -> Answer {
-  if word == "?" { return :unsure }
-  if card.kind is :choice(_) { return :choice(word) }
-  if word.to_int() is some(number) { return :number(number) }
-
-  match word {
-    "y" | "yes" => :yes
-    "n" | "no" => :no
-    else => :choice(word)
-  }
 }
 
 fn describe(answer: Answer) -> Text {
@@ -92,98 +81,55 @@ fn is_all_stuck(call: Consultation) -> Bool {
   call.follow_up().still_possible.all(open => open.reach == :stuck)
 }
 
-fn blocks_a_rule(question: Question, call: Consultation) -> Bool {
-  call.follow_up().still_possible.any(open => call.blockers(open.rule).has(question))
-}
-
-data Reply { question: Question, answer: Answer }
-
-// Returns a call's replies, in the rulebook's order.
-fn replies_of(machine: Machine, call: Consultation) -> List<Reply> {
-  machine.questions()
-    .filter_map(question => Reply { question, answer: try call.reply_to(question) })
-}
-
-// The kept replies are listed with numbers from 1.
-fn question_on_line(typed: Str, kept: [Reply]) -> Question? {
-  number = try typed.to_int()
-  if 1 <= number <= kept.size { kept[number - 1].question } else { none }
-}
-
-// A question that `undo` can go back to. Leaving one unsure records nothing.
-data Turn { question: Question, is_recorded: Bool }
-
 // Returns the next line that's typed, or none if the input has ended.
 fn read_word() -> Text? {
   line = try io.read_stdin_line(system.no_limit)
   line.utf8_lossy().trim().lower_ascii()
 }
 
-// Goes through what the call has to check, and then asks what the machine suggests. With nothing
-// left to ask it waits, so that the last reply can still be corrected.
-fn ask_questions(machine: Machine, edit call: Consultation) {
+// With nothing left to ask it waits, so that the last reply can still be corrected.
+fn ask_questions(machine: Machine, edit session: Session) {
   // Only the volunteer, or the end of the input, ends a call.
   claim if succeeds {
     last read_word() returned typed and typed is none | some("stop" | "")
   }
 
-  kept = replies_of(machine, call)
-  var checks = call.follow_up().to_check.map(check => check.question)
-  var turns = List<Turn>(), has_warned = false
+  var has_warned = false
   loop {
-    before = call.report()
-    next_check = checks.first_where(check => {
-      not turns.any(turn => turn.question == check) and blocks_a_rule(check, call)
-    })
-
-    if next_check is none and before.next is not none and not has_warned and is_all_stuck(call) {
+    next = session.next()
+    if next is :suggested(_) and not has_warned and is_all_stuck(session.call) {
       Console.print("  Going on can only rule things out.")
       has_warned = true
     }
 
-    next = next_check else before.next
-    Console.print(prompt(machine, next))
+    asked = next.question()
+    Console.print(prompt(machine, asked))
     word = read_word() else return
-    if word == "stop" or (word == "" and next is none) { return }
+    command = parse_command(word, is_asking: asked is not none)
+    if command is :stop { return }
 
-    if word == "undo" {
-      last = turns.pop() else {
-        Console.print("  Sorry, there's nothing to undo.")
-        continue
-      }
-
-      if last.is_recorded { call.withdraw(last.question) }
-    } else if word.words().first() == "change" {
-      question = question_on_line(word.trim_prefix("change").trim(), kept) else {
-        Console.print("  Sorry, no kept reply has that number.")
-        continue
-      }
-
-      _ = call.withdraw(question) catch refusal {
-        Console.print("  Sorry, {refusal}.")
-        continue
-      }
-
-      // With no reply, it's neither something to undo nor something to check.
-      turns.retain(turn => turn.question != question)
-      checks.retain(check => check != question)
-    } else if next is some(question) {
-      is_recorded = word != "?" or call.reply_to(question) is not some(:unsure)
-      if is_recorded {
-        _ = call.reply(question, parse_answer(word, machine.card(question))) catch refusal {
-          Console.print("  Sorry, {refusal}.")
-          continue
-        }
-      }
-
-      turns.push(Turn { question, is_recorded })
+    before = announced(machine, session.call.report())
+    carry_out(command, machine, edit session, asked) catch reason {
+      Console.print("  Sorry, {reason}.")
     }
 
-    print_changes(announced(machine, before), announced(machine, call.report()))
+    print_changes(before, announced(machine, session.call.report()))
   }
 }
 
-fn take_up(machine: Machine, note: Str) -> Consultation {
+// If this fails, nothing has changed.
+fn carry_out(command: Command, machine: Machine, edit session: Session, asked: Question?) {
+  match command {
+    :stop => {}
+    :undo => session.undo()
+    :change(line) => session.change(line)
+    :reply(word) => if asked is some(question) {
+      session.reply(question, parse_answer(word, machine.card(question).kind))
+    }
+  }
+}
+
+fn take_up(machine: Machine, note: Str) -> Session {
   taken = machine.take_up(note)
   Console.print("Dropped from the note:")
   if taken.dropped.is_empty() { Console.print("  Nothing.") }
@@ -191,22 +137,22 @@ fn take_up(machine: Machine, note: Str) -> Consultation {
     Console.print("  {dropped.prompt} ({describe(dropped.answer)}): {dropped.reason}.")
   }
 
-  kept = replies_of(machine, taken.call)
+  session = Session.new(machine, taken.call)
   Console.print("Kept from the note:")
-  if kept.is_empty() { Console.print("  Nothing.") }
-  for at, reply in kept {
-    Console.print("  {at + 1}. {machine.card(reply.question).prompt} ({describe(reply.answer)})")
+  if session.kept.is_empty() { Console.print("  Nothing.") }
+  for kept in session.kept {
+    Console.print("  {kept.line}. {machine.card(kept.question).prompt} ({describe(kept.answer)})")
   }
 
-  print_conclusions(machine, taken.call, "Found so far:")
-  taken.call
+  print_conclusions(machine, session.call, "Found so far:")
+  session
 }
 
 fn main() -> u8 {
   machine = Machine.new(garden.rulebook())
   arguments = Env.args()
-  var call = match arguments {
-    [] => machine.start()
+  var session = match arguments {
+    [] => Session.new(machine, machine.start())
     [note] => take_up(machine, note) catch :bad_note {
       Log.line("Sorry, that isn't a note, or it has been cut short or changed.")
       return 1
@@ -221,8 +167,10 @@ fn main() -> u8 {
   Console.print(
     "Type ? if the caller isn't sure, undo to take back the last reply,{change} or stop to end."
   )
-  ask_questions(machine, edit call)
-  reply_count = replies_of(machine, call).size
+  ask_questions(machine, edit session)
+
+  call = session.call
+  reply_count = machine.questions().count(question => call.reply_to(question) is not none)
   print_conclusions(machine, call, "After {reply_count.with_noun("reply", "replies")}:")
   print_follow_up(machine, call)
   0
