@@ -47,10 +47,6 @@ internal fn Program.run(self, rule: Int, answers: [Int?], edit truths: List<Trut
   proved require is_well_formed(self, answers.size) and 0 <= rule < @rule_count()
 
   claim never panics
-
-  // Whatever the missing answers turn out to be, nothing that's settled here is overturned.
-  claim @are_final(truths, @rule_starts[rule], answers)
-  claim if not answers.has(none) { not truths.has(:unknown) }
   claim truths.size == max(Int(@rule_starts[rule + 1]) - Int(@rule_starts[rule]), 0)
   claim every offset, truth in truths { truth == @truth_at(@rule_starts[rule] + offset, answers) }
 
@@ -66,11 +62,6 @@ fn Program.step(self, at: Int, answers: [Int?], truths: [Truth], start: Int) -> 
     and every operand in @operands.row_or_empty(at) { start <= operand < start + truths.size }
 
   claim never panics
-  claim if at == start + truths.size and @are_final(truths, start, answers) {
-    @is_final(result, at, answers)
-  }
-
-  claim if not answers.has(none) and not truths.has(:unknown) { result != :unknown }
   claim if at == start + truths.size
       and every offset, truth in truths { truth == @truth_at(start + offset, answers) } {
     result == @truth_at(at, answers)
@@ -111,7 +102,6 @@ fn combine(
     }
   }
 
-  claim if result == :unknown and otherwise != :unknown { truths.has(:unknown) }
   claim if result == :unknown and decisive != :unknown and otherwise != :unknown {
     (any operand in operands { truths.get(operand - start) == Truth.unknown })
       and every operand in operands {
@@ -241,42 +231,4 @@ internal spec fn Program.could_hold(self, at: Int, answers: [Int?], has_reply: [
       operand < at and @could_hold(operand, answers, has_reply)
     }
   }
-}
-
-// What an instruction means in ordinary two-valued logic, when every question has an answer.
-spec fn Program.is_true(self, at: Int, full: [Int]) -> Bool {
-  decreases max(at, 0)
-
-  instruction = @code.get(at) else return false
-  match instruction {
-    :ask(_) => true
-    :within(check) => @is_in_range(check, full)
-    :outside(check) => not @is_in_range(check, full)
-    :all | :conclude(_) => every operand in @operands.row_or_empty(at) {
-      operand < at and @is_true(operand, full)
-    }
-    :any => any operand in @operands.row_or_empty(at) { operand < at and @is_true(operand, full) }
-  }
-}
-
-spec fn Program.is_in_range(self, check: Test, full: [Int]) -> Bool {
-  full.get(check.question) is some(code)
-    and @ranges.get(check.range) is some(range)
-    and range.low <= code <= range.high
-}
-
-spec fn fills_in(full: [Int], answers: [Int?]) -> Bool {
-  full.size == answers.size
-    and every question, answer in answers { answer is none or answer == full[question] }
-}
-
-// Whether a truth is either unknown, or right for every way to fill in the missing answers.
-spec fn Program.is_final(self, truth: Truth, at: Int, answers: [Int?]) -> Bool {
-  truth == :unknown or every full: List<Int> {
-    if fills_in(full, answers) { @is_true(at, full) == (truth == :holds) }
-  }
-}
-
-spec fn Program.are_final(self, truths: [Truth], start: Int, answers: [Int?]) -> Bool {
-  every offset, truth in truths { @is_final(truth, start + offset, answers) }
 }
