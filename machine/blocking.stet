@@ -8,7 +8,7 @@ internal spec fn blocked_count(program: Program, question: Int, answers: [Int?])
 }
 
 internal spec fn is_blocked(program: Program, rule: Int, question: Int, answers: [Int?]) -> Bool {
-  program.rule_starts.get(rule + 1) is some(end) and program.waits_for(end - 1, question, answers)
+  program.waits_for(program.end_of(rule), question, answers)
 }
 
 spec fn State.has_parked_ask(self, linked: Linked, rule: Int, question: Int) -> Bool {
@@ -71,7 +71,7 @@ proof fn blockers_are_parked_asks(state: State, linked: Linked, rule: Int, quest
   claim is_blocked(linked.program, rule, question, state.answers)
     == state.has_parked_ask(linked, rule, question)
 
-  end = linked.program.rule_starts[rule + 1] - 1
+  end = linked.program.end_of(rule)
   prove state.is_right_at(linked, end, none) and linked.rule_at(end) == rule
   if is_blocked(linked.program, rule, question, state.answers) {
     blocker_is_parked(state, linked, question, end)

@@ -133,7 +133,7 @@ internal fn Program.run_at_best(
   proved require has_reply.size == answers.size
 
   claim never panics
-  claim result == @could_hold(@rule_starts[rule + 1] - 1, answers, has_reply)
+  claim result == @could_hold(@end_of(rule), answers, has_reply)
 
   start = Int(@rule_starts[rule])
   outcomes.clear()
@@ -173,6 +173,12 @@ fn Program.step_at_best(
 }
 
 // The claims above are written in terms of these definitions, which are never compiled.
+
+// The address of the `conclude` that ends a rule, whose truth is the rule's. There's no instruction
+// at the end of a rule that doesn't exist.
+internal spec fn Program.end_of(self, rule: Int) -> Int {
+  if @rule_starts.get(rule + 1) is some(next_start) { next_start - 1 } else { -1 }
+}
 
 // What an instruction means in three-valued logic.
 internal spec fn Program.truth_at(self, at: Int, answers: [Int?]) -> Truth {

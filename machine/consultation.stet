@@ -333,7 +333,7 @@ proof fn rule_agrees(compiled: Compiled, rule: Int, state: State) {
   spec program = compiled.linked.program
   spec book = compiled.source.book
 
-  claim agrees(program, program.rule_starts[rule + 1] - 1, book, book.conditions[rule], codes)
+  claim agrees(program, program.end_of(rule), book, book.conditions[rule], codes)
 
   // The prover only looks inside this after a long search.
   unfold translates(program, book)

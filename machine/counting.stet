@@ -121,8 +121,7 @@ proof fn parked_up_to_the_end(state: State, linked: Linked, at: Int) {
   require state.is_counted(linked), 0 <= at < state.slots.size, state.slots[at].waiters > 0
   decreases state.slots.size - at
 
-  claim linked.program.rule_starts.get(linked.rule_at(at) + 1) is some(end)
-    and state.slots.get(end - 1) is some(slot)
+  claim state.slots.get(linked.program.end_of(linked.rule_at(at))) is some(slot)
     and slot.waiters > 0
 
   users_follow(linked, at)

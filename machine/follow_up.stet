@@ -149,11 +149,8 @@ proof fn reach_agrees(call: Consultation, rule: Int) {
 
   spec program = call.compiled.linked.program
 
-  claim program.could_hold(
-    program.rule_starts[rule + 1] - 1,
-    call.state.answers,
-    call.state.ranking.is_retired,
-  ) == is_within_reach(call.book(), rule, call.replies)
+  claim program.could_hold(program.end_of(rule), call.state.answers, call.state.ranking.is_retired)
+    == is_within_reach(call.book(), rule, call.replies)
 
   prove call.state.ranking.is_retired == replied(call.replies)
 }

@@ -110,7 +110,7 @@ internal fn State.truth(self, linked: Linked, rule: Size) -> Truth {
   proved require @is_valid(linked) and rule < linked.program.rule_count()
 
   claim never panics
-  claim result == linked.program.truth_at(linked.program.rule_starts[rule + 1] - 1, @answers)
+  claim result == linked.program.truth_at(linked.program.end_of(rule), @answers)
 
   end = linked.program.conclude_address(rule)
   if @is_parked(end) {
@@ -168,10 +168,9 @@ internal fn State.concluded_rules(self, linked: ProofOnly<Linked>) -> read BitSe
   }
 
   claim every rule in 0..linked.program.rule_count() {
-    result.has(rule)
-      == (linked.program.truth_at(linked.program.rule_starts[rule + 1] - 1, @answers) == :holds)
+    result.has(rule) == (linked.program.truth_at(linked.program.end_of(rule), @answers) == :holds)
   } by {
-    end = linked.program.rule_starts[rule + 1] - 1
+    end = linked.program.end_of(rule)
     if @slots[end].waiters > 0 { parked_is_unknown(self, linked, end) }
   }
 

@@ -22,10 +22,10 @@ internal spec fn is_laid_out(program: Program) -> Bool {
   rises_from_zero(starts)
     and starts[starts.size - 1] <= program.code.size
     and (every rule in 0..starts.size - 1 {
-      program.code.get(starts[rule + 1] - 1) is some(:conclude(number)) and number == rule
+      program.code.get(program.end_of(rule)) is some(:conclude(number)) and number == rule
     })
     and every at, instruction in program.code {
-      if instruction is :conclude(rule) { starts.get(rule + 1) is some(end) and end == at + 1 }
+      if instruction is :conclude(rule) { program.end_of(rule) == at }
     }
 }
 

@@ -14,7 +14,7 @@ internal spec fn translates(program: Program, book: Rulebook) -> Bool {
 
   program.rule_count() == book.conditions.size and every rule in 0..book.conditions.size {
     every codes: List<Int?> {
-      agrees(program, program.rule_starts[rule + 1] - 1, book, book.conditions[rule], codes)
+      agrees(program, program.end_of(rule), book, book.conditions[rule], codes)
     }
   }
 }
@@ -26,7 +26,7 @@ internal spec fn keeps_reach(program: Program, book: Rulebook) -> Bool {
   program.rule_count() == book.conditions.size and every rule, condition in book.conditions {
     every codes: List<Int?> {
       every has_reply: List<Bool> {
-        program.could_hold(program.rule_starts[rule + 1] - 1, codes, has_reply)
+        program.could_hold(program.end_of(rule), codes, has_reply)
           == could_be(not condition.is_negated, book, condition.node, codes, has_reply)
       }
     }
@@ -52,7 +52,7 @@ internal spec fn mirrors(program: Program, sources: [Condition?], book: Rulebook
     and (every at in 0..sources.size { mirrors_at(program, sources, book, at) })
     and every rule in 0..program.rule_count() {
       book.conditions.get(rule) is some(condition)
-        and program.operands.row_or_empty(program.rule_starts[rule + 1] - 1) is [root]
+        and program.operands.row_or_empty(program.end_of(rule)) is [root]
         and comes_from(sources, root, condition.node, condition.is_negated)
     }
 }
@@ -93,10 +93,10 @@ internal proof fn mirror_translates(program: Program, sources: [Condition?], boo
 
   prove every rule in 0..book.conditions.size {
     every codes: List<Int?> {
-      agrees(program, program.rule_starts[rule + 1] - 1, book, book.conditions[rule], codes)
+      agrees(program, program.end_of(rule), book, book.conditions[rule], codes)
     }
   } by {
-    end = program.rule_starts[rule + 1] - 1
+    end = program.end_of(rule)
     mirror_agrees(program, sources, book, program.operands.row_or_empty(end)[0], codes)
   }
 }
@@ -143,12 +143,12 @@ internal proof fn mirror_keeps_reach(program: Program, sources: [Condition?], bo
   prove every rule, condition in book.conditions {
     every codes: List<Int?> {
       every has_reply: List<Bool> {
-        program.could_hold(program.rule_starts[rule + 1] - 1, codes, has_reply)
+        program.could_hold(program.end_of(rule), codes, has_reply)
           == could_be(not condition.is_negated, book, condition.node, codes, has_reply)
       }
     }
   } by {
-    end = program.rule_starts[rule + 1] - 1
+    end = program.end_of(rule)
     mirror_reaches(program, sources, book, program.operands.row_or_empty(end)[0], codes, has_reply)
   }
 }
