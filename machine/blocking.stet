@@ -86,12 +86,14 @@ proof fn blockers_are_parked_asks(state: State, linked: Linked, rule: Int, quest
   }
 }
 
-proof fn counts_are_right(state: State, linked: Linked, question: Int) {
-  require state.is_valid(linked), 0 <= question < linked.asks.count()
+proof fn counts_are_right(state: State, linked: Linked) {
+  require state.is_valid(linked)
 
-  claim state.ranking.counts[question] == blocked_count(linked.program, question, state.answers)
-
-  counts_are_right_below(state, linked, question, linked.program.rule_count())
+  claim every question, count in state.ranking.counts {
+    count == blocked_count(linked.program, question, state.answers)
+  } by {
+    counts_are_right_below(state, linked, question, linked.program.rule_count())
+  }
 }
 
 // A rule has at most one `ask` for the question, so each adds 1 to both counts or to neither.

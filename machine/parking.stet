@@ -194,12 +194,7 @@ internal fn State.next_question(self, linked: ProofOnly<Linked>) -> Int? {
     }
   }
 
-  prove every question, count in @ranking.counts {
-    count == blocked_count(linked.program, question, @answers)
-  } by {
-    counts_are_right(self, linked, question)
-  }
-
+  proof counts_are_right(self, linked)
   @ranking.best()
 }
 
@@ -210,12 +205,7 @@ internal fn State.has_open_rule(self, linked: ProofOnly<Linked>) -> Bool {
   claim result
     == any question in 0..@answers.size { blocked_count(linked.program, question, @answers) > 0 }
 
-  prove every question, count in @ranking.counts {
-    count == blocked_count(linked.program, question, @answers)
-  } by {
-    counts_are_right(self, linked, question)
-  }
-
+  proof counts_are_right(self, linked)
   @ranking.has_blocker()
 }
 

@@ -44,12 +44,7 @@ internal fn Ranking.best(self) -> Int? {
   }
 
   key = try @keys.get(1)
-  prove every other in 0..@counts.size { @keys[@counts.size + other] <= key } by {
-    top_beats(@keys, @counts.size + other)
-  }
-
-  spec top = origin(@keys, 1)
-  prove key == key_of(u32(top), @counts[top], @is_retired[top])
+  proof top_is_the_largest_key(self)
   if key <= retired_blocker_key { none } else { key_base - 1 - Int(key % key_base) }
 }
 
@@ -58,12 +53,7 @@ internal fn Ranking.has_blocker(self) -> Bool {
   claim result == any count in @counts { count > 0 }
 
   key = @keys.get(1) else return false
-  prove every other in 0..@counts.size { @keys[@counts.size + other] <= key } by {
-    top_beats(@keys, @counts.size + other)
-  }
-
-  spec top = origin(@keys, 1)
-  prove key == key_of(u32(top), @counts[top], @is_retired[top])
+  proof top_is_the_largest_key(self)
   key > 0
 }
 
@@ -150,6 +140,19 @@ spec fn is_tournament(keys: [u64]) -> Bool {
   keys.size % 2 == 0
     and (keys.size == 0 or keys[0] == 0)
     and every at in 1..keys.size / 2 { keys[at] == winner(keys, at) }
+}
+
+// The top of the tournament has some question's key, and no question's is larger.
+proof fn top_is_the_largest_key(ranking: Ranking) {
+  require ranking.keys.size > 1
+
+  spec (keys, counts) = (ranking.keys, ranking.counts)
+  spec top = origin(keys, 1)
+
+  claim keys[1] == key_of(u32(top), counts[top], ranking.is_retired[top])
+  claim every other in 0..counts.size { keys[counts.size + other] <= keys[1] } by {
+    top_beats(keys, counts.size + other)
+  }
 }
 
 proof fn top_beats(keys: [u64], at: Int) {
