@@ -8,9 +8,7 @@ import ./questions { Question, Range }
 import ./refusal { Refusal }
 import ./rulebook { Condition, Node, Rulebook }
 import ./shape { grows_from, is_sound_at, is_well_begun, is_well_formed }
-import ./translation {
-  comes_from, keeps_reach, mirror_keeps_reach, mirror_translates, mirrors, mirrors_at, translates,
-}
+import ./translation { comes_from, mirror_translates, mirrors, mirrors_at, translates }
 
 const max_count = 0xffff_ffff
 
@@ -32,9 +30,7 @@ internal fn compile(book: Rulebook) -> Program fails Refusal {
   }
 
   claim if succeeds {
-    result.rule_count() == book.rules.size
-      and translates(result, book)
-      and keeps_reach(result, book)
+    result.rule_count() == book.rules.size and translates(result, book)
   }
 
   if book.cards.size > max_count { fail :too_large }
@@ -54,7 +50,6 @@ internal fn compile(book: Rulebook) -> Program fails Refusal {
   }
 
   proof mirror_translates(compiler.program, compiler.sources, book)
-  proof mirror_keeps_reach(compiler.program, compiler.sources, book)
   take compiler.program
 }
 

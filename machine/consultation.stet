@@ -20,7 +20,7 @@ import ./questions { Answer, Card, Question }
 import ./refusal { Refusal }
 import ./rows { occurrences }
 import ./rulebook { Rule, Rulebook }
-import ./translation { agrees, keeps_reach, translates }
+import ./translation { agrees, translates }
 
 // A compiled rulebook. It never changes, and any number of consultations can share it.
 pub type Machine { compiled: Frozen<Compiled> }
@@ -41,7 +41,6 @@ type Compiled {
   claim @rules == @source.book.rules and @conclusions == @source.book.conclusions.keys()
   claim @all_clear == @source.book.all_clear_words
   claim @rules.size == @linked.program.rule_count() and translates(@linked.program, @source.book)
-  claim keeps_reach(@linked.program, @source.book)
   claim @unanswered.is_valid(@linked) and @unanswered.answers.size == @cards.size
   claim every question, answer in @unanswered.answers {
     answer is none and not @unanswered.ranking.is_retired[question]

@@ -37,6 +37,8 @@ fn Consultation.open_rules(self) -> List<OpenRule> {
   claim never panics
   claim @lists_open_rules(result)
 
+  prove @state.ranking.is_retired == replied(@replies)
+
   linked = @compiled.linked
   var open = List<OpenRule>(), outcomes = List<Bool>()
   for number, rule in @compiled.rules {
@@ -45,7 +47,6 @@ fn Consultation.open_rules(self) -> List<OpenRule> {
     invariant every each in open { @has_right_reach(each) }
 
     proof rule_agrees(@compiled, number, @state)
-    proof reach_agrees(self, number)
     if @state.truth(linked, number) != :unknown { continue }
 
     could_hold =
@@ -142,15 +143,4 @@ spec fn Consultation.is_to_check(self, question: Int, rule: Int) -> Bool {
 spec fn comes_before(check: Check, other: Check) -> Bool {
   check.rules.size > other.rules.size
     or (check.rules.size == other.rules.size and check.question.number < other.question.number)
-}
-
-proof fn reach_agrees(call: Consultation, rule: Int) {
-  require 0 <= rule < call.compiled.rules.size
-
-  spec program = call.compiled.linked.program
-
-  claim program.could_hold(program.end_of(rule), call.state.answers, call.state.ranking.is_retired)
-    == is_within_reach(call.book(), rule, call.replies)
-
-  prove call.state.ranking.is_retired == replied(call.replies)
 }

@@ -8,7 +8,7 @@ import ./meaning { blocks, could_be, truth_of }
 import ./rulebook { Condition, Rulebook }
 import ./shape { is_sound_at, is_well_formed }
 
-// Whatever is answered, each rule's code has the truth and the blockers of its condition.
+// Whatever is replied, each rule's code agrees with its condition.
 internal spec fn translates(program: Program, book: Rulebook) -> Bool {
   opaque
 
@@ -19,20 +19,7 @@ internal spec fn translates(program: Program, book: Rulebook) -> Bool {
   }
 }
 
-// Whatever is replied, each rule's code is within reach just when its condition is.
-internal spec fn keeps_reach(program: Program, book: Rulebook) -> Bool {
-  opaque
-
-  program.rule_count() == book.conditions.size and every rule, condition in book.conditions {
-    every codes: List<Int?> {
-      every has_reply: List<Bool> {
-        program.could_hold(program.end_of(rule), codes, has_reply)
-          == could_be(not condition.is_negated, book, condition.node, codes, has_reply)
-      }
-    }
-  }
-}
-
+// Whether an instruction has a condition's truth, its blockers and its reach.
 internal spec fn agrees(
   program: Program,
   at: Int,
@@ -40,9 +27,14 @@ internal spec fn agrees(
   condition: Condition,
   codes: [Int?],
 ) -> Bool {
-  program.truth_at(at, codes) == truth_of(book, condition, codes) and every question: Int {
-    program.waits_for(at, question, codes) == blocks(question, book, condition.node, codes)
-  }
+  program.truth_at(at, codes) == truth_of(book, condition, codes)
+    and (every question: Int {
+      program.waits_for(at, question, codes) == blocks(question, book, condition.node, codes)
+    })
+    and every has_reply: List<Bool> {
+      program.could_hold(at, codes, has_reply)
+        == could_be(not condition.is_negated, book, condition.node, codes, has_reply)
+    }
 }
 
 // `sources` has the condition that each instruction came from, and none for an `ask` or a
@@ -131,52 +123,5 @@ proof fn mirror_agrees(
     }
 
     prove program.truth_at(at, codes) == truth_of(book, source, codes)
-  }
-}
-
-internal proof fn mirror_keeps_reach(program: Program, sources: [Condition?], book: Rulebook) {
-  require is_well_formed(program, book.cards.size), mirrors(program, sources, book)
-  require program.rule_count() == book.conditions.size
-
-  claim keeps_reach(program, book)
-
-  prove every rule, condition in book.conditions {
-    every codes: List<Int?> {
-      every has_reply: List<Bool> {
-        program.could_hold(program.end_of(rule), codes, has_reply)
-          == could_be(not condition.is_negated, book, condition.node, codes, has_reply)
-      }
-    }
-  } by {
-    end = program.end_of(rule)
-    mirror_reaches(program, sources, book, program.operands.row_or_empty(end)[0], codes, has_reply)
-  }
-}
-
-proof fn mirror_reaches(
-  program: Program,
-  sources: [Condition?],
-  book: Rulebook,
-  at: Int,
-  codes: [Int?],
-  has_reply: [Bool],
-) {
-  require is_well_formed(program, book.cards.size), mirrors(program, sources, book)
-  require 0 <= at < sources.size
-  decreases at
-
-  claim if sources[at] is some(source) {
-    program.could_hold(at, codes, has_reply)
-      == could_be(not source.is_negated, book, source.node, codes, has_reply)
-  }
-
-  operands = program.operands.row_or_empty(at)
-  prove every operand in operands {
-    if sources[operand] is some(part) {
-      program.could_hold(operand, codes, has_reply)
-        == could_be(not part.is_negated, book, part.node, codes, has_reply)
-    }
-  } by {
-    mirror_reaches(program, sources, book, operand, codes, has_reply)
   }
 }
