@@ -69,8 +69,8 @@ fn Program.step(self, at: Int, answers: [Int?], truths: [Truth], start: Int) -> 
 
   match @code[at] {
     :ask(ask) => if answers[ask.question] is none { :unknown } else { :holds }
-    :within(check) => compare(answers[check.question], @ranges[check.range], true)
-    :outside(check) => compare(answers[check.question], @ranges[check.range], false)
+    :within(test) => compare(answers[test.question], @ranges[test.range], true)
+    :outside(test) => compare(answers[test.question], @ranges[test.range], false)
     :all | :conclude(_) => combine(@operands.row(at), truths, start, :ruled_out, :holds)
     :any => combine(@operands.row(at), truths, start, :holds, :ruled_out)
   }
@@ -165,8 +165,8 @@ fn Program.step_at_best(
   instruction = @code[at]
   match instruction {
     :ask(_) => true
-    :within(check) | :outside(check) => not has_reply[check.question]
-      or compare(answers[check.question], @ranges[check.range], instruction is :within(_)) == :holds
+    :within(test) | :outside(test) => not has_reply[test.question]
+      or compare(answers[test.question], @ranges[test.range], instruction is :within(_)) == :holds
     :all | :conclude(_) => @operands.row(at).all(operand => outcomes[Int(operand) - start])
     :any => @operands.row(at).any(operand => outcomes[Int(operand) - start])
   }
@@ -187,9 +187,9 @@ internal spec fn Program.truth_at(self, at: Int, answers: [Int?]) -> Truth {
   instruction = @code.get(at) else return :ruled_out
   match instruction {
     :ask(ask) => if answers.get(ask.question) is some(some(_)) { :holds } else { :unknown }
-    :within(check) | :outside(check) => {
-      some(some(code)) = answers.get(check.question) else return :unknown
-      is_inside = @ranges.get(check.range) is some(range) and range.low <= code <= range.high
+    :within(test) | :outside(test) => {
+      some(some(code)) = answers.get(test.question) else return :unknown
+      is_inside = @ranges.get(test.range) is some(range) and range.low <= code <= range.high
       if is_inside == (instruction is :within(_)) { :holds } else { :ruled_out }
     }
     :all | :any | :conclude(_) => {
@@ -228,8 +228,8 @@ internal spec fn Program.could_hold(self, at: Int, answers: [Int?], has_reply: [
   instruction = @code.get(at) else return false
   match instruction {
     :ask(_) => true
-    :within(check) | :outside(check) =>
-      has_reply.get(check.question) == false or @truth_at(at, answers) == :holds
+    :within(test) | :outside(test) =>
+      has_reply.get(test.question) == false or @truth_at(at, answers) == :holds
     :all | :conclude(_) => every operand in @operands.row_or_empty(at) {
       operand < at and @could_hold(operand, answers, has_reply)
     }

@@ -142,10 +142,10 @@ fn Compiler.emit_test(
   claim if succeeds { @is_valid(book) and @follows(old self) }
 
   ask = @ask_for(book, u32(question.number))
-  check = Test { question: u32(question.number), range: @position_of(book, range) }
+  test = Test { question: u32(question.number), range: @position_of(book, range) }
   at = @emit(
     book,
-    if condition.is_negated { :outside(check) } else { :within(check) },
+    if condition.is_negated { :outside(test) } else { :within(test) },
     [ask],
     proof_only(condition),
   )

@@ -247,17 +247,17 @@ fn State.resume(edit self, linked: Linked, ask: Address, code: Int, question: Pr
   claim @is_resuming(linked, question) and @settled.size == 0 and @has_replies_of(old self)
   claim @slots[ask].waiters == 0 and parks_no_more(@slots, old @slots)
 
-  checks = linked.users.row(ask)
+  tests = linked.users.row(ask)
   proof users_follow(linked, ask)
-  for done, at in checks {
+  for done, at in tests {
     invariant @is_resuming(linked, question) and @settled.size == 0 and @has_replies_of(old self)
-    invariant every earlier in 0..done { @slots[checks[earlier]].waiters == 0 }
+    invariant every earlier in 0..done { @slots[tests[earlier]].waiters == 0 }
 
     if not @is_parked(at) { continue }
 
     truth = match linked.program.code[at] {
-      :within(check) => compare(code, linked.program.ranges[check.range], true)
-      :outside(check) => compare(code, linked.program.ranges[check.range], false)
+      :within(test) => compare(code, linked.program.ranges[test.range], true)
+      :outside(test) => compare(code, linked.program.ranges[test.range], false)
       :ask(_) | :all | :any | :conclude(_) => panic("only a test has an ask as its operand")
     }
 
@@ -462,21 +462,21 @@ inline fn wait_for(
 
 // Passes a test's result up to whatever it settles. With no `not` in the code, everything that it
 // settles gets the same truth as the test.
-fn State.settle(edit self, linked: Linked, check: Address, holds: Bool, question: ProofOnly<Int>) {
+fn State.settle(edit self, linked: Linked, test: Address, holds: Bool, question: ProofOnly<Int>) {
   proved require @is_resuming(linked, question) and @settled.size == 0
-  proved require @may_settle(linked, check, holds)
+  proved require @may_settle(linked, test, holds)
 
   claim never panics
   claim terminates
   claim @is_resuming(linked, question) and @settled.size == 0 and @has_replies_of(old self)
-  claim @slots[check].waiters == 0 and parks_no_more(@slots, old @slots)
+  claim @slots[test].waiters == 0 and parks_no_more(@slots, old @slots)
 
-  @settled.push(check)
+  @settled.push(test)
   while @settled.pop() is some(at) {
     decreases (@slots.count(slot => slot.waiters > 0), @settled.size)
     invariant @is_resuming(linked, question) and @has_replies_of(old self)
     invariant every other in @settled { @may_settle(linked, other, holds) }
-    invariant @slots[check].waiters == 0 or occurrences(@settled, check) > 0
+    invariant @slots[test].waiters == 0 or occurrences(@settled, test) > 0
 
     // All that were waiting for it may have been settled while it was on the stack.
     if not @is_parked(at) { continue }

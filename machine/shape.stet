@@ -59,11 +59,11 @@ internal spec fn is_sound_at(program: Program, at: Int, question_count: Int) -> 
 
   are_earlier and match instruction {
     :ask(ask) => operands.size == 0 and ask.question < question_count and ask.rule == rule
-    :within(check) | :outside(check) => operands.size == 1
-      and check.question < question_count
-      and check.range < program.ranges.size
+    :within(test) | :outside(test) => operands.size == 1
+      and test.question < question_count
+      and test.range < program.ranges.size
       and program.code[operands[0]] is :ask(ask)
-      and ask.question == check.question
+      and ask.question == test.question
     :all | :any => true
     :conclude(_) => operands.size == 1
   }

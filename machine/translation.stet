@@ -60,10 +60,10 @@ internal spec fn mirrors_at(
   instruction = program.code.get(at) else return false
   operands = program.operands.row_or_empty(at)
   match node {
-    :test(question, range) => instruction is :within(check) | :outside(check)
+    :test(question, range) => instruction is :within(test) | :outside(test)
       and (instruction is :outside(_)) == source.is_negated
-      and check.question == question.number
-      and program.ranges.get(check.range) == range
+      and test.question == question.number
+      and program.ranges.get(test.range) == range
     :all(parts) | :any(parts) => instruction is :all | :any
       and (instruction is :all) == ((node is :all(_)) != source.is_negated)
       and operands.size == parts.size
