@@ -3,12 +3,12 @@
 part of parking
 
 // The number of rules that a question blocks.
-internal spec fn blocked_count(program: Program, question: Int, answers: [Int?]) -> Int {
-  range_list(0, program.rule_count()).count(rule => is_blocked(program, rule, question, answers))
+internal spec fn blocked_count(program: Program, question: Int, codes: [Int?]) -> Int {
+  range_list(0, program.rule_count()).count(rule => is_blocked(program, rule, question, codes))
 }
 
-internal spec fn is_blocked(program: Program, rule: Int, question: Int, answers: [Int?]) -> Bool {
-  program.waits_for(program.end_of(rule), question, answers)
+internal spec fn is_blocked(program: Program, rule: Int, question: Int, codes: [Int?]) -> Bool {
+  program.waits_for(program.end_of(rule), question, codes)
 }
 
 spec fn State.has_parked_ask(self, linked: Linked, rule: Int, question: Int) -> Bool {
@@ -21,15 +21,15 @@ proof fn parked_is_unknown(state: State, linked: Linked, at: Int) {
   require state.is_valid(linked), 0 <= at < state.slots.size, state.slots[at].waiters > 0
   decreases at
 
-  claim linked.program.truth_at(at, state.answers) == :unknown
+  claim linked.program.truth_at(at, state.codes) == :unknown
   claim every operand in linked.operands_of(at) {
     (state.slots[operand].waiters > 0)
-      == (linked.program.truth_at(operand, state.answers) == :unknown)
+      == (linked.program.truth_at(operand, state.codes) == :unknown)
   }
 
   prove every operand in linked.operands_of(at) {
     if state.slots[operand].waiters > 0 {
-      linked.program.truth_at(operand, state.answers) == :unknown
+      linked.program.truth_at(operand, state.codes) == :unknown
     }
   } by {
     parked_is_unknown(state, linked, operand)
@@ -38,13 +38,13 @@ proof fn parked_is_unknown(state: State, linked: Linked, at: Int) {
 
 proof fn blocker_is_parked(state: State, linked: Linked, question: Int, at: Int) {
   require state.is_valid(linked), 0 <= at < state.slots.size, state.slots[at].waiters > 0
-  require linked.program.waits_for(at, question, state.answers)
+  require linked.program.waits_for(at, question, state.codes)
   decreases at
 
   claim state.has_parked_ask(linked, linked.rule_at(at), question)
 
   if linked.operands_of(at)
-        .first_where(operand => linked.program.waits_for(operand, question, state.answers))
+        .first_where(operand => linked.program.waits_for(operand, question, state.codes))
       is some(operand) {
     blocker_is_parked(state, linked, question, operand)
   }
@@ -52,10 +52,10 @@ proof fn blocker_is_parked(state: State, linked: Linked, question: Int, at: Int)
 
 proof fn parked_is_a_blocker(state: State, linked: Linked, question: Int, at: Int) {
   require state.is_valid(linked), 0 <= at < state.slots.size, state.slots[at].waiters > 0
-  require linked.program.waits_for(at, question, state.answers)
+  require linked.program.waits_for(at, question, state.codes)
   decreases state.slots.size - at
 
-  claim is_blocked(linked.program, linked.rule_at(at), question, state.answers)
+  claim is_blocked(linked.program, linked.rule_at(at), question, state.codes)
 
   users_follow(linked, at)
   if linked.users.row_or_empty(at).first_where(user => parked_in(state.slots).get(user) == true)
@@ -68,18 +68,18 @@ proof fn parked_is_a_blocker(state: State, linked: Linked, question: Int, at: In
 proof fn blockers_are_parked_asks(state: State, linked: Linked, rule: Int, question: Int) {
   require state.is_valid(linked), 0 <= rule < linked.program.rule_count()
 
-  claim is_blocked(linked.program, rule, question, state.answers)
+  claim is_blocked(linked.program, rule, question, state.codes)
     == state.has_parked_ask(linked, rule, question)
 
   end = linked.program.end_of(rule)
   prove state.is_right_at(linked, end, none) and linked.rule_at(end) == rule
-  if is_blocked(linked.program, rule, question, state.answers) {
+  if is_blocked(linked.program, rule, question, state.codes) {
     blocker_is_parked(state, linked, question, end)
   }
 
   prove every at, slot in state.slots {
     if slot.waiters > 0 and asks_for(linked.program, at, question) {
-      is_blocked(linked.program, linked.rule_at(at), question, state.answers)
+      is_blocked(linked.program, linked.rule_at(at), question, state.codes)
     }
   } by {
     parked_is_a_blocker(state, linked, question, at)
@@ -90,7 +90,7 @@ proof fn counts_are_right(state: State, linked: Linked) {
   require state.is_valid(linked)
 
   claim every question, count in state.ranking.counts {
-    count == blocked_count(linked.program, question, state.answers)
+    count == blocked_count(linked.program, question, state.codes)
   } by {
     counts_are_right_below(state, linked, question, linked.program.rule_count())
   }
@@ -106,7 +106,7 @@ proof fn counts_are_right_below(state: State, linked: Linked, question: Int, lim
   spec more = parked_in(state.slots)[..linked.program.rule_starts[limit]]
 
   claim marked(asks, more)
-    == range_list(0, limit).count(rule => is_blocked(linked.program, rule, question, state.answers))
+    == range_list(0, limit).count(rule => is_blocked(linked.program, rule, question, state.codes))
 
   if limit == 0 { return }
 

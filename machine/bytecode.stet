@@ -42,43 +42,43 @@ internal inline fn Program.conclude_address(self, rule: Int) -> Address {
 }
 
 // Runs a rule from its start, and leaves the truth of each of its instructions in `truths`. The
-// last is the rule's own. `answers` has a code for each question that has been answered.
-internal fn Program.run(self, rule: Int, answers: [Int?], edit truths: List<Truth>) {
-  proved require is_well_formed(self, answers.size) and 0 <= rule < @rule_count()
+// last is the rule's own. `codes` has the code of each answer that isn't missing.
+internal fn Program.run(self, rule: Int, codes: [Int?], edit truths: List<Truth>) {
+  proved require is_well_formed(self, codes.size) and 0 <= rule < @rule_count()
 
   claim never panics
   claim truths.size == max(Int(@rule_starts[rule + 1]) - Int(@rule_starts[rule]), 0)
-  claim every offset, truth in truths { truth == @truth_at(@rule_starts[rule] + offset, answers) }
+  claim every offset, truth in truths { truth == @truth_at(@rule_starts[rule] + offset, codes) }
 
   start = Int(@rule_starts[rule])
   truths.clear()
-  for at in start..Int(@rule_starts[rule + 1]) { truths.push(@step(at, answers, truths, start)) }
+  for at in start..Int(@rule_starts[rule + 1]) { truths.push(@step(at, codes, truths, start)) }
 }
 
 // Returns the truth of one instruction, given those of the instructions from `start` up to it.
-fn Program.step(self, at: Int, answers: [Int?], truths: [Truth], start: Int) -> Truth {
-  proved require @operands.count() == @code.size and is_sound_at(self, at, answers.size)
+fn Program.step(self, at: Int, codes: [Int?], truths: [Truth], start: Int) -> Truth {
+  proved require @operands.count() == @code.size and is_sound_at(self, at, codes.size)
   proved require start >= 0
     and every operand in @operands.row_or_empty(at) { start <= operand < start + truths.size }
 
   claim never panics
   claim if at == start + truths.size
-      and every offset, truth in truths { truth == @truth_at(start + offset, answers) } {
-    result == @truth_at(at, answers)
+      and every offset, truth in truths { truth == @truth_at(start + offset, codes) } {
+    result == @truth_at(at, codes)
   }
 
   match @code[at] {
-    :ask(ask) => if answers[ask.question] is none { :unknown } else { :holds }
-    :within(test) => compare(answers[test.question], @ranges[test.range], true)
-    :outside(test) => compare(answers[test.question], @ranges[test.range], false)
+    :ask(ask) => if codes[ask.question] is none { :unknown } else { :holds }
+    :within(test) => compare(codes[test.question], @ranges[test.range], true)
+    :outside(test) => compare(codes[test.question], @ranges[test.range], false)
     :all | :conclude(_) => combine(@operands.row(at), truths, start, :ruled_out, :holds)
     :any => combine(@operands.row(at), truths, start, :holds, :ruled_out)
   }
 }
 
-internal fn compare(answer: Int?, range: Range, wants_inside: Bool) -> Truth {
-  code = answer else return :unknown
-  if range.has(code) == wants_inside { :holds } else { :ruled_out }
+internal fn compare(code: Int?, range: Range, wants_inside: Bool) -> Truth {
+  known = code else return :unknown
+  if range.has(known) == wants_inside { :holds } else { :ruled_out }
 }
 
 // One `decisive` operand settles the result, whatever the unknown ones turn out to be.
@@ -125,20 +125,20 @@ fn combine(
 internal fn Program.run_at_best(
   self,
   rule: Int,
-  answers: [Int?],
+  codes: [Int?],
   has_reply: [Bool],
   edit outcomes: List<Bool>,
 ) -> Bool {
-  proved require is_well_formed(self, answers.size) and 0 <= rule < @rule_count()
-  proved require has_reply.size == answers.size
+  proved require is_well_formed(self, codes.size) and 0 <= rule < @rule_count()
+  proved require has_reply.size == codes.size
 
   claim never panics
-  claim result == @could_hold(@end_of(rule), answers, has_reply)
+  claim result == @could_hold(@end_of(rule), codes, has_reply)
 
   start = Int(@rule_starts[rule])
   outcomes.clear()
   for at in start..Int(@rule_starts[rule + 1]) {
-    outcomes.push(@step_at_best(at, answers, has_reply, outcomes, start))
+    outcomes.push(@step_at_best(at, codes, has_reply, outcomes, start))
   }
 
   outcomes[outcomes.size - 1]
@@ -147,26 +147,26 @@ internal fn Program.run_at_best(
 fn Program.step_at_best(
   self,
   at: Int,
-  answers: [Int?],
+  codes: [Int?],
   has_reply: [Bool],
   outcomes: [Bool],
   start: Int,
 ) -> Bool {
-  proved require @operands.count() == @code.size and is_sound_at(self, at, answers.size)
-  proved require has_reply.size == answers.size and start >= 0 and at == start + outcomes.size
+  proved require @operands.count() == @code.size and is_sound_at(self, at, codes.size)
+  proved require has_reply.size == codes.size and start >= 0 and at == start + outcomes.size
   proved require every operand in @operands.row_or_empty(at) { operand >= start }
   proved require every offset, outcome in outcomes {
-    outcome == @could_hold(start + offset, answers, has_reply)
+    outcome == @could_hold(start + offset, codes, has_reply)
   }
 
   claim never panics
-  claim result == @could_hold(at, answers, has_reply)
+  claim result == @could_hold(at, codes, has_reply)
 
   instruction = @code[at]
   match instruction {
     :ask(_) => true
     :within(test) | :outside(test) => not has_reply[test.question]
-      or compare(answers[test.question], @ranges[test.range], instruction is :within(_)) == :holds
+      or compare(codes[test.question], @ranges[test.range], instruction is :within(_)) == :holds
     :all | :conclude(_) => @operands.row(at).all(operand => outcomes[Int(operand) - start])
     :any => @operands.row(at).any(operand => outcomes[Int(operand) - start])
   }
@@ -181,14 +181,14 @@ internal spec fn Program.end_of(self, rule: Int) -> Int {
 }
 
 // What an instruction means in three-valued logic.
-internal spec fn Program.truth_at(self, at: Int, answers: [Int?]) -> Truth {
+internal spec fn Program.truth_at(self, at: Int, codes: [Int?]) -> Truth {
   decreases max(at, 0)
 
   instruction = @code.get(at) else return :ruled_out
   match instruction {
-    :ask(ask) => if answers.get(ask.question) is some(some(_)) { :holds } else { :unknown }
+    :ask(ask) => if codes.get(ask.question) is some(some(_)) { :holds } else { :unknown }
     :within(test) | :outside(test) => {
-      some(some(code)) = answers.get(test.question) else return :unknown
+      some(some(code)) = codes.get(test.question) else return :unknown
       is_inside = @ranges.get(test.range) is some(range) and range.low <= code <= range.high
       if is_inside == (instruction is :within(_)) { :holds } else { :ruled_out }
     }
@@ -196,10 +196,10 @@ internal spec fn Program.truth_at(self, at: Int, answers: [Int?]) -> Truth {
       operands = @operands.row_or_empty(at)
       decisive: Truth = if instruction is :any { :holds } else { :ruled_out }
       is_decided = any operand in operands {
-        operand < at and @truth_at(operand, answers) == decisive
+        operand < at and @truth_at(operand, codes) == decisive
       }
 
-      is_open = any operand in operands { operand < at and @truth_at(operand, answers) == :unknown }
+      is_open = any operand in operands { operand < at and @truth_at(operand, codes) == :unknown }
       if is_decided { decisive } else if is_open { :unknown } else { instruction.neutral() }
     }
   }
@@ -211,30 +211,30 @@ internal spec fn Instruction.neutral(self) -> Truth {
 }
 
 // Whether a question's `ask` is reached from an instruction through unknown ones alone.
-internal spec fn Program.waits_for(self, at: Int, question: Int, answers: [Int?]) -> Bool {
+internal spec fn Program.waits_for(self, at: Int, question: Int, codes: [Int?]) -> Bool {
   decreases max(at, 0)
 
-  if @truth_at(at, answers) != :unknown { return false }
+  if @truth_at(at, codes) != :unknown { return false }
   if @code.get(at) is some(:ask(ask)) { return ask.question == question }
   any operand in @operands.row_or_empty(at) {
-    operand < at and @waits_for(operand, question, answers)
+    operand < at and @waits_for(operand, question, codes)
   }
 }
 
 // Whether an instruction would hold if each test of a question with no reply did.
-internal spec fn Program.could_hold(self, at: Int, answers: [Int?], has_reply: [Bool]) -> Bool {
+internal spec fn Program.could_hold(self, at: Int, codes: [Int?], has_reply: [Bool]) -> Bool {
   decreases max(at, 0)
 
   instruction = @code.get(at) else return false
   match instruction {
     :ask(_) => true
     :within(test) | :outside(test) =>
-      has_reply.get(test.question) == false or @truth_at(at, answers) == :holds
+      has_reply.get(test.question) == false or @truth_at(at, codes) == :holds
     :all | :conclude(_) => every operand in @operands.row_or_empty(at) {
-      operand < at and @could_hold(operand, answers, has_reply)
+      operand < at and @could_hold(operand, codes, has_reply)
     }
     :any => any operand in @operands.row_or_empty(at) {
-      operand < at and @could_hold(operand, answers, has_reply)
+      operand < at and @could_hold(operand, codes, has_reply)
     }
   }
 }

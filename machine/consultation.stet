@@ -41,9 +41,9 @@ type Compiled {
   claim @rules == @source.book.rules and @conclusions == @source.book.conclusions.keys()
   claim @all_clear == @source.book.all_clear_words
   claim @rules.size == @linked.program.rule_count() and translates(@linked.program, @source.book)
-  claim @unanswered.is_valid(@linked) and @unanswered.answers.size == @cards.size
-  claim every question, answer in @unanswered.answers {
-    answer is none and not @unanswered.ranking.is_retired[question]
+  claim @unanswered.is_valid(@linked) and @unanswered.codes.size == @cards.size
+  claim every question, code in @unanswered.codes {
+    code is none and not @unanswered.ranking.is_retired[question]
   }
 
 // The rulebook that a machine was compiled from. Only claims can read it, and it takes no memory,
@@ -57,7 +57,7 @@ Source is Equal {
 // One call to the helpline.
 pub type Consultation { compiled: Frozen<Compiled>, replies: List<Answer?>, state: State }
   claim @state.is_valid(@compiled.linked) and all_fit(@replies, @compiled.source.book)
-  claim @state.answers == codes_of(@compiled.source.book, @replies)
+  claim @state.codes == codes_of(@compiled.source.book, @replies)
   claim every question, reply in @replies {
     @state.ranking.is_retired[question] == (reply is not none)
   }
@@ -197,21 +197,21 @@ pub fn Consultation.report(self) -> Report {
   linked = @compiled.linked
   concluded = @state.concluded_rules(proof_only(linked))
   prove every rule in 0..@compiled.rules.size {
-    concluded.has(rule) == holds(@book(), rule, @state.answers)
+    concluded.has(rule) == holds(@book(), rule, @state.codes)
   } by {
     rule_agrees(@compiled, rule, @state)
   }
 
   prove every question in 0..@replies.size {
-    blocked_count(linked.program, question, @state.answers)
-      == rules_blocked_by(question, @book(), @state.answers)
+    blocked_count(linked.program, question, @state.codes)
+      == rules_blocked_by(question, @book(), @state.codes)
   } by {
     counts_agree(@compiled, question, @state)
   }
 
   conclusions = select(@compiled.rules, concluded)
   next = @state.next_question(proof_only(linked)).map(number => @compiled.questions[number])
-  proof open_rules_are_blocked(@book(), @state.answers)
+  proof open_rules_are_blocked(@book(), @state.codes)
   is_all_clear = conclusions.is_empty() and not @state.has_open_rule(proof_only(linked))
   report = Report {
     conclusions,
@@ -299,7 +299,7 @@ pub fn Consultation.blockers(self, rule: Rule) -> List<Question> fails Refusal {
 
   index = @compiled.rule_index(rule)
   proof rule_agrees(@compiled, index, @state)
-  proof open_is_blocked(@book(), @book().conditions[index].node, @state.answers)
+  proof open_is_blocked(@book(), @book().conditions[index].node, @state.codes)
   numbers = @state.blockers(@compiled.linked, index)
   prove every number in 0..@replies.size {
     (any listed in numbers { listed == number }) == blocks_rule(number, @book(), index, codes)
@@ -328,7 +328,7 @@ spec fn Consultation.book(self) -> Rulebook { @compiled.source.book }
 proof fn rule_agrees(compiled: Compiled, rule: Int, state: State) {
   require 0 <= rule < compiled.rules.size
 
-  spec codes = state.answers
+  spec codes = state.codes
   spec program = compiled.linked.program
   spec book = compiled.source.book
 
@@ -339,7 +339,7 @@ proof fn rule_agrees(compiled: Compiled, rule: Int, state: State) {
 }
 
 proof fn counts_agree(compiled: Compiled, question: Size, state: State) {
-  spec codes = state.answers
+  spec codes = state.codes
   spec program = compiled.linked.program
   spec book = compiled.source.book
 

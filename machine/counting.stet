@@ -7,7 +7,7 @@ part of parking
 // number of parked `ask`s.
 spec fn State.is_counted(self, linked: Linked) -> Bool {
   @slots.size == linked.program.code.size
-    and @answers.size == linked.asks.count()
+    and @codes.size == linked.asks.count()
     and @released.size == 0
     and ranks(@ranking, linked, parked_in(@slots))
     and every at, slot in @slots {
@@ -144,5 +144,5 @@ spec fn State.differs_in(self, earlier: State, linked: Linked, rule: Int) -> Boo
 }
 
 spec fn State.has_replies_of(self, other: State) -> Bool {
-  @answers == other.answers and @ranking.is_retired == other.ranking.is_retired
+  @codes == other.codes and @ranking.is_retired == other.ranking.is_retired
 }

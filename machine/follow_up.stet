@@ -43,14 +43,14 @@ fn Consultation.open_rules(self) -> List<OpenRule> {
   var open = List<OpenRule>(), outcomes = List<Bool>()
   for number, rule in @compiled.rules {
     invariant open.map(each => each.rule)
-      == @compiled.rules[..number].filter(each => is_open(@book(), each.number, @state.answers))
+      == @compiled.rules[..number].filter(each => is_open(@book(), each.number, @state.codes))
     invariant every each in open { @has_right_reach(each) }
 
     proof rule_agrees(@compiled, number, @state)
     if @state.truth(linked, number) != :unknown { continue }
 
     could_hold =
-      linked.program.run_at_best(number, @state.answers, @state.ranking.is_retired, edit outcomes)
+      linked.program.run_at_best(number, @state.codes, @state.ranking.is_retired, edit outcomes)
     open.push(OpenRule { rule, reach: if could_hold { :within_reach } else { :stuck } })
   }
 

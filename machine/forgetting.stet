@@ -10,7 +10,7 @@ internal spec fn State.is_same_as(self, other: State) -> Bool {
 
 internal proof fn replies_decide_the_state(first: State, second: State, linked: Linked) {
   require first.is_valid(linked), second.is_valid(linked)
-  require first.answers == second.answers, first.ranking.is_retired == second.ranking.is_retired
+  require first.codes == second.codes, first.ranking.is_retired == second.ranking.is_retired
 
   claim first.is_same_as(second)
 
@@ -28,7 +28,7 @@ internal proof fn replies_decide_the_state(first: State, second: State, linked: 
 }
 
 proof fn parked_in_both(first: State, second: State, linked: Linked, at: Int) {
-  require first.is_valid(linked), second.is_valid(linked), first.answers == second.answers
+  require first.is_valid(linked), second.is_valid(linked), first.codes == second.codes
   require 0 <= at < first.slots.size, first.slots[at].waiters > 0
   decreases first.slots.size - at
 

@@ -38,7 +38,8 @@ data Slot {
 }
 
 internal type State {
-  internal readonly answers: List<Int?>,
+  // For each question, its answer's code, or none while the answer is missing.
+  internal readonly codes: List<Int?>,
   slots: List<Slot>,
   concluded: BitSet = BitSet.new(),
   internal readonly ranking: Ranking,
@@ -76,12 +77,12 @@ internal fn Linked.new(take program: Program, question_count: Size) -> Linked {
 // Returns the state before any question has been answered.
 internal fn State.new(linked: Linked) -> State {
   claim result.is_valid(linked)
-  claim every question, answer in result.answers {
-    answer is none and not result.ranking.is_retired[question]
+  claim every question, code in result.codes {
+    code is none and not result.ranking.is_retired[question]
   }
 
   var state = State {
-    answers: List.filled(linked.asks.count(), none),
+    codes: List.filled(linked.asks.count(), none),
     slots: List.filled(linked.program.code.size, Slot {}),
     ranking: Ranking.new(linked.asks.count()),
   }
@@ -110,7 +111,7 @@ internal fn State.truth(self, linked: Linked, rule: Size) -> Truth {
   proved require @is_valid(linked) and rule < linked.program.rule_count()
 
   claim never panics
-  claim result == linked.program.truth_at(linked.program.end_of(rule), @answers)
+  claim result == linked.program.truth_at(linked.program.end_of(rule), @codes)
 
   end = linked.program.conclude_address(rule)
   if @is_parked(end) {
@@ -125,9 +126,9 @@ internal fn State.blockers(self, linked: Linked, rule: Size) -> List<u32> {
   proved require @is_valid(linked) and rule < linked.program.rule_count()
 
   claim never panics
-  claim every question in result { question < @answers.size }
-  claim every question in 0..@answers.size {
-    occurrences(result, question) == Int(is_blocked(linked.program, rule, question, @answers))
+  claim every question in result { question < @codes.size }
+  claim every question in 0..@codes.size {
+    occurrences(result, question) == Int(is_blocked(linked.program, rule, question, @codes))
   }
 
   claim every later in 1..result.size { result[later - 1] < result[later] }
@@ -136,8 +137,8 @@ internal fn State.blockers(self, linked: Linked, rule: Size) -> List<u32> {
   start = Int(program.rule_starts[rule])
   var blockers = List<u32>()
   for at in start..Int(program.rule_starts[rule + 1]) {
-    invariant every question in blockers { question < @answers.size }
-    invariant every question in 0..@answers.size {
+    invariant every question in blockers { question < @codes.size }
+    invariant every question in 0..@codes.size {
       occurrences(blockers, question) == Int(any earlier in start..at {
         @slots[earlier].waiters > 0 and asks_for(program, earlier, question)
       })
@@ -146,8 +147,8 @@ internal fn State.blockers(self, linked: Linked, rule: Size) -> List<u32> {
     if program.code[at] is :ask(ask) and @is_parked(u32(at)) { blockers.push(ask.question) }
   }
 
-  prove every question in 0..@answers.size {
-    occurrences(blockers, question) == Int(is_blocked(program, rule, question, @answers))
+  prove every question in 0..@codes.size {
+    occurrences(blockers, question) == Int(is_blocked(program, rule, question, @codes))
   } by {
     blockers_are_parked_asks(self, linked, rule, question)
   }
@@ -168,7 +169,7 @@ internal fn State.concluded_rules(self, linked: ProofOnly<Linked>) -> read BitSe
   }
 
   claim every rule in 0..linked.program.rule_count() {
-    result.has(rule) == (linked.program.truth_at(linked.program.end_of(rule), @answers) == :holds)
+    result.has(rule) == (linked.program.truth_at(linked.program.end_of(rule), @codes) == :holds)
   } by {
     end = linked.program.end_of(rule)
     if @slots[end].waiters > 0 { parked_is_unknown(self, linked, end) }
@@ -181,16 +182,15 @@ internal fn State.next_question(self, linked: ProofOnly<Linked>) -> Int? {
   proved require @is_valid(linked)
 
   claim if result is some(next) {
-    0 <= next < @answers.size
+    0 <= next < @codes.size
       and not @ranking.is_retired[next]
-      and blocked_count(linked.program, next, @answers) > 0
+      and blocked_count(linked.program, next, @codes) > 0
   }
 
-  claim every other in 0..@answers.size {
-    count = blocked_count(linked.program, other, @answers)
+  claim every other in 0..@codes.size {
+    count = blocked_count(linked.program, other, @codes)
     if not @ranking.is_retired[other] and count > 0 {
-      result is some(next)
-        and (count, next) <= (blocked_count(linked.program, next, @answers), other)
+      result is some(next) and (count, next) <= (blocked_count(linked.program, next, @codes), other)
     }
   }
 
@@ -203,7 +203,7 @@ internal fn State.has_open_rule(self, linked: ProofOnly<Linked>) -> Bool {
   proved require @is_valid(linked)
 
   claim result
-    == any question in 0..@answers.size { blocked_count(linked.program, question, @answers) > 0 }
+    == any question in 0..@codes.size { blocked_count(linked.program, question, @codes) > 0 }
 
   proof counts_are_right(self, linked)
   @ranking.has_blocker()
@@ -211,16 +211,16 @@ internal fn State.has_open_rule(self, linked: ProofOnly<Linked>) -> Bool {
 
 // Records the reply to a question that had no answer. If it's an answer, this resumes the tests
 // that the question was blocking.
-internal fn State.reply(edit self, linked: Linked, question: u32, answer: Int?) {
-  proved require @is_valid(linked) and @answers.get(question) is some(none)
+internal fn State.reply(edit self, linked: Linked, question: u32, code: Int?) {
+  proved require @is_valid(linked) and @codes.get(question) is some(none)
 
   claim never panics
-  claim @is_valid(linked) and @answers == (old @answers).with_item_at(question, answer)
+  claim @is_valid(linked) and @codes == (old @codes).with_item_at(question, code)
   claim @ranking.is_retired == (old @ranking.is_retired).with_item_at(question, true)
 
   @ranking.set_retired(question, true)
-  code = answer else return
-  @answers[question] = code
+  known = code else return
+  @codes[question] = known
   proof answering_is_right(self, old self, linked, question)
 
   asks = linked.asks.row(question)
@@ -232,7 +232,7 @@ internal fn State.reply(edit self, linked: Linked, question: u32, answer: Int?) 
     }
 
     prove occurrences(asks, ask) > 0
-    if @is_parked(ask) { @resume(linked, ask, code, proof_only(question)) }
+    if @is_parked(ask) { @resume(linked, ask, known, proof_only(question)) }
   }
 }
 
@@ -240,8 +240,8 @@ internal fn State.reply(edit self, linked: Linked, question: u32, answer: Int?) 
 fn State.resume(edit self, linked: Linked, ask: Address, code: Int, question: ProofOnly<Int>) {
   proved require @is_resuming(linked, question) and @settled.size == 0
   proved require asks_for(linked.program, ask, question)
-    and @answers.get(question) is some(some(answer))
-    and answer == code
+    and @codes.get(question) is some(some(recorded))
+    and recorded == code
 
   claim never panics
   claim @is_resuming(linked, question) and @settled.size == 0 and @has_replies_of(old self)
@@ -270,13 +270,13 @@ fn State.resume(edit self, linked: Linked, ask: Address, code: Int, question: Pr
 // each of those rules is run again from its start.
 internal fn State.withdraw(edit self, linked: Linked, question: u32) {
   proved require @is_valid(linked)
-  proved require question < @answers.size
+  proved require question < @codes.size
 
   claim never panics
-  claim @is_valid(linked) and @answers == (old @answers).with_item_at(question, none)
+  claim @is_valid(linked) and @codes == (old @codes).with_item_at(question, none)
   claim @ranking.is_retired == (old @ranking.is_retired).with_item_at(question, false)
 
-  if @answers[question].take() is not none {
+  if @codes[question].take() is not none {
     var truths = List<Truth>()
     spec forgotten = self
     asks = linked.asks.row(question)
@@ -348,7 +348,7 @@ fn State.park_rule(edit self, linked: Linked, rule: Int, edit truths: List<Truth
   }
 
   program = linked.program
-  program.run(rule, @answers, edit truths)
+  program.run(rule, @codes, edit truths)
   start = Int(program.rule_starts[rule])
   end = start + truths.size
   prove every at in 0..@slots.size { (linked.rule_at(at) == rule) == (start <= at < end) }

@@ -25,7 +25,7 @@ spec fn State.is_right_at(self, linked: Linked, at: Int, answered: Int?) -> Bool
   slot = @slots.get(at) else return false
   instruction = linked.program.code.get(at) else return false
   if instruction is :conclude(rule) {
-    truth = linked.program.truth_at(at, @answers)
+    truth = linked.program.truth_at(at, @codes)
     if @concluded.has(rule) != (slot.waiters == 0 and truth == :holds) { return false }
     if slot.waiters == 0 and truth == :unknown { return false }
   }
@@ -36,14 +36,14 @@ spec fn State.is_right_at(self, linked: Linked, at: Int, answered: Int?) -> Bool
   parked = parked_in(@slots)
   match instruction {
     :ask(ask) => slot.pending == 0
-      and (@answers.get(ask.question) is some(none) or answered == Int(ask.question))
+      and (@codes.get(ask.question) is some(none) or answered == Int(ask.question))
     :within(_) | :outside(_) => slot.pending == 1 and operands is [ask] and parked.get(ask) == true
     :all | :any | :conclude(_) => if slot.pending == 0 {
       occurrences(@settled, at) > 0
     } else {
       slot.pending == marked(operands, parked) and every operand in operands {
         parked.get(operand) == true
-          or linked.program.truth_at(operand, @answers) == instruction.neutral()
+          or linked.program.truth_at(operand, @codes) == instruction.neutral()
       }
     }
   }
@@ -53,7 +53,7 @@ spec fn State.is_right_at(self, linked: Linked, at: Int, answered: Int?) -> Bool
 spec fn State.may_settle(self, linked: Linked, at: Int, holds: Bool) -> Bool {
   linked.program.code.get(at) is some(instruction)
     and instruction is not :ask(_)
-    and linked.program.truth_at(at, @answers) == if holds { Truth.holds } else { :ruled_out }
+    and linked.program.truth_at(at, @codes) == if holds { Truth.holds } else { :ruled_out }
 }
 
 // What `tell_users` leaves pending, for an instruction that was told so many times.
@@ -123,7 +123,7 @@ proof fn settling_is_right(
   answered: Int?,
   at: Int,
 ) {
-  require before.is_counted(linked), after.is_counted(linked), after.answers == before.answers
+  require before.is_counted(linked), after.is_counted(linked), after.codes == before.codes
   require 0 <= at < before.slots.size, before.is_right_at(linked, at, answered)
   require before.may_settle(linked, first, holds), before.slots[first].waiters > 0
   require is_release(after.slots, told, linked, first)
@@ -202,7 +202,7 @@ proof fn waits_as_a_user(linked: Linked, marks: [Bool], at: Int, operand: Int) {
 // A change to one rule leaves the others right.
 proof fn other_rules_stay_right(state: State, earlier: State, linked: Linked, rule: Int) {
   require state.differs_in(earlier, linked, rule)
-  require state.answers == earlier.answers, state.settled == earlier.settled
+  require state.codes == earlier.codes, state.settled == earlier.settled
   require every other: Int {
     other == rule or state.concluded.has(other) == earlier.concluded.has(other)
   }
@@ -221,75 +221,71 @@ proof fn other_rules_stay_right(state: State, earlier: State, linked: Linked, ru
 
 // Just after an answer is recorded, all that's wrong is that its `ask`s are still parked.
 proof fn answering_is_right(state: State, earlier: State, linked: Linked, question: Int) {
-  require earlier.is_valid(linked), earlier.answers.get(question) is some(none)
+  require earlier.is_valid(linked), earlier.codes.get(question) is some(none)
   require state.slots == earlier.slots, identical(state.concluded, earlier.concluded)
-  require state.answers.size == earlier.answers.size
-  require every other, answer in earlier.answers {
-    other == question or answer == state.answers[other]
-  }
+  require state.codes.size == earlier.codes.size
+  require every other, code in earlier.codes { other == question or code == state.codes[other] }
 
   claim every at in 0..state.slots.size { state.is_right_at(linked, at, question) } by {
     prove earlier.is_right_at(linked, at, none)
     prove every operand in linked.operands_of(at) {
-      linked.program.truth_at(operand, earlier.answers) == :unknown
-        or linked.program.truth_at(operand, state.answers)
-          == linked.program.truth_at(operand, earlier.answers)
+      linked.program.truth_at(operand, earlier.codes) == :unknown
+        or linked.program.truth_at(operand, state.codes)
+          == linked.program.truth_at(operand, earlier.codes)
     } by {
-      known_stays_known(linked.program, state.answers, earlier.answers, operand)
+      known_stays_known(linked.program, state.codes, earlier.codes, operand)
     }
   }
 }
 
 // A new answer changes no truth that was known.
-proof fn known_stays_known(program: Program, answers: [Int?], earlier: [Int?], at: Int) {
-  require answers.size == earlier.size
-  require every question, answer in earlier { answer is none or answer == answers[question] }
+proof fn known_stays_known(program: Program, codes: [Int?], earlier: [Int?], at: Int) {
+  require codes.size == earlier.size
+  require every question, code in earlier { code is none or code == codes[question] }
   decreases max(at, 0)
 
   claim program.truth_at(at, earlier) == :unknown
-    or program.truth_at(at, answers) == program.truth_at(at, earlier)
+    or program.truth_at(at, codes) == program.truth_at(at, earlier)
 
   prove every operand in program.operands.row_or_empty(at) {
     if operand < at {
       program.truth_at(operand, earlier) == :unknown
-        or program.truth_at(operand, answers) == program.truth_at(operand, earlier)
+        or program.truth_at(operand, codes) == program.truth_at(operand, earlier)
     }
   } by {
-    known_stays_known(program, answers, earlier, operand)
+    known_stays_known(program, codes, earlier, operand)
   }
 }
 
 // An answer makes no difference to a rule that has no `ask` for it.
 proof fn unasked_is_ignored(
   linked: Linked,
-  answers: [Int?],
+  codes: [Int?],
   earlier: [Int?],
   question: Int,
   at: Int,
 ) {
-  require answers.size == earlier.size, 0 <= at < linked.program.code.size
-  require every other, answer in earlier { other == question or answer == answers[other] }
+  require codes.size == earlier.size, 0 <= at < linked.program.code.size
+  require every other, code in earlier { other == question or code == codes[other] }
   require every ask in 0..linked.program.code.size {
     if asks_for(linked.program, ask, question) { linked.rule_at(ask) != linked.rule_at(at) }
   }
 
   decreases at
 
-  claim linked.program.truth_at(at, answers) == linked.program.truth_at(at, earlier)
+  claim linked.program.truth_at(at, codes) == linked.program.truth_at(at, earlier)
 
   prove every operand in linked.operands_of(at) {
-    linked.program.truth_at(operand, answers) == linked.program.truth_at(operand, earlier)
+    linked.program.truth_at(operand, codes) == linked.program.truth_at(operand, earlier)
   } by {
-    unasked_is_ignored(linked, answers, earlier, question, operand)
+    unasked_is_ignored(linked, codes, earlier, question, operand)
   }
 }
 
 proof fn unasked_stays_right(state: State, earlier: State, linked: Linked, question: Int, at: Int) {
-  require identical(state, State { ..earlier, answers: state.answers }),
-    state.answers.size == earlier.answers.size
-  require every other, answer in earlier.answers {
-    other == question or answer == state.answers[other]
-  }
+  require identical(state, State { ..earlier, codes: state.codes }),
+    state.codes.size == earlier.codes.size
+  require every other, code in earlier.codes { other == question or code == state.codes[other] }
 
   require 0 <= question < linked.asks.count(), earlier.is_right_at(linked, at, none)
   require every ask in linked.asks.row_or_empty(question) {
@@ -303,10 +299,9 @@ proof fn unasked_stays_right(state: State, earlier: State, linked: Linked, quest
   }
 
   prove every operand in linked.operands_of(at) {
-    linked.program.truth_at(operand, state.answers)
-      == linked.program.truth_at(operand, earlier.answers)
+    linked.program.truth_at(operand, state.codes) == linked.program.truth_at(operand, earlier.codes)
   } by {
-    unasked_is_ignored(linked, state.answers, earlier.answers, question, operand)
+    unasked_is_ignored(linked, state.codes, earlier.codes, question, operand)
   }
 }
 
@@ -315,7 +310,7 @@ proof fn parking_is_right(state: State, linked: Linked, truths: [Truth], start: 
   require state.is_counted(linked), 0 <= start <= at < start + truths.size <= state.slots.size
   require every operand in linked.operands_of(at) { operand >= start }
   require every other in start..start + truths.size {
-    truths[other - start] == linked.program.truth_at(other, state.answers)
+    truths[other - start] == linked.program.truth_at(other, state.codes)
       and state.slots[other].waiters
         == if truths[other - start] == :unknown {
           linked.waiters_of(other, parked_in(state.slots))
