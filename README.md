@@ -107,9 +107,9 @@ and an empty line also ends the call. If a rule is still open, it ends with both
 `tmp/demo NOTE` takes the call up again. It lists the note's replies with numbers, and begins with the
 things to check. If one of those replies is no longer true, `change N` takes back the one on line N.
 
-### The calls
+### The methods
 
-| Call | What it does |
+| Method | What it does |
 |-|-|
 | `book.yes_no`, `choice`, `number` | Declares a question. Numbers are whole, and a range includes both ends. |
 | `book.is_yes`, `is_no`, `is_one_of`, `is_between` | Makes a condition that tests one answer. |
@@ -159,7 +159,7 @@ ranking. machine/promises.stet and machine/meaning.stet have the exact words.
   and no rule has been concluded.
 - **With or without an all-clear, the same replies give the same next question, follow-up and note,** and
   conclude the same rules. That's for any two rulebooks with the same questions, conditions and rules
-  (machine/all_clear.stet).
+  (machine/all_clear_changes_nothing.stet).
 - **The next question has no reply, and an open rule tests it.** Of the questions with no reply, it's the
   first that blocks the most rules. If any of them blocks a rule, there is a next question.
 - **After a withdrawal, a call is just as if only the remaining replies had been given,** in any order.
@@ -206,7 +206,7 @@ These are proved for the methods that build a rulebook, unless they panic:
 - That a question, a condition or a rule from another rulebook gets a different hash
   (tests/handles.tests). That one with a different hash is refused is proved.
 - That a valid question, test or rulebook is accepted, which ones are refused, and which `Refusal` most
-  calls give. That includes refusing two questions with one prompt. The refusal of a rulebook that's too
+  methods give. That includes refusing two questions with one prompt. The refusal of a rulebook that's too
   large has no test, since reaching it takes 16 GB.
 - That a rule which is stated after the all-clear is the same as it would be without one.
 - That `questions` and `rules` list everything, in order.

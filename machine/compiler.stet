@@ -54,7 +54,7 @@ internal fn compile(book: Rulebook) -> Program fails Refusal {
 }
 
 // Emits a condition and all its parts, and returns its address. This keeps its own stack, since
-// conditions can be nested deeper than calls can.
+// conditions can be nested deeper than recursion can go.
 fn Compiler.emit_condition(edit self, book: Rulebook, root: Condition) -> Address fails Refusal {
   proved require @is_valid(book)
 

@@ -1,6 +1,6 @@
 // A compiled rulebook, and one caller's way through it.
 
-part all_clear, follow_up, ring_back
+part all_clear_changes_nothing, follow_up, ring_back
 
 import bitset { BitSet }
 import ./bytecode { Truth }

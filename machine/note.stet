@@ -17,21 +17,29 @@ internal data Saved { prompt: Text, answer: Answer }
 const heading = "helpline1"
 
 // A note is written with `~` encoded, since a shell can take it for a home folder. The log also has
-// notes in which it's bare, under the same heading, and those still have to be read.
+// notes in which it's bare, under the same heading, and those still have to be read. A line is only
+// accepted if writing its replies gives that line again, so `write_line` can spell it both ways.
 internal type Tilde = encoded | bare
 
-const unescaped = unescaped_or_tilde.without("~")
-
-const unescaped_or_tilde =
+const literal_in_old_notes =
   ascii_set_where(byte => byte is 'a'..='z' | 'A'..='Z' | '0'..='9' | '-' | '.' | '_' | '~')
 
-fn Tilde.unescaped(self) -> AsciiSet {
-  if self is :bare { unescaped_or_tilde } else { unescaped }
+const literal_in_new_notes = literal_in_old_notes.without("~")
+
+// Returns the characters of a prompt or an option that stand for themselves.
+fn literal_characters(tilde: Tilde) -> AsciiSet {
+  if tilde is :bare { literal_in_old_notes } else { literal_in_new_notes }
+}
+
+internal fn write_note(replies: [Saved]) -> Text {
+  claim result == note_of(replies, :encoded)
+
+  write_line(replies, :encoded)
 }
 
 // The only `@` is followed by exactly eight digits, so a note that's cut short is never another
 // note. Nor is one with a changed character, which a CRC always shows.
-internal fn write_note(replies: [Saved], tilde: Tilde = :encoded) -> Text {
+fn write_line(replies: [Saved], tilde: Tilde) -> Text {
   claim result == note_of(replies, tilde)
 
   var body = Text(heading)
@@ -47,7 +55,7 @@ internal fn write_note(replies: [Saved], tilde: Tilde = :encoded) -> Text {
 fn write_reply(reply: Saved, tilde: Tilde) -> Text {
   claim result == field_of(reply, tilde)
 
-  "{escape(reply.prompt, tilde)}={write_answer(reply.answer, tilde)}"
+  "{encode_words(reply.prompt, tilde)}={write_answer(reply.answer, tilde)}"
 }
 
 fn write_answer(answer: Answer, tilde: Tilde) -> Text {
@@ -57,13 +65,13 @@ fn write_answer(answer: Answer, tilde: Tilde) -> Text {
     :yes => "yes"
     :no => "no"
     :unsure => "unsure"
-    :choice(option) => "choice:{escape(option, tilde)}"
+    :choice(option) => "choice:{encode_words(option, tilde)}"
     :number(number) => "number:{number}"
   }
 }
 
-fn escape(words: Str, tilde: Tilde) -> Text {
-  words.percent_encode(tilde.unescaped(), space_is_plus: true)
+fn encode_words(words: Str, tilde: Tilde) -> Text {
+  words.percent_encode(literal_characters(tilde), space_is_plus: true)
 }
 
 // Returns none unless the text is a whole note, apart from any spaces, tabs and line breaks.
@@ -127,7 +135,8 @@ fn read_line(line: Str) -> List<Saved>? {
   }
 
   // This checks the heading, the checksum and the spelling of all that's between them.
-  if write_note(replies) == line or write_note(replies, :bare) == line { replies } else { none }
+  is_note = write_line(replies, :encoded) == line or write_line(replies, :bare) == line
+  if is_note { replies } else { none }
 }
 
 fn read_reply(field: Str) -> Saved? {
@@ -136,7 +145,7 @@ fn read_reply(field: Str) -> Saved? {
   }
 
   (prompt, answer) = field.cut('=')
-  Saved { prompt: try unescape(prompt), answer: try read_answer(try answer) }
+  Saved { prompt: try decode_words(prompt), answer: try read_answer(try answer) }
 }
 
 fn read_answer(text: Str) -> Answer? {
@@ -144,7 +153,7 @@ fn read_answer(text: Str) -> Answer? {
     if text == spelled(answer, tilde) { result == answer }
   }
 
-  if text.strip_prefix("choice:") is some(option) { return :choice(try unescape(option)) }
+  if text.strip_prefix("choice:") is some(option) { return :choice(try decode_words(option)) }
   if text.strip_prefix("number:") is some(digits) { return :number(try digits.to_int()) }
 
   match text {
@@ -155,4 +164,4 @@ fn read_answer(text: Str) -> Answer? {
   }
 }
 
-fn unescape(text: Str) -> Text? { text.percent_decode(plus_is_space: true) }
+fn decode_words(text: Str) -> Text? { text.percent_decode(plus_is_space: true) }

@@ -13,7 +13,7 @@ test "a note has no whitespace, and nothing that a shell would interpret" (repli
 
 test "any replies read back, unless two have one prompt" (replies: List<Saved>) {
   is_repeated = Set.of(replies.map(reply => reply.prompt)).size < replies.size
-  expect read_note(write_note(replies, each(Tilde.all)))
+  expect read_note(write_line(replies, each(Tilde.all)))
     == if is_repeated { none } else { some(replies) }
 }
 

@@ -43,7 +43,7 @@ internal type State {
   slots: List<Slot>,
   concluded: BitSet = BitSet.new(),
   internal readonly ranking: Ranking,
-  // These two stacks are empty between calls, and are only kept for their memory.
+  // These two stacks are empty between replies, and are only kept for their memory.
   settled: List<Address> = [],
   released: List<Address> = [],
 }

@@ -1,4 +1,4 @@
-// Why a call was refused. A refused call changes nothing.
+// Why a method refused what it was given. A method that refuses changes nothing.
 
 pub type Refusal =
   | unknown_question

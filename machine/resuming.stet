@@ -2,7 +2,7 @@
 
 part of parking
 
-// What's true of a state between calls.
+// What's true of a state between one reply or withdrawal and the next.
 internal spec fn State.is_valid(self, linked: Linked) -> Bool {
   @is_resuming(linked, none) and @settled.size == 0
 }

@@ -1,4 +1,4 @@
-// The calls by which advisers declare questions, build conditions and state rules.
+// The methods by which advisers declare questions, build conditions and state rules.
 
 import ./meaning { are_complete, extends, is_join, is_true, only_waits_for }
 import ./questions { Answer, Card, Question, Range, yes_code }

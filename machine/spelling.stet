@@ -24,7 +24,7 @@ spec fn body_of(replies: [Saved], tilde: Tilde) -> [u8] {
 spec fn field_of(reply: Saved, tilde: Tilde) -> [u8] {
   claim every byte in result { is_in_field(byte, tilde) }
 
-  escaped(reply.prompt, tilde) + "=" + spelled(reply.answer, tilde)
+  encoded_words(reply.prompt, tilde) + "=" + spelled(reply.answer, tilde)
 }
 
 spec fn spelled(answer: Answer, tilde: Tilde) -> [u8] {
@@ -34,16 +34,16 @@ spec fn spelled(answer: Answer, tilde: Tilde) -> [u8] {
     :yes => "yes".bytes
     :no => "no".bytes
     :unsure => "unsure".bytes
-    :choice(option) => "choice:".bytes + escaped(option, tilde)
+    :choice(option) => "choice:".bytes + encoded_words(option, tilde)
     :number(number) => "number:".bytes + signed_decimal(number)
   }
 }
 
-spec fn escaped(words: [u8], tilde: Tilde) -> [u8] {
+spec fn encoded_words(words: [u8], tilde: Tilde) -> [u8] {
   claim every byte in result { is_in_field(byte, tilde) and byte != '=' }
   claim result.percent_decoded(true) == some(words)
 
-  words.percent_encoded(tilde.unescaped(), true)
+  words.percent_encoded(literal_characters(tilde), true)
 }
 
 spec fn is_in_field(byte: u8, tilde: Tilde) -> Bool {

@@ -1,4 +1,6 @@
 // Why an all-clear changes nothing else in a call. None of this is compiled.
+//
+// The all-clear itself is given by `Rulebook.all_clear`, and announced by `Consultation.report`.
 
 part of consultation
 
