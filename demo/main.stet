@@ -94,7 +94,7 @@ fn ask_questions(machine: Machine, edit session: Session) {
     last read_word() returned typed and typed is none | some("stop" | "")
   }
 
-  var has_warned = false
+  var shown = announced(machine, session.call.report()), has_warned = false
   loop {
     next = session.next()
     if next is :suggested(_) and not has_warned and is_all_stuck(session.call) {
@@ -108,12 +108,14 @@ fn ask_questions(machine: Machine, edit session: Session) {
     command = parse_command(word, is_asking: asked is not none)
     if command is :stop { return }
 
-    before = announced(machine, session.call.report())
     carry_out(command, machine, edit session, asked) catch reason {
       Console.print("  Sorry, {reason}.")
+      continue
     }
 
-    print_changes(before, announced(machine, session.call.report()))
+    conclusions = announced(machine, session.call.report())
+    print_changes(shown, conclusions)
+    shown = conclusions
   }
 }
 
