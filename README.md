@@ -1,12 +1,83 @@
 # helpline
 
-A Stet package that narrows down a plant problem without reading out every question. Advisers build
-rules by calls. The rules are compiled to bytecode that runs with three truth values: true, false and
-unknown. What a missing answer blocks is parked. Each reply resumes only those parts, and returns the
-conclusions so far and the question that blocks the most open rules.
+This Stet package helps a volunteer on a gardening helpline to narrow down a caller's plant problem without
+reading out fifty questions. Advisers write rules, such as "sticky leaves and small insects mean aphids".
+After each reply, the package says what can be concluded so far, and which question is most worth asking
+next. A caller who isn't sure of something can go and look, and then ring back and carry on.
 
-## Using it
-Add it to your project with `stet add PATH/TO/THIS/FOLDER garden/helpline`.
+A programmer imports the package into the program that the volunteers use. The demo is a small program of
+that kind. Try it first, and then see [how to use the package](#using-the-package),
+[what's proved](#whats-proved) and [what's only tested](#whats-only-tested).
+
+## Taking a call at the demo
+Run these commands in this folder. The volunteer types the line after each question, and `?` means that the
+caller isn't sure.
+
+```sh
+stet build demo/main.stet -o tmp/demo
+```
+
+```console
+$ tmp/demo
+Type ? if the caller isn't sure, undo to take back the last reply, or stop to end.
+How do the leaves look? (green, yellow, brown, spotted, dusty)
+green
+Where does it grow? (indoors, outdoors)
+indoors
+How many times a week is it watered? (0 to 21)
+3
+How many hours of sun does it get a day? (0 to 24)
+8
+Are the leaves sticky? (yes, no)
+?
+  Going on can only rule things out.
+Are there small insects on the new shoots? (yes, no)
+stop
+After 5 replies:
+  Nothing was found.
+Still possible:
+  Aphids: wash them off. (stuck)
+To check:
+  Are the leaves sticky?
+    Aphids: wash them off.
+Note for the log:
+helpline1/How+do+the+leaves+look%3F=choice:green/Where+does+it+grow%3F=choice:indoors/How+many+times+a+week+is+it+watered%3F=number:3/How+many+hours+of+sun+does+it+get+a+day%3F=number:8/Are+the+leaves+sticky%3F=unsure@a4d029b2
+```
+
+A call that leaves a rule open ends with those two lists and a note, which holds its replies. Here nothing
+can be concluded until the caller has felt the leaves. When they ring back, give the demo the note, and it
+begins with the things to check.
+
+```console
+$ tmp/demo helpline1/How+do+the+leaves+look%3F=choice:green/Where+does+it+grow%3F=choice:indoors/How+many+times+a+week+is+it+watered%3F=number:3/How+many+hours+of+sun+does+it+get+a+day%3F=number:8/Are+the+leaves+sticky%3F=unsure@a4d029b2
+Dropped from the note:
+  Nothing.
+Kept from the note:
+  1. How do the leaves look? (green)
+  2. Where does it grow? (indoors)
+  3. How many times a week is it watered? (3)
+  4. How many hours of sun does it get a day? (8)
+  5. Are the leaves sticky? (unsure)
+Found so far:
+  Nothing was found.
+Type ? if the caller isn't sure, undo to take back the last reply, change N to take back line N's, or stop to end.
+Are the leaves sticky? (yes, no)
+yes
+Are there small insects on the new shoots? (yes, no)
+yes
+  Found: Aphids: wash them off.
+Nothing is left to ask. Type undo to go back, or stop or an empty line to end.
+stop
+After 6 replies:
+  Aphids: wash them off.
+```
+
+If a kept reply is no longer true, `change N` takes back the one on line N. The demo's rules are in
+demo/garden.stet. They're a sample, and not gardening advice.
+
+## Using the package
+Add it to your project with `stet add PATH/TO/THIS/FOLDER garden/helpline`. State the questions and rules in
+a `Rulebook`, compile that to a `Machine`, and start one call for each caller.
 
 ```stet
 import garden/helpline { Machine, Rulebook }
@@ -98,15 +169,6 @@ could overturn it. The follow-up then says what to check.
 **An all-clear only means that no rule fits,** and not that the plant is well. A plant whose problem has no
 rule gets it too, so don't word it as advice to do nothing.
 
-### The demo
-demo/ takes a whole call at the terminal. To try it, run
-`stet build demo/main.stet -o tmp/demo && tmp/demo`. Type `?` if the caller is unsure, `undo` to go back,
-or `stop` to end the call. When nothing is left to ask it waits, so that the last reply can be undone too,
-and an empty line also ends the call. If a rule is still open, it ends with both lists and the note.
-
-`tmp/demo NOTE` takes the call up again. It lists the note's replies with numbers, and begins with the
-things to check. If one of those replies is no longer true, `change N` takes back the one on line N.
-
 ### The methods
 
 | Method | What it does |
@@ -139,30 +201,44 @@ Unicode's whitespace, such as the no-break space. It fails with `:bad_note` if t
 character changed, or isn't a note. A note's checksum catches accidents too, and not forgery.
 
 ## What's proved
-In three-valued logic, a rule *holds*, is *ruled out* or is still *open*. A question *blocks* an open rule
-if its answer is missing and the rule tests it, other than in a part that's already settled. After
-`:unsure`, the answer is still missing.
+A helpline relies on these promises. Each is proved for every rulebook that compiles, and for any series of
+replies and withdrawals.
+- **No answer that's still missing could overturn a conclusion,** or the all-clear.
+- **Once every question has an answer, every rule that's true is concluded.**
+- **The next question has no reply yet, and a rule that's still open tests it.**
+- **After a withdrawal, a call is just as if that question had never had a reply.**
+- **A ring-back keeps each reply that still fits a question with the same prompt, and has no others.**
+- **A rule that's called stuck can't be concluded** by answering only the questions that have no reply.
+
+The proofs don't say that the advisers' rules are good advice. Some things, including nearly all of the
+demo, are [only tested](#whats-only-tested). The rest of this section gives the detail of what's proved.
+
+### The words that the claims use
+The rules are worked out in three-valued logic, in which a rule *holds*, is *ruled out* or is still *open*.
+A question *blocks* an open rule if its answer is missing and the rule tests it, other than in a part that's
+already settled. After `:unsure`, the answer is still missing.
 
 That logic takes each test separately, and does no algebra. So "sticky or not sticky" and "sticky and not
 sticky" are both open until that question is answered. A conclusion or the all-clear can therefore wait for
 an answer that makes no difference, and a rule that's within reach may be one that can never hold.
 
+### Replies and reports
 These are proved for every rulebook that compiles, after any series of replies and withdrawals. They're
-about what `reply`, `withdraw` and `report` return, so they cover the compiler, parking, resuming and the
-ranking. machine/promises.stet and machine/meaning.stet have the exact words.
-- **No missing answer could overturn a conclusion,** or a rule that `truth` calls ruled out.
+about what `reply`, `withdraw` and `report` return, so they cover the compiler and the code that runs the
+rules. machine/promises.stet and machine/meaning.stet have the exact words.
+- No missing answer could overturn a conclusion, or a rule that `truth` calls ruled out.
 - The conclusions are exactly the rules that hold, in the order in which they were stated. Once no answer
   is missing, no true rule is left out.
-- **The all-clear is never announced with a rule's conclusion or a next question, and no missing answer
-  could make a rule true once it is.** It's announced, in the adviser's words, exactly when the rulebook
+- The all-clear is never announced with a rule's conclusion or a next question, and no missing answer
+  could make a rule true once it is. It's announced, in the adviser's words, exactly when the rulebook
   has one and every rule is ruled out. If no reply is `:unsure`, that's whenever there's no next question
   and no rule has been concluded.
-- **With or without an all-clear, the same replies give the same next question, follow-up and note,** and
+- With or without an all-clear, the same replies give the same next question, follow-up and note, and
   conclude the same rules. That's for any two rulebooks with the same questions, conditions and rules
   (machine/all_clear_changes_nothing.stet).
-- **The next question has no reply, and an open rule tests it.** Of the questions with no reply, it's the
+- The next question has no reply, and an open rule tests it. Of the questions with no reply, it's the
   first that blocks the most rules. If any of them blocks a rule, there is a next question.
-- **After a withdrawal, a call is just as if only the remaining replies had been given,** in any order.
+- After a withdrawal, a call is just as if only the remaining replies had been given, in any order.
   The question is left with no reply, even if its answer had replaced `:unsure`, so it can be asked again.
 - `reply` and `withdraw` change that question's reply, and leave the others as they were.
 - A reply to one of the machine's questions is accepted exactly when it fits, and is either the first
@@ -173,26 +249,25 @@ ranking. machine/promises.stet and machine/meaning.stet have the exact words.
 - `start` and a consultation's methods never panic, unless memory runs out. `reply`, `withdraw` and
   `report` always finish.
 
+### Follow-ups and notes
 These are proved for every follow-up and note. machine/follow_up.stet, machine/ring_back.stet and
 machine/note.stet have the exact words.
-- **No answers to the questions with no reply can conclude a rule that's called stuck.**
+- No answers to the questions with no reply can conclude a rule that's called stuck.
 - `still_possible` is exactly the open rules, in order, each within reach or stuck as defined above.
   `to_check` is exactly the unsure questions that block a rule, each with just those rules. The one that
   blocks most comes first.
 - A new note is one line of ASCII letters, digits and `% + , - . / : = @ _`. It depends only on the prompts,
   their order in the rulebook and the replies. Every machine accepts every call's note, and also the older
   spelling that has `~` for `%7E`.
-- **A call that's taken up keeps each reply that still fits a question with the same prompt, and has no
-  others.** It's just as if those replies had been entered afresh.
+- A call that's taken up keeps each reply that still fits a question with the same prompt, and has no
+  others. It's just as if those replies had been entered afresh.
 - The other replies are listed as dropped, in the old rulebook's order, each with the right reason.
-- **Spaces, tabs and line breaks anywhere in a note make no difference to the call that it gives.**
+- Spaces, tabs and line breaks anywhere in a note make no difference to the call that it gives.
 - `take_up` refuses any text that isn't a note once those are removed. That includes a note that's cut
   short, or has a single character changed to another that's visible ASCII.
 - `take_up` never panics, unless memory runs out.
 
-Of the demo, it's proved that the questions only come to an end when the last thing read was `stop`, an empty
-line or the end of the input. Reading those, and that no failure or panic ends a call sooner, is only tested.
-
+### Building a rulebook
 These are proved for the methods that build a rulebook, unless they panic:
 - A condition from `is_yes`, `is_no`, `is_one_of`, `is_between`, `all`, `any` or `negated` is true of just
   the answers that its name says, and adding to the rulebook doesn't change that.
@@ -202,7 +277,12 @@ These are proved for the methods that build a rulebook, unless they panic:
   all-clear's words is refused. Giving one changes nothing else, and no other method changes it.
 - A refusal leaves the rulebook as it was.
 
+### The demo
+It's proved that the demo's questions only come to an end when the last thing read was `stop`, an empty line
+or the end of the input. Reading those, and that no failure or panic ends a call sooner, is only tested.
+
 ## What's only tested
+These have no proof. `stet test --scripts` runs their tests.
 - That a question, a condition or a rule from another rulebook gets a different hash
   (tests/handles.tests). That one with a different hash is refused is proved.
 - That a valid question, test or rulebook is accepted, which ones are refused, and which `Refusal` most
@@ -218,11 +298,11 @@ These are proved for the methods that build a rulebook, unless they panic:
 - That bash and dash leave a new note's characters alone (test/shell.sh).
 - That a note's format stays the same, so that the notes which are proved to be read are the ones in the log.
 - The rest of the demo. Random ring-backs with `undo` and `change` are compared with a plain list of replies
-  (demo/main.tests).
-- Speed.
+  (demo/ring_back.tests).
+- That a very large rulebook is quick enough (test/large.stet).
 
 The proofs could share a mistake with the code, so random rulebooks, replies and withdrawals are also
-run through a plain model (tests/model.tests). They have up to 40 questions, 70 options and 150 rules,
+run through a plain model (tests/agreement.tests). They have up to 40 questions, 70 options and 150 rules,
 and numbers up to the ends of Int. The tests check that:
 - the truths, blockers, conclusions, all-clear, next question and follow-up are the model's after every step
 - no way of filling in the missing answers overturns a conclusion or the all-clear (every way in a tiny
@@ -239,6 +319,9 @@ choice with 300,000 options, notes with 300,000 replies (whole and wrapped), and
 for the last of 300,000 rules. It gives each a time limit.
 
 ## Speed
+The rules are compiled to bytecode. An instruction that a missing answer blocks is parked, and a reply only
+resumes those that were waiting for it.
+
 An instruction is resumed or dropped at most once, so all of a call's replies together do work in
 proportion to the bytecode, apart from finding each chosen option, ranking the questions and listing the
 conclusions. A withdrawal runs each rule that uses its question again. A follow-up goes through all the
@@ -250,18 +333,18 @@ before, memory grows with the square of their number: a chain of 1,000 rules tak
 10,000 takes 6 GB. A rulebook is refused if it needs 2^32 instructions or operands, but memory will
 usually run out first.
 
-bench/main.stet measured these on one core, with eight tests in each rule:
+bench/main.stet measured these on one core, with eight tests in each rule. Each is the median of seven runs.
 
 | Questions | Rules | Compiling | A reply | A withdrawal |
 |-:|-:|-:|-:|-:|
-| 50 | 100 | 0.2 ms | 1.4 µs | 8 µs |
-| 1,000 | 10,000 | 16 ms | 22 µs | 57 µs |
-| 10,000 | 200,000 | 0.3 s | 110 µs | 260 µs |
+| 50 | 100 | 0.11 ms | 0.8 µs | 5 µs |
+| 1,000 | 10,000 | 11 ms | 18 µs | 42 µs |
+| 10,000 | 200,000 | 0.28 s | 89 µs | 190 µs |
 
 These are the slowest that it found, with a reply to every question and any share of them unsure:
 
 | Questions | Rules | A follow-up | Writing a note | Taking it up |
 |-:|-:|-:|-:|-:|
-| 50 | 100 | 20 µs | 4 µs | 40 µs |
-| 1,000 | 10,000 | 4 ms | 0.1 ms | 11 ms |
-| 10,000 | 200,000 | 0.1 s | 1 ms | 0.7 s |
+| 50 | 100 | 10 µs | 2 µs | 24 µs |
+| 1,000 | 10,000 | 2 ms | 37 µs | 14 ms |
+| 10,000 | 200,000 | 68 ms | 0.5 ms | 0.7 s |
