@@ -54,6 +54,7 @@ proof fn checks_are_the_same(
 
   // The same goes for the second.
   prove every later in 0..second.size { is_after_earlier(second, later) } by {
+    // Each is after its neighbor, which is after all the earlier ones.
     order_carries(second, later)
   }
 

@@ -175,6 +175,8 @@ fn Compiler.ask_for(edit self, book: ProofOnly<Rulebook>, question: u32) -> Addr
   if @ask_addresses[question] is some(at) and at >= @rule_start { return at }
 
   instruction = Instruction.ask(Ask { question, rule: u32(@program.rule_count()) })
+
+  // This is the rule's first `ask` for the question, so it never has two.
   prove every earlier in 0..@program.code.size { @program.code[earlier] != instruction }
 
   at = @emit(book, instruction, [], proof_only(none))

@@ -78,10 +78,7 @@ pub fn Rulebook.choice(edit self, prompt: Str, options: [Str]) -> Question fails
   if options.is_empty() { fail :no_possible_answer }
 
   var distinct_options = Set<Text>()
-  for done, option in options {
-    invariant distinct_options.size == done
-    invariant every at, kept in distinct_options.keys() { kept == options[at] }
-
+  for option in options {
     if not distinct_options.add(option) { fail :duplicate(option) }
   }
 
